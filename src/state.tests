@@ -1,0 +1,34 @@
+// These tests break each rule in `State.rules` on purpose. The routes never do, so nothing else
+// would notice if a rule were weakened or removed.
+
+const early = Moment.epoch()
+const deadline = early + 1h
+
+fn open_round() -> State {
+  var state = State {}
+  state.rounds.insert("r", Round { name: "Spring", deadline })
+  state
+}
+
+fn allows(before: State, user_id: Str, now: Moment, make_edit: fn(edit State)) -> Bool {
+  role = if user_id == "curator" { curator_role } else { 0 }
+  var after = copy before, tx = saved_state.fake_tx(user_id, now, role)
+  make_edit(edit after)
+  saved_state.run_rules(before, after, edit tx)
+  tx.broken_rule is none
+}
+
+fn State.edit_round(edit self, change: fn(edit Round)) { _ = @rounds.update("r", change) }
+
+test "a curator sets a round's deadline, once" {
+  round = Round { name: "Autumn", deadline }
+  expect allows(open_round(), "curator", early, state => state.rounds.insert("new", round))
+  expect not allows(open_round(), "ann", early, state => state.rounds.insert("new", round))
+  expect not allows(
+    open_round(),
+    "curator",
+    early,
+    state => state.edit_round(it => it.deadline += 1h),
+  )
+  expect not allows(open_round(), "curator", early, state => state.rounds.remove("r"))
+}
