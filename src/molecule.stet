@@ -1,0 +1,106 @@
+// A molecule's atoms and bonds, which are all that's published about a target.
+import graph
+import json { Json }
+import server/store
+import ./elements { Element }
+import ./geometry { Angstroms, Point, Shape }
+
+pub const max_atoms = 256
+
+pub type Label = Text where 1 <= it.char_count() <= 16
+pub type HydrogenCount = Int where 0 <= it <= 9
+
+// `hydrogens` counts those on this atom that aren't listed as atoms themselves.
+pub data Atom is Json { label: Label, element: Element, hydrogens: HydrogenCount = 0 }
+
+pub type BondOrder = single | double | triple | aromatic | other
+pub data Bond is Json { from: Label, to: Label, order: BondOrder = :single }
+
+// One line of a guess or a measurement.
+pub data PlacedAtom is Json { label: Label, element: Element, position: [Angstroms; 3] }
+
+pub type Molecule { pub readonly atoms: List<Atom>, pub readonly bonds: List<Bond> }
+pub Molecule is store.Row
+
+// Each number is a position in the list of atoms or of bonds.
+pub type Malformed =
+  | atom_count
+  | repeated_label(Int)
+  | bad_bond(Int)
+  | repeated_bond(Int)
+  | disconnected
+
+pub fn Molecule.new(take atoms: List<Atom>, take bonds: List<Bond>) -> Molecule {
+  if not (2 <= atoms.size <= max_atoms) { fail Malformed.atom_count }
+  if graph.Graph.of_lists(link(atoms, bonds)).reached([0]).has(false) {
+    fail Malformed.disconnected
+  }
+
+  Molecule { atoms, bonds }
+}
+
+// For each atom, the positions of those that it's bonded to.
+pub fn Molecule.neighbors(self) -> List<List<Int>> {
+  link(@atoms, @bonds) catch _ { panic("a molecule's bonds were checked when it was made") }
+}
+
+fn link(atoms: [Atom], bonds: [Bond]) -> List<List<Int>> {
+  var positions = Map<Text, Int>()
+  for at, atom in atoms {
+    if positions.has(atom.label) { fail Malformed.repeated_label(at) }
+    positions[atom.label] = at
+  }
+
+  var neighbors = List.filled(atoms.size, List<Int>())
+  for at, bond in bonds {
+    from = positions.get(bond.from) else fail Malformed.bad_bond(at)
+    to = positions.get(bond.to) else fail Malformed.bad_bond(at)
+    if from == to { fail Malformed.bad_bond(at) }
+    if neighbors[from].has(to) { fail Malformed.repeated_bond(at) }
+    neighbors[from].push(to)
+    neighbors[to].push(from)
+  }
+
+  neighbors
+}
+
+// `unknown` has a position in the list that was sent, and the others have one in the molecule.
+pub type WrongAtoms = unknown(Int) | missing(Int) | repeated(Int)
+
+fn PlacedAtom.is_of(self, atom: Atom) -> Bool {
+  claim result == (@label == atom.label and @element == atom.element)
+
+  @label == atom.label and @element == atom.element
+}
+
+// Puts positions in the molecule's order. Fails unless they're of exactly the molecule's atoms.
+pub fn Molecule.shape_of(self, placed: [PlacedAtom]) -> Shape {
+  claim succeeds
+    == (placed.all(line => @atoms.any(atom => line.is_of(atom)))
+      and @atoms.all(atom => placed.count(line => line.is_of(atom)) == 1))
+  claim if succeeds { result.size == @atoms.size }
+
+  if placed.find_where(line => not @atoms.any(atom => line.is_of(atom))) is some(at) {
+    fail WrongAtoms.unknown(at)
+  }
+
+  var shape = List<Point>()
+  for at, atom in @atoms {
+    found = placed.first_where(line => line.is_of(atom)) else fail WrongAtoms.missing(at)
+    if placed.count(line => line.is_of(atom)) > 1 { fail WrongAtoms.repeated(at) }
+    shape.push(Point.from_angstroms(found.position))
+  }
+
+  shape
+}
+
+// The reverse of `shape_of`.
+pub fn Molecule.placed_at(self, shape: Shape) -> List<PlacedAtom> {
+  List.filled_by(@atoms.size, at => {
+    PlacedAtom {
+      label: @atoms[at].label,
+      element: @atoms[at].element,
+      position: shape[at].to_angstroms(),
+    }
+  })
+}
