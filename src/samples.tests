@@ -1,4 +1,5 @@
 // Molecules for tests.
+import random
 import ./molecule { Atom, Bond, Molecule }
 
 // Reads chains of bonded atoms, such as "C1-C2-O1 C2-O2". A label begins with its element.
@@ -13,4 +14,45 @@ pub fn molecule_of(chains: Str) -> Molecule {
   }
 
   Molecule(atoms, bonds)
+}
+
+// A random tree of carbons and a few nitrogens, with some more bonds that close rings.
+pub fn random_molecule(edit rng: random.Rng, size: Int) -> Molecule {
+  labels = List.filled_by(size, at => if rng.chance(0.1) { "N{at}" } else { "C{at}" })
+  density = rng.choice([0.0, 0.1, 0.5, 0.9]) else panic("there are choices")
+  var bonds = List<Text>()
+  for b in 1..size {
+    parent = rng.below(b)
+    for a in 0..b {
+      if a == parent or rng.chance(density) { bonds.push("{labels[a]}-{labels[b]}") }
+    }
+  }
+
+  rng.shuffle(edit bonds)
+  molecule_of(bonds.join(" "))
+}
+
+// Every renumbering that leaves the molecule as it was, found the slow and obvious way.
+pub fn all_symmetries(molecule: Molecule) -> List<List<Int>> {
+  (atoms, neighbors) = (molecule.atoms, molecule.neighbors())
+  var starts: List<List<Int>> = [[]]
+  for next, atom in atoms {
+    var longer = List<List<Int>>()
+    for start in starts {
+      for image, other in atoms {
+        fits = not start.has(image)
+          and other.element == atom.element
+          and other.hydrogens == atom.hydrogens
+          and every earlier in 0..next {
+            neighbors[next].has(earlier) == neighbors[image].has(start[earlier])
+          }
+
+        if fits { longer.push(start + [image]) }
+      }
+    }
+
+    starts = longer
+  }
+
+  starts
 }

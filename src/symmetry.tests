@@ -1,0 +1,93 @@
+import random
+import ./molecule { Atom, Bond }
+import ./samples { all_symmetries, molecule_of, random_molecule }
+
+fn interchangeable(molecule: Molecule) -> List<Text> {
+  classes_of(molecule).atoms
+    .filter(class => class.size > 1)
+    .map(class => class.map(atom => molecule.atoms[atom].label).join(" "))
+}
+
+test "atoms are interchangeable when nothing in the molecule tells them apart" {
+  expect interchangeable(molecule_of("H1-O1-H2")) == ["H1 H2"]
+  expect interchangeable(molecule_of("C1-C2-O1")).is_empty()
+  expect interchangeable(molecule_of("Cl1-C1-C2-C3-C4-C5-C6-C1")) == ["C2 C6", "C3 C5"]
+}
+
+test "acetate's oxygens are interchangeable however it's drawn, and acetic acid's aren't" {
+  plain = molecule_of("C1-C2-O1 C2-O2")
+  bonds =
+    plain.bonds.map(bond => Bond { ..bond, order: if bond.to == "O1" { :double } else { :single } })
+  expect interchangeable(Molecule(plain.atoms, bonds)) == ["O1 O2"]
+
+  acid = plain.atoms.map(atom => Atom { ..atom, hydrogens: if atom.label == "O2" { 1 } else { 0 } })
+  expect interchangeable(Molecule(acid, bonds)).is_empty()
+}
+
+test "benzene's atoms are all alike, but its ortho, meta and para pairs aren't" {
+  classes = classes_of(molecule_of("C1-C2-C3-C4-C5-C6-C1"))
+  expect classes.atoms.size == 1 and classes.pairs.map(class => class.size) == [6, 6, 3]
+}
+
+fn expect_same_as_brute_force(molecule: Molecule) {
+  (classes, symmetries, size) =
+    (classes_of(molecule), all_symmetries(molecule), molecule.atoms.size)
+  expect classes.atoms.sum(class => class.size) == size
+  expect classes.pairs.sum(class => class.size) == size * (size - 1) / 2
+  for class in classes.atoms {
+    expect Set.of(class) == Set.of(symmetries.map(image => Size(image[class[0]])))
+  }
+
+  for class in classes.pairs {
+    (a, b) = class[0]
+    images: List<Pair> =
+      symmetries.map(image => (Size(min(image[a], image[b])), Size(max(image[a], image[b]))))
+    expect Set.of(class) == Set.of(images)
+  }
+}
+
+test "the classes are those that trying every renumbering gives" (seed: u32) {
+  var rng = random.new(seed)
+  size = 2 + rng.below(8)
+  expect_same_as_brute_force(random_molecule(edit rng, size))
+}
+
+// A metal that's bonded to every atom of some rings. All of their atoms have the same surroundings,
+// so only a search can tell a ring's size.
+fn sandwich(metal: Int, ring_sizes: [Int]) -> Text {
+  var chains = ""
+  for ring, size in ring_sizes {
+    for at in 0..size {
+      chains.add(" Cr{metal}-C{metal}{ring}{at}-C{metal}{ring}{(at + 1) % size}")
+    }
+  }
+
+  chains
+}
+
+test "rings of different sizes aren't interchangeable" {
+  expect_same_as_brute_force(molecule_of(sandwich(1, [5, 7])))
+  expect_same_as_brute_force(molecule_of(sandwich(1, [3, 6, 3])))
+}
+
+test "cages in which every atom has three neighbors" (seed: u32) {
+  var rng = random.new(seed), order = List.filled_by(12, atom => atom)
+  while order.chunks(2).any(ends => (ends[0] - ends[1]).abs() is 1 | 11) { rng.shuffle(edit order) }
+  ring = List.filled_by(13, at => "C{at % 12}").join("-")
+  chords = order.chunks(2).map(ends => "C{ends[0]}-C{ends[1]}").join(" ")
+  expect_same_as_brute_force(molecule_of("{ring} {chords}"))
+}
+
+test "the search ends when two halves differ only beyond many methyl groups" {
+  var chains = "Cr1-Cr2"
+  for metal in 1..=2 {
+    for group in 10..30 {
+      carbon = "C9{metal}{group}"
+      chains.add(" Cr{metal}-{carbon}")
+      for hydrogen in 0..3 { chains.add(" {carbon}-H{metal}{group}{hydrogen}") }
+    }
+  }
+
+  expect classes_of(molecule_of(chains + sandwich(1, [6, 6]) + sandwich(2, [6, 6]))).atoms.size == 4
+  expect classes_of(molecule_of(chains + sandwich(1, [6, 6]) + sandwich(2, [5, 7]))).atoms.size == 9
+}
