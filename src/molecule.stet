@@ -44,6 +44,13 @@ pub fn Molecule.neighbors(self) -> List<List<Int>> {
   link(@atoms, @bonds) catch _ { panic("a molecule's bonds were checked when it was made") }
 }
 
+pub fn Molecule.are_bonded(self, a: Atom, b: Atom) -> Bool {
+  @bonds.any(
+    bond => (bond.from == a.label and bond.to == b.label)
+      or (bond.from == b.label and bond.to == a.label)
+  )
+}
+
 fn link(atoms: [Atom], bonds: [Bond]) -> List<List<Int>> {
   var positions = Map<Text, Int>()
   for at, atom in atoms {

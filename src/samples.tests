@@ -1,6 +1,9 @@
-// Molecules for tests.
+// Molecules and shapes for tests.
 import random
+import ./geometry { Angstroms, Point, Shape }
 import ./molecule { Atom, Bond, Molecule }
+import ./scoring { Answer }
+import ./symmetry
 
 // Reads chains of bonded atoms, such as "C1-C2-O1 C2-O2". A label begins with its element.
 pub fn molecule_of(chains: Str) -> Molecule {
@@ -55,4 +58,12 @@ pub fn all_symmetries(molecule: Molecule) -> List<List<Int>> {
   }
 
   starts
+}
+
+pub fn on_a_line(positions: [Angstroms]) -> Shape {
+  positions.map(x => Point.from_angstroms([x, 0.0, 0.0]))
+}
+
+pub fn answer_for(molecule: Molecule, measurement: Shape) -> Answer {
+  Answer(molecule, symmetry.classes_of(molecule).pairs, measurement)
 }

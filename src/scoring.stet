@@ -1,0 +1,92 @@
+// Scores a guess against a measurement.
+//
+// Only distances between atoms are compared, so moving or rotating a guess changes nothing. Within
+// each class of interchangeable pairs, the guess's shortest distance is compared with the shortest
+// that was measured, and so on up. Renumbering equivalent atoms only shuffles each class, so that
+// changes nothing either. There are no thresholds at which a rounding error could cost a whole
+// step.
+import json { Json }
+import ./elements { covalent_radius }
+import ./geometry { distance, Distance, Shape, units_per_angstrom }
+import ./molecule { Molecule }
+import ./symmetry { Pair }
+
+pub type Points = Decimal(2)
+pub type Score = Points where 0 <= it <= 100
+
+// A distance that's out by this much earns nothing.
+const max_error = 2 * units_per_angstrom
+
+const penalty_per_angstrom: Points = 10
+
+// Atoms overlap if they're closer than this share of their covalent radii, when they're bonded, and
+// otherwise if there's less than this gap between those radii.
+const bonded_percent = 60
+const unbonded_gap = 6 * units_per_angstrom / 10
+
+// Interchangeable pairs, their measured distances from the shortest up, and the distance below
+// which they overlap.
+pub data PairClass { pairs: List<Pair>, measured: List<Distance>, closest: Distance }
+
+// A measurement, in the form that guesses are compared with.
+pub type Answer { pub readonly classes: List<PairClass> }
+
+pub fn Answer.new(molecule: Molecule, classes: [List<Pair>], measurement: Shape) -> Answer {
+  Answer { classes: classes.map(pairs => measure(molecule, pairs, measurement)) }
+}
+
+fn measure(molecule: Molecule, pairs: [Pair], measurement: Shape) -> PairClass {
+  measured = sorted_distances(pairs, measurement)
+
+  // A strained cage really does bring atoms too close, and the truth mustn't be penalized.
+  PairClass { pairs, measured, closest: min(usual_closest(molecule, pairs[0]), measured[0]) }
+}
+
+fn usual_closest(molecule: Molecule, pair: Pair) -> Distance {
+  (a, b) = (molecule.atoms[pair.0], molecule.atoms[pair.1])
+  radii = covalent_radius(a.element) + covalent_radius(b.element)
+  if molecule.are_bonded(a, b) { radii * bonded_percent / 100 } else { radii + unbonded_gap }
+}
+
+fn sorted_distances(pairs: [Pair], shape: Shape) -> List<Distance> {
+  pairs.map(pair => distance(shape[pair.0], shape[pair.1])).sorted()
+}
+
+pub data Marks is Json { score: Score, accuracy: Score, overlap_penalty: Points }
+
+pub fn Answer.marks(self, guess: Shape) -> Marks {
+  most_error = max_error * @classes.sum(class => class.pairs.size)
+  error = @classes.sum(class => class.error(sorted_distances(class.pairs, guess)))
+  overlap = @classes.sum(class => class.overlap(sorted_distances(class.pairs, guess)))
+
+  accuracy = share_of(100, most_error - error, most_error)
+  overlap_penalty = share_of(penalty_per_angstrom, overlap, units_per_angstrom)
+  Marks { score: max(accuracy - overlap_penalty, 0), accuracy, overlap_penalty }
+}
+
+fn PairClass.error(self, guessed: [Distance]) -> Int {
+  List.filled_by(guessed.size, at => min((guessed[at] - @measured[at]).abs(), max_error)).sum()
+}
+
+fn PairClass.overlap(self, guessed: [Distance]) -> Int {
+  guessed.sum(apart => max(@closest - apart, 0))
+}
+
+fn share_of(points: Points, part: Int, whole: Int) -> Points {
+  points.mul_div(part, whole, :half_up)
+    else panic("a molecule has a pair, and its totals are small")
+}
+
+pub const max_guesses = 5
+
+// What a guess is worth, from the team's first choice to its last.
+const rank_percents: [Int; max_guesses] = [100, 95, 90, 85, 80]
+
+// An entry scores as its best guess does, once each is weighted by its rank.
+pub fn entry_score(ranked: [Score]) -> Score {
+  require 1 <= ranked.size <= max_guesses
+
+  var best: Score = 0
+  for rank, score in ranked { best = max(best, share_of(score, rank_percents[rank], 100)) }
+  best
+}
