@@ -13,7 +13,8 @@
 
 ## Rules that must always hold
 
-1. Nobody is shown a measured shape before its round closes, or another team's guesses at any time.
+1. Nobody outside the archive is shown a measured shape before its round closes, and nobody but us
+   is ever shown our guesses.
 2. Only we can change our entry, and nobody can once the deadline has come.
 3. Moving or rotating a guess, or renumbering equivalent atoms, never changes its score beyond
    rounding.

@@ -7,14 +7,21 @@ import server/auth
 import server/config
 import server/http
 import server/members
+import server/private_rows
 import server/saved_state
+import ./access
 import ./accounts
 import ./rounds
 import ./state { curator_role, database }
+import ./targets
+
+// Sealed rows are opened only by these functions, each of which says for whom.
+claim never uses private_rows.read_as except [access.measurement_for_curator]
 
 fn add_routes(edit router: http.Router<Text>) {
   accounts.add_routes(edit router)
   rounds.add_routes(edit router)
+  targets.add_routes(edit router)
   router.health("/healthz", () => true)
 }
 

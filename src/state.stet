@@ -1,6 +1,10 @@
 // The stored data, and the rules that every change to it follows.
+import error
+import server/private_rows { Private }
 import server/saved_state { Tx }
 import server/store
+import ./geometry { Shape }
+import ./molecule { Molecule }
 
 // Curators work for the archive. Every other member is a team.
 pub const curator_role = 1
@@ -10,17 +14,43 @@ pub type Name = Text where 1 <= it.char_count() <= 200
 // A set of targets that share a deadline and a ranking.
 pub data Round { name: Name, deadline: Moment }
 
-pub type State { pub rounds: store.Table<Text, Round> = store.Table() }
+pub fn Round.is_open(self, now: Moment) -> Bool { now < @deadline }
+
+pub fn Round.check_open(self, now: Moment) {
+  if not @is_open(now) {
+    fail error.conflict("the round's deadline has passed", code: "closed")
+  }
+}
+
+// The ids of a round and of a target.
+pub type TargetKey = (Text, Text)
+
+pub data Target { name: Name }
+
+// The large part of a target. Its measurement belongs to its round.
+pub data Structure { molecule: Molecule, measurement: Private<Shape> }
+
+pub type State {
+  pub rounds: store.Table<Text, Round> = store.Table(),
+  pub targets: store.Table<TargetKey, Target> = store.Table(),
+  pub structures: store.Table<TargetKey, Structure> = store.Table(),
+}
+
 pub State is store.Tables
 
 pub const database = saved_state.Database<State>.new()
+
+// These lookups fail with 404.
+pub fn State.round(self, id: Str) -> Round { error.found(@rounds.get(id)) }
+pub fn State.target(self, key: TargetKey) -> Target { error.found(@targets.get(key)) }
+pub fn State.structure(self, key: TargetKey) -> Structure { error.found(@structures.get(key)) }
 
 pub State is saved_state.Stored {
   keeps_members = true
 
   fn rules(before: State, after: State, edit tx: Tx) {
     // A new table won't compile until it's listed here.
-    State { rounds } = after
+    State { rounds, targets, structures } = after
 
     deadline_is_fixed = rounds.all_changes(before.rounds, (_, old_round, new_round) => {
       if old_round is none {
@@ -33,5 +63,21 @@ pub State is saved_state.Stored {
     kept_deadline_is_fixed =
       tx.keeps_rule("a curator sets a round's deadline, once", deadline_is_fixed)
     proved require kept_deadline_is_fixed
+
+    added_in_time = targets.all_changes(before.targets, ((round_id, _), old_target, _) => {
+      old_target is not none
+        or (tx.role >= curator_role
+          and rounds.get(round_id) is some(round)
+          and round.is_open(tx.now))
+    })
+
+    kept_added_in_time =
+      tx.keeps_rule("only a curator adds a target, and only to an open round", added_in_time)
+    proved require kept_added_in_time
+
+    structure_is_fixed = structures.all_old_rows(before.structures, _ => false)
+    kept_structure_is_fixed =
+      tx.keeps_rule("a target's atoms and measurement never change", structure_is_fixed)
+    proved require kept_structure_is_fixed
   }
 }

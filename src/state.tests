@@ -1,12 +1,20 @@
 // These tests break each rule in `State.rules` on purpose. The routes never do, so nothing else
 // would notice if a rule were weakened or removed.
+import ./geometry { Angstroms }
+import ./samples { molecule_of, on_a_line }
 
 const early = Moment.epoch()
 const deadline = early + 1h
 
+fn structure_with(line: [Angstroms]) -> Structure {
+  Structure { molecule: molecule_of("C1-O1"), measurement: Private("r", on_a_line(line)) }
+}
+
 fn open_round() -> State {
   var state = State {}
   state.rounds.insert("r", Round { name: "Spring", deadline })
+  state.targets.insert(("r", "t"), Target { name: "T1" })
+  state.structures.insert(("r", "t"), structure_with([0.0, 1.1]))
   state
 }
 
@@ -31,4 +39,22 @@ test "a curator sets a round's deadline, once" {
     state => state.edit_round(it => it.deadline += 1h),
   )
   expect not allows(open_round(), "curator", early, state => state.rounds.remove("r"))
+}
+
+fn add_target(edit state: State) { state.targets.insert(("r", "new"), Target { name: "T2" }) }
+
+test "only a curator adds a target, and only to an open round" {
+  expect allows(open_round(), "curator", early, add_target)
+  expect not allows(open_round(), "ann", early, add_target)
+  expect not allows(open_round(), "curator", deadline, add_target)
+}
+
+test "a target's atoms and measurement never change" {
+  other = structure_with([0.0, 1.2])
+  expect not allows(
+    open_round(),
+    "curator",
+    early,
+    state => state.structures.put(("r", "t"), other),
+  )
 }

@@ -1,0 +1,49 @@
+// The requests that the scenes in main.tests send.
+import json
+import server/scenarios { Reply, TestClient, anonymous, as_user }
+import ./geometry { Angstroms }
+import ./molecule { Molecule, PlacedAtom }
+import ./samples { molecule_of, on_a_line }
+
+pub fn sign_up(name: Str) -> TestClient {
+  as_user(name).with_login(anonymous().post("/join", "name={name}&password={name}+password", :form))
+}
+
+pub fn log_in(name: Str) -> TestClient {
+  as_user(name)
+    .with_login(anonymous().post("/login", "name={name}&password={name}+password", :form))
+}
+
+// A scene begins at 09:00 that day.
+pub const deadline = "2027-03-01T10:00:00Z"
+
+pub fn post_round(client: TestClient, closes: Str = deadline) -> Reply {
+  client.post("/rounds", json.object().put("name", "Spring").put("deadline", closes).finish())
+}
+
+// Returns the new round's path.
+pub fn new_round(curator: TestClient) -> Text { "/rounds/{post_round(curator).text_at("id")}" }
+
+// Every target is carbon dioxide, and every shape is on one line.
+pub type Line = [Angstroms; 3]
+pub const measured: Line = [-1.2, 0.0, 1.2]
+
+fn dioxide() -> Molecule {
+  molecule_of("O1-C1-O2") catch _ { panic("this is a molecule") }
+}
+
+pub fn placed(line: Line) -> List<PlacedAtom> { dioxide().placed_at(on_a_line(line)) }
+
+pub fn target_json(line: Line = measured) -> Text {
+  json.object()
+    .put("name", "T1")
+    .put("atoms", dioxide().atoms)
+    .put("bonds", dioxide().bonds)
+    .put("measurement", placed(line))
+    .finish()
+}
+
+// Returns the new target's path.
+pub fn new_target(curator: TestClient, round: Str) -> Text {
+  "{round}/targets/{curator.post("{round}/targets", target_json()).text_at("id")}"
+}

@@ -1,0 +1,88 @@
+// The routes that publish targets.
+import error
+import format
+import json { Json }
+import server/http { Anyone, Created, Reply, Request, Response, Staff }
+import server/private_rows { Private }
+import server/verbs { Verbs }
+import ./access
+import ./inputs
+import ./molecule { Atom, Bond, PlacedAtom }
+import ./state { database, Name, Structure, Target, TargetKey }
+
+const max_targets_per_round = 100
+
+pub fn add_routes(edit router: http.Router<Text>) {
+  router.with(inputs.with_shapes, group => group.write("POST /rounds/:round_id/targets", create))
+  router.read("GET /rounds/:round_id/targets", list)
+  router.read("GET /rounds/:round_id/targets/:target_id", show)
+  router.read("GET /rounds/:round_id/targets/:target_id/measurement", show_measurement)
+}
+
+data Summary is Json { id: Text, name: Text }
+
+fn summary(id: Str, target: Target) -> Summary { Summary { id, name: target.name } }
+
+data NewTarget is Json {
+  name: Name,
+  atoms: List<Atom>,
+  bonds: List<Bond>,
+  measurement: List<PlacedAtom>,
+}
+
+fn create(curator: Staff<Text>, request: Request, round_id: Str, new: NewTarget) -> Response {
+  molecule = inputs.read_molecule(new.atoms, new.bonds)
+  measurement = inputs.read_shape(molecule, new.measurement, field: "measurement")
+  database.write(request, curator, (state, tx) => {
+    state.round(round_id).check_open(tx.now)
+    if state.targets.count_under(round_id) >= max_targets_per_round {
+      fail error.conflict("a round has at most {max_targets_per_round} targets", code: "round_full")
+    }
+
+    (id, target) = (tx.new_id(), Target { name: new.name })
+    state.targets.insert((round_id, id), target)
+    state.structures.insert((round_id, id), Structure {
+      molecule,
+      measurement: Private(round_id, measurement),
+    })
+
+    Created(summary(id, target)).respond()
+  })
+}
+
+data TargetList is Json { targets: List<Summary> }
+
+fn list(_: Anyone, request: Request, round_id: Str) -> TargetList {
+  database.read(request, state => {
+    _ = state.round(round_id)
+    TargetList {
+      targets: state.targets.all().under(round_id).map(row => summary(row.key().1, row.value())),
+    }
+  })
+}
+
+data TargetView is Json { summary: format.Flat<Summary>, atoms: List<Atom>, bonds: List<Bond> }
+
+fn show(_: Anyone, request: Request, round_id: Str, target_id: Str) -> TargetView {
+  database.read(request, state => {
+    key: TargetKey = (round_id, target_id)
+    (target, molecule) = (state.target(key), state.structure(key).molecule)
+    TargetView {
+      summary: format.Flat { value: summary(target_id, target) },
+      atoms: molecule.atoms,
+      bonds: molecule.bonds,
+    }
+  })
+}
+
+fn show_measurement(
+  curator: Staff<Text>,
+  request: Request,
+  round_id: Str,
+  target_id: Str,
+) -> List<PlacedAtom> {
+  database.read(request, state => {
+    structure = state.structure((round_id, target_id))
+    structure.molecule.placed_at(access.measurement_for_curator(curator, structure))
+  })
+}
