@@ -1,6 +1,7 @@
 // Who may look inside sealed rows. A claim in main.stet says that no other code can.
-import server/http { Staff }
-import server/private_rows
+import error
+import server/http { SignedIn, Staff }
+import server/private_rows { Private }
 import ./geometry { Shape }
 import ./state { Structure }
 
@@ -8,4 +9,11 @@ import ./state { Structure }
 pub fn measurement_for_curator(_: Staff<Text>, structure: Structure) -> Shape {
   sealed = structure.measurement
   sealed.read(private_rows.read_as(sealed.owner)) else panic("its owner can read it")
+}
+
+// Another team's row gets 404, as if it didn't exist.
+pub fn own<T: Copy + Owned>(team: SignedIn<Text>, sealed: Private<T>) -> T {
+  claim succeeds == (sealed.owner == team.id)
+
+  error.found(sealed.read(private_rows.read_as(team.id)))
 }

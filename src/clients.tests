@@ -27,6 +27,7 @@ pub fn new_round(curator: TestClient) -> Text { "/rounds/{post_round(curator).te
 // Every target is carbon dioxide, and every shape is on one line.
 pub type Line = [Angstroms; 3]
 pub const measured: Line = [-1.2, 0.0, 1.2]
+pub const stretched: Line = [-1.2, 0.0, 1.5]  // This scores 90.
 
 fn dioxide() -> Molecule {
   molecule_of("O1-C1-O2") catch _ { panic("this is a molecule") }
@@ -46,4 +47,12 @@ pub fn target_json(line: Line = measured) -> Text {
 // Returns the new target's path.
 pub fn new_target(curator: TestClient, round: Str) -> Text {
   "{round}/targets/{curator.post("{round}/targets", target_json()).text_at("id")}"
+}
+
+pub fn entry_json(guesses: [Line]) -> Text {
+  json.object().put("guesses", guesses.map(placed)).finish()
+}
+
+pub fn enter(team: TestClient, target: Str, guesses: [Line]) -> Reply {
+  team.put("{target}/entry", entry_json(guesses))
 }

@@ -1,9 +1,14 @@
 // These tests run the real server on a simulated network, disk and clock.
+import json
+import tasks
 import server/access_test { Customer }
 import server/request_search
 import server/scenarios { anonymous, hour, kill, start, wait }
 import server/two_worlds
-import ./clients { log_in, new_round, new_target, post_round, sign_up, target_json }
+import ./clients {
+  enter, entry_json, measured, stretched, log_in, new_round, new_target, placed, post_round,
+  sign_up, target_json,
+}
 
 with scenarios
 
@@ -46,12 +51,16 @@ test "nothing that a team can ask for depends on a withheld measurement" {
   two_worlds.run(with_server, worlds => {
     (curator, ann) = (log_in("curator"), sign_up("ann"))
     path = "{new_round(curator)}/targets"
-    _ = worlds.secretly_either(
+    created = worlds.secretly_either(
       owner: curator,
       outsiders: [ann, anonymous()],
       () => curator.post(path, target_json()),
       () => curator.post(path, target_json([-1.1, 0.0, 1.3])),
     )
+
+    for outsider in [ann, anonymous()] {
+      _ = enter(outsider, "{path}/{created.text_at("id")}", [measured])
+    }
   })
 }
 
@@ -73,24 +82,99 @@ test "a target needs a curator, a sound molecule and an open round with room" {
   })
 }
 
+fn open_target() -> Text {
+  curator = log_in("curator")
+  new_target(curator, new_round(curator))
+}
+
+test "a team can replace its entry until the deadline" {
+  with_server(() => {
+    (target, ann) = (open_target(), sign_up("ann"))
+    expect ann.get("{target}/entry").status() == 404
+    expect enter(ann, target, [measured]).status() == 200
+    expect enter(ann, target, [stretched, measured]).status() == 200
+
+    wait(hour)
+    expect enter(ann, target, [measured]).text_at("error") == "closed"
+    expect ann.get("{target}/entry").json_at("guesses")
+      == json.encode([placed(stretched), placed(measured)])
+  })
+}
+
+test "an entry needs a team, and one to five guesses that each have exactly the target's atoms" {
+  with_server(() => {
+    (target, ann) = (open_target(), sign_up("ann"))
+    expect enter(anonymous(), target, [measured]).status() == 401
+    expect enter(log_in("curator"), target, [measured]).status() == 403
+    expect enter(ann, target, []).status() == 400
+      and enter(ann, target, [measured; 6]).status() == 400
+
+    atoms = placed(measured)
+    for wrong in [copy atoms[1..], atoms + [atoms[0]]] {
+      refusal = ann.put("{target}/entry", json.object().put("guesses", [atoms, wrong]).finish())
+      expect refusal.text_at("error") == "wrong_atoms" and refusal.text_at("field") == "guesses[1]"
+    }
+
+    for (right, wrong) in [("O2", "O3"), (`"C"`, `"N"`), ("-1.2", "-10000.1"), ("-1.2", "1e999")] {
+      expect ann.put("{target}/entry", entry_json([measured]).replace(right, wrong)).status() == 400
+    }
+
+    expect ann.get("{target}/entry").status() == 404
+    expect enter(ann, target, [measured; 5]).status() == 200
+  })
+}
+
+test "nobody else can tell that a team has entered, even a curator" {
+  two_worlds.run(with_server, worlds => {
+    (target, ann, bo) = (open_target(), sign_up("ann"), sign_up("bo"))
+    outsiders = [bo, log_in("curator"), anonymous()]
+    _ = worlds.secretly(owner: ann, outsiders, () => enter(ann, target, [measured]))
+    _ = enter(bo, target, [stretched])
+  })
+}
+
+test "whatever fails while teams enter at once, each acknowledged entry is kept" {
+  with_server(() => {
+    (target, teams, guesses) =
+      (open_target(), [sign_up("ann"), sign_up("bo")], [measured, stretched])
+    replies = simulate(() => tasks.map_index(2, at => enter(teams[at], target, [guesses[at]])))
+    for at, reply in replies {
+      if reply.end is :status(200) {
+        expect teams[at].get("{target}/entry").json_at("guesses.0")
+          == json.encode(placed(guesses[at]))
+      }
+    }
+  })
+}
+
 // The next tests find each route by themselves, and copy the requests that are sent here.
 fn set_up_team(name: Str) -> Customer {
-  (team, curator) = (sign_up(name), log_in("curator"))
-  _ = new_target(curator, new_round(curator))
+  (team, spare, curator) = (sign_up(name), log_in(name), log_in("curator"))
+  _ = enter(team, new_target(curator, new_round(curator)), [measured])
   Customer {
     people: [team],
     staff: [curator],
     staff_only: ["POST /rounds/*", "GET /rounds/:round_id/targets/:target_id/measurement"],
+    leavers: [(spare, spare.new_request("POST", "/logout", ""))],
   }
 }
 
+const public_routes: List<Text> = [
+  "GET /rounds",
+  "GET /rounds/:round_id/targets",
+  "GET /rounds/:round_id/targets/:target_id",
+]
+
 test "each route keeps teams apart" {
   set_time_limit(5m)
-  access_test.run(with_server, set_up_team, [
-    :shared("GET /rounds"),
-    :shared("GET /rounds/:round_id/targets"),
-    :shared("GET /rounds/:round_id/targets/:target_id"),
-  ])
+
+  // Every team enters for the same targets.
+  var allowed: List<access_test.Exception> = [
+    :shared_input("/rounds/*", "round_id"),
+    :shared_input("/rounds/*", "target_id"),
+  ]
+  for route in public_routes { allowed += [:shared(route), :outlives_removal(route)] }
+  access_test.run(with_server, set_up_team, allowed)
 }
 
 test "no sequence of requests breaks a rule" (seed: request_search.Seed) {

@@ -5,6 +5,7 @@ import server/saved_state { Tx }
 import server/store
 import ./geometry { Shape }
 import ./molecule { Molecule }
+import ./scoring { max_guesses }
 
 // Curators work for the archive. Every other member is a team.
 pub const curator_role = 1
@@ -30,10 +31,17 @@ pub data Target { name: Name }
 // The large part of a target. Its measurement belongs to its round.
 pub data Structure { molecule: Molecule, measurement: Private<Shape> }
 
+// The ids of a round, a target and a team.
+pub type EntryKey = (Text, Text, Text)
+
+// The team's first choice comes first.
+pub data Entry { guesses: List<Shape>, submitted_at: Moment } where 1 <= guesses.size <= max_guesses
+
 pub type State {
   pub rounds: store.Table<Text, Round> = store.Table(),
   pub targets: store.Table<TargetKey, Target> = store.Table(),
   pub structures: store.Table<TargetKey, Structure> = store.Table(),
+  pub entries: store.Table<EntryKey, Private<Entry>> = store.Table(),
 }
 
 pub State is store.Tables
@@ -50,7 +58,7 @@ pub State is saved_state.Stored {
 
   fn rules(before: State, after: State, edit tx: Tx) {
     // A new table won't compile until it's listed here.
-    State { rounds, targets, structures } = after
+    State { rounds, targets, structures, entries } = after
 
     deadline_is_fixed = rounds.all_changes(before.rounds, (_, old_round, new_round) => {
       if old_round is none {
@@ -79,5 +87,21 @@ pub State is saved_state.Stored {
     kept_structure_is_fixed =
       tx.keeps_rule("a target's atoms and measurement never change", structure_is_fixed)
     proved require kept_structure_is_fixed
+
+    own_entry = entries.all_changes(before.entries, ((_, _, team), _, entry) => {
+      team == tx.user_id and entry is some(sealed) and sealed.owner == team
+    })
+
+    kept_own_entry =
+      tx.keeps_rule("only its team can change an entry, and none is removed", own_entry)
+    proved require kept_own_entry
+
+    entered_in_time = entries.all_changes(before.entries, ((round_id, _, _), _, _) => {
+      before.rounds.get(round_id) is some(round) and tx.now < round.deadline
+    })
+
+    kept_entered_in_time =
+      tx.keeps_rule("no entry changes once the deadline has come", entered_in_time)
+    proved require kept_entered_in_time
   }
 }

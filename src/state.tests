@@ -58,3 +58,28 @@ test "a target's atoms and measurement never change" {
     state => state.structures.put(("r", "t"), other),
   )
 }
+
+fn put_anns_entry(edit state: State, reader: Str = "ann") {
+  entry = Entry { guesses: [on_a_line([0.0, 1.0])], submitted_at: early }
+  state.entries.put(("r", "t", "ann"), Private(reader, entry))
+}
+
+test "only its team can change an entry, and none is removed" {
+  expect allows(open_round(), "ann", early, state => put_anns_entry(edit state))
+  expect not allows(
+    open_round(),
+    each("bo", "curator", ""),
+    early,
+    state => put_anns_entry(edit state),
+  )
+  expect not allows(open_round(), "ann", early, state => put_anns_entry(edit state, reader: "bo"))
+
+  var entered = open_round()
+  put_anns_entry(edit entered)
+  expect not allows(entered, "ann", early, state => state.entries.remove(("r", "t", "ann")))
+}
+
+test "no entry changes once the deadline has come" {
+  expect allows(open_round(), "ann", deadline - 1ms, state => put_anns_entry(edit state))
+  expect not allows(open_round(), "ann", deadline, state => put_anns_entry(edit state))
+}

@@ -1,0 +1,61 @@
+// The routes by which a team seals its guesses, and reads them back.
+import error
+import json { Json }
+import server/http { Request, Response, SignedIn }
+import server/private_rows { Private }
+import server/verbs { Verbs }
+import ./access
+import ./inputs
+import ./molecule { PlacedAtom }
+import ./scoring { max_guesses }
+import ./state { curator_role, database, Entry }
+
+pub fn add_routes(edit router: http.Router<Text>) {
+  router.read("GET /rounds/:round_id/targets/:target_id/entry", show)
+  router.with(inputs.with_shapes, group => {
+    group.write("PUT /rounds/:round_id/targets/:target_id/entry", submit)
+  })
+}
+
+type Guesses = List<List<PlacedAtom>> where 1 <= it.size <= max_guesses
+data NewEntry is Json { guesses: Guesses }
+data Receipt is Json { submitted_at: Moment }
+
+// This replaces any earlier entry of the team's.
+fn submit(
+  team: SignedIn<Text>,
+  request: Request,
+  round_id: Str,
+  target_id: Str,
+  new: NewEntry,
+) -> Response {
+  if team.role >= curator_role {
+    fail error.forbidden("curators know the answers, so they can't enter", code: "curator")
+  }
+
+  // A molecule never changes, so the guesses can be checked without holding up other writers.
+  molecule = database.state().structure((round_id, target_id)).molecule
+  guesses = List.filled_by(new.guesses.size, at => {
+    inputs.read_shape(molecule, new.guesses[at], field: "guesses[{at}]")
+  })
+
+  database.write(request, team, (state, tx) => {
+    state.round(round_id).check_open(tx.now)
+    entry = Entry { guesses, submitted_at: tx.now }
+    state.entries.put((round_id, target_id, tx.user_id), Private(tx.user_id, entry))
+    http.json_of(200, Receipt { submitted_at: tx.now })
+  })
+}
+
+data EntryView is Json { submitted_at: Moment, guesses: List<List<PlacedAtom>> }
+
+fn show(team: SignedIn<Text>, request: Request, round_id: Str, target_id: Str) -> EntryView {
+  database.read(request, state => {
+    molecule = state.structure((round_id, target_id)).molecule
+    entry = access.own(team, error.found(state.entries.get((round_id, target_id, team.id))))
+    EntryView {
+      submitted_at: entry.submitted_at,
+      guesses: entry.guesses.map(guess => molecule.placed_at(guess)),
+    }
+  })
+}
