@@ -11,19 +11,25 @@ import server/private_rows
 import server/saved_state
 import ./access
 import ./accounts
+import ./closing
 import ./entries
 import ./rounds
 import ./state { curator_role, database }
 import ./targets
 
 // Sealed rows are opened only by these functions, each of which says for whom.
-claim never uses private_rows.read_as except [access.measurement_for_curator, access.own]
+claim never uses private_rows.read_as except [
+  access.measurement_for_curator,
+  access.revealed_measurement,
+  access.own,
+]
 
 fn add_routes(edit router: http.Router<Text>) {
   accounts.add_routes(edit router)
   rounds.add_routes(edit router)
   targets.add_routes(edit router)
   entries.add_routes(edit router)
+  closing.add_jobs(edit router)
   router.health("/healthz", () => true)
 }
 

@@ -3,7 +3,7 @@ import json
 import tasks
 import server/access_test { Customer }
 import server/request_search
-import server/scenarios { anonymous, hour, kill, start, wait }
+import server/scenarios { anonymous, hour, kill, minute, move_clock, start, wait }
 import server/two_worlds
 import ./clients {
   enter, entry_json, measured, stretched, log_in, new_round, new_target, placed, post_round,
@@ -147,10 +147,23 @@ test "whatever fails while teams enter at once, each acknowledged entry is kept"
   })
 }
 
+test "closing reveals the measurement, and setting the clock back doesn't let anyone copy it" {
+  with_server(() => {
+    (target, ann) = (open_target(), sign_up("ann"))
+    wait(59 * minute)
+    expect not ann.get(target).contains("measurement")
+
+    wait(2 * minute)
+    expect anonymous().get(target).json_at("measurement") == json.encode(placed(measured))
+    move_clock(-30 * minute)
+    expect enter(ann, target, [measured]).text_at("error") == "closed"
+  })
+}
+
 // The next tests find each route by themselves, and copy the requests that are sent here.
 fn set_up_team(name: Str) -> Customer {
   (team, spare, curator) = (sign_up(name), log_in(name), log_in("curator"))
-  _ = enter(team, new_target(curator, new_round(curator)), [measured])
+  _ = enter(team, new_target(curator, new_round(curator)), [measured, stretched])
   Customer {
     people: [team],
     staff: [curator],

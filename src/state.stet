@@ -12,10 +12,19 @@ pub const curator_role = 1
 
 pub type Name = Text where 1 <= it.char_count() <= 200
 
-// A set of targets that share a deadline and a ranking.
-pub data Round { name: Name, deadline: Moment }
+// A set of targets that share a deadline and a ranking. Closing reveals the measurements, so it's
+// saved, and setting the clock back doesn't undo it.
+pub data Round { name: Name, deadline: Moment, is_closed: Bool = false }
 
-pub fn Round.is_open(self, now: Moment) -> Bool { now < @deadline }
+pub data RoundIndexes { closes: store.Due }
+
+pub RoundIndexes is store.Indexes<Text, Round> {
+  fn add_keys(edit self, _id: Text, round: Round) {
+    if not round.is_closed { @closes.add(round.deadline) }
+  }
+}
+
+pub fn Round.is_open(self, now: Moment) -> Bool { not @is_closed and now < @deadline }
 
 pub fn Round.check_open(self, now: Moment) {
   if not @is_open(now) {
@@ -38,7 +47,7 @@ pub type EntryKey = (Text, Text, Text)
 pub data Entry { guesses: List<Shape>, submitted_at: Moment } where 1 <= guesses.size <= max_guesses
 
 pub type State {
-  pub rounds: store.Table<Text, Round> = store.Table(),
+  pub rounds: store.Table<Text, Round, store.InMemory, RoundIndexes> = store.Table(),
   pub targets: store.Table<TargetKey, Target> = store.Table(),
   pub structures: store.Table<TargetKey, Structure> = store.Table(),
   pub entries: store.Table<EntryKey, Private<Entry>> = store.Table(),
@@ -72,6 +81,18 @@ pub State is saved_state.Stored {
       tx.keeps_rule("a curator sets a round's deadline, once", deadline_is_fixed)
     proved require kept_deadline_is_fixed
 
+    closes_once = rounds.all_changes(before.rounds, (_, old_round, new_round) => {
+      new_round is some(round)
+        and if old_round?.is_closed == true {
+          round.is_closed
+        } else {
+          not round.is_closed or round.deadline <= tx.now
+        }
+    })
+
+    kept_closes_once = tx.keeps_rule("a round doesn't close early, and never reopens", closes_once)
+    proved require kept_closes_once
+
     added_in_time = targets.all_changes(before.targets, ((round_id, _), old_target, _) => {
       old_target is not none
         or (tx.role >= curator_role
@@ -97,7 +118,7 @@ pub State is saved_state.Stored {
     proved require kept_own_entry
 
     entered_in_time = entries.all_changes(before.entries, ((round_id, _, _), _, _) => {
-      before.rounds.get(round_id) is some(round) and tx.now < round.deadline
+      before.rounds.get(round_id) is some(round) and tx.now < round.deadline and not round.is_closed
     })
 
     kept_entered_in_time =

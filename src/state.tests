@@ -41,6 +41,25 @@ test "a curator sets a round's deadline, once" {
   expect not allows(open_round(), "curator", early, state => state.rounds.remove("r"))
 }
 
+fn close(edit state: State) { state.edit_round(it => it.is_closed = true) }
+
+fn closed_round() -> State {
+  var state = open_round()
+  close(edit state)
+  state
+}
+
+test "a round doesn't close early, and never reopens" {
+  expect allows(open_round(), "", deadline, close)
+  expect not allows(open_round(), "curator", deadline - 1ms, close)
+  expect not allows(
+    closed_round(),
+    "curator",
+    early,
+    state => state.edit_round(it => it.is_closed = false),
+  )
+}
+
 fn add_target(edit state: State) { state.targets.insert(("r", "new"), Target { name: "T2" }) }
 
 test "only a curator adds a target, and only to an open round" {
@@ -82,4 +101,5 @@ test "only its team can change an entry, and none is removed" {
 test "no entry changes once the deadline has come" {
   expect allows(open_round(), "ann", deadline - 1ms, state => put_anns_entry(edit state))
   expect not allows(open_round(), "ann", deadline, state => put_anns_entry(edit state))
+  expect not allows(closed_round(), "ann", early, state => put_anns_entry(edit state))
 }

@@ -61,7 +61,12 @@ fn list(_: Anyone, request: Request, round_id: Str) -> TargetList {
   })
 }
 
-data TargetView is Json { summary: format.Flat<Summary>, atoms: List<Atom>, bonds: List<Bond> }
+data TargetView is Json {
+  summary: format.Flat<Summary>,
+  atoms: List<Atom>,
+  bonds: List<Bond>,
+  measurement: List<PlacedAtom>?,
+}
 
 fn show(_: Anyone, request: Request, round_id: Str, target_id: Str) -> TargetView {
   database.read(request, state => {
@@ -71,6 +76,7 @@ fn show(_: Anyone, request: Request, round_id: Str, target_id: Str) -> TargetVie
       summary: format.Flat { value: summary(target_id, target) },
       atoms: molecule.atoms,
       bonds: molecule.bonds,
+      measurement: access.revealed_measurement(state, key).map(shape => molecule.placed_at(shape)),
     }
   })
 }
