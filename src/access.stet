@@ -3,7 +3,7 @@ import error
 import server/http { SignedIn, Staff }
 import server/private_rows { Private }
 import ./geometry { Shape }
-import ./state { State, Structure, TargetKey }
+import ./state { Entry, EntryKey, State, Structure, TargetKey }
 
 // Curators supply the measurements, and may read them back at any time.
 pub fn measurement_for_curator(_: Staff<Text>, structure: Structure) -> Shape {
@@ -24,4 +24,24 @@ pub fn own<T: Copy + Owned>(team: SignedIn<Text>, sealed: Private<T>) -> T {
   claim succeeds == (sealed.owner == team.id)
 
   error.found(sealed.read(private_rows.read_as(team.id)))
+}
+
+// Once a round has closed, this returns a target's next entries, with their teams' ids. Only
+// closing.stet may call it (see package.stet).
+pub fn entries_to_score(
+  state: State,
+  target: TargetKey,
+  after_team: Str,
+  limit: Size,
+) -> List<(Text, Entry)>? {
+  claim if result is not none { state.rounds.row(target.0)?.is_closed == true }
+
+  if not (try state.rounds.get(target.0)).is_closed { return none }
+  last_scored: EntryKey = (target.0, target.1, after_team)
+  state.entries.all().under(target).after(last_scored).limit(limit).values().map(sealed => {
+    (
+      sealed.owner,
+      sealed.read(private_rows.read_as(sealed.owner)) else panic("its owner can read it"),
+    )
+  })
 }

@@ -1,15 +1,93 @@
-// Closes each round at its deadline.
+// Closes each round at its deadline, and then scores its entries.
+import cores
+import error
+import json { Json }
 import server/http
 import server/jobs
+import server/private_rows { Private }
 import server/saved_state { Tx }
-import ./state { database, State }
+import ./access
+import ./feedback
+import ./geometry { Shape }
+import ./molecule { Label, Molecule }
+import ./scoring { Answer }
+import ./state { database, Entry, Scorecard, State, TargetKey }
+import ./symmetry
 
-pub fn add_jobs(edit router: http.Router<Text>) {
-  router.background(
-    () => jobs.when_due(database, state => state.rounds.times(it => it.closes), close)
-  )
+// This bounds a job's time and the size of its change, however many teams have entered.
+const entries_per_batch = 25
+
+// A target's next entries, in the order of their teams' ids.
+data Batch { target: TargetKey, after_team: Text = "" }
+Batch is Json { is_saved = true }
+
+data Batches {}
+
+Batches is jobs.Queue {
+  name = "scoring"
+  Value = Batch
 }
 
-fn close(edit state: State, edit _tx: Tx, round_id: Str) {
+pub fn add_jobs(edit router: http.Router<Text>) {
+  router.background(() => {
+    jobs.when_due(database, state => state.rounds.times(it => it.closes), close)
+  })
+
+  router.background(() => {
+    options = jobs.Options { give_up: :not_ever, max_concurrent: 4 }
+    Batches {}.run(database, :exact, score_batch, save, options)
+  })
+}
+
+fn close(edit state: State, edit tx: Tx, round_id: Str) {
   _ = state.rounds.update(round_id, round => { round.is_closed = true })
+  for target in state.targets.all().under(round_id).keys() {
+    Batches {}.add(edit tx, round_id, Batch { target })
+  }
+}
+
+// The scorecards go with their teams' ids.
+data Scored { interchangeable: List<List<Label>>, scorecards: List<(Text, Scorecard)> }
+
+fn score_batch(job: jobs.Job<Batch>) -> Scored {
+  (state, batch) = (database.state(), job.value)
+  molecule = state.structure(batch.target).molecule
+  measurement = access.revealed_measurement(state, batch.target) else panic("the round has closed")
+  entries = access.entries_to_score(state, batch.target, batch.after_team, entries_per_batch)
+    else panic("the round has closed")
+
+  cores.compute(() => score(molecule, measurement, entries))
+    else fail error.unavailable("scoring was interrupted")
+}
+
+fn score(molecule: Molecule, measurement: Shape, entries: [(Text, Entry)]) -> Scored {
+  classes = symmetry.classes_of(molecule)
+  answer = Answer(molecule, classes.pairs, measurement)
+  scorecards = entries.map(((team, entry)) => {
+    reports = entry.guesses.map(guess => feedback.report(molecule, answer, guess))
+    best = scoring.entry_score(reports.map(report => report.marks.score))
+    (team, Scorecard { score: best, reports: Private(team, reports) })
+  })
+
+  interchangeable = classes.atoms
+    .filter(class => class.size > 1)
+    .map(class => class.map(atom => molecule.atoms[atom].label))
+
+  Scored { interchangeable, scorecards }
+}
+
+fn save(edit state: State, edit tx: Tx, batch: Batch, scored: Scored) {
+  (round_id, target_id) = batch.target
+  for (team, scorecard) in scored.scorecards {
+    state.scorecards.insert((round_id, target_id, team), scorecard)
+  }
+
+  if scored.scorecards.get(entries_per_batch - 1) is some((last_team, _)) {
+    Batches {}.add(edit tx, round_id, Batch { target: batch.target, after_team: last_team })
+  } else {
+    _ = state.targets.update(batch.target, target => {
+      target.is_scored = true
+      target.interchangeable = scored.interchangeable
+    })
+  }
 }

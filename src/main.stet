@@ -13,6 +13,7 @@ import ./access
 import ./accounts
 import ./closing
 import ./entries
+import ./results
 import ./rounds
 import ./state { curator_role, database }
 import ./targets
@@ -22,6 +23,7 @@ claim never uses private_rows.read_as except [
   access.measurement_for_curator,
   access.revealed_measurement,
   access.own,
+  access.entries_to_score,
 ]
 
 fn add_routes(edit router: http.Router<Text>) {
@@ -29,6 +31,7 @@ fn add_routes(edit router: http.Router<Text>) {
   rounds.add_routes(edit router)
   targets.add_routes(edit router)
   entries.add_routes(edit router)
+  results.add_routes(edit router)
   closing.add_jobs(edit router)
   router.health("/healthz", () => true)
 }

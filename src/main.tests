@@ -1,13 +1,14 @@
 // These tests run the real server on a simulated network, disk and clock.
 import json
 import tasks
+import time
 import server/access_test { Customer }
 import server/request_search
 import server/scenarios { anonymous, hour, kill, minute, move_clock, start, wait }
 import server/two_worlds
 import ./clients {
-  enter, entry_json, measured, stretched, log_in, new_round, new_target, placed, post_round,
-  sign_up, target_json,
+  deadline, enter, entry_json, measured, stretched, log_in, new_round, new_target, placed,
+  post_round, sign_up, target_json,
 }
 
 with scenarios
@@ -160,9 +161,88 @@ test "closing reveals the measurement, and setting the clock back doesn't let an
   })
 }
 
+test "after closing, a team gets its scores, its worst regions and its overlaps" {
+  with_server(() => {
+    (target, ann, bo) = (open_target(), sign_up("ann"), sign_up("bo"))
+    _ = enter(ann, target, [[1.2, 0.0, 1.2], stretched])
+    expect ann.get("{target}/score").text_at("error") == "not_scored"
+
+    wait(hour + minute)
+    scored = ann.get("{target}/score")
+    expect scored.json_at("score") == "85.50"
+    expect scored.json_at("interchangeable") == `[["O1","O2"]]`
+    expect scored.json_at("guesses.0.marks.score") == "47.47"
+    expect scored.json_at("guesses.0.worst_overlaps") == `[{"atoms":["O1","O2"],"depth":1.920}]`
+    expect scored.json_at("guesses.1.worst_regions.0.mean_error") == "0.200"
+    expect bo.get("{target}/score").status() == 404 and bo.get("{target}/entry").status() == 404
+  })
+}
+
+test "every entry is scored, however they divide into batches" {
+  team_count = each(25, 26, 51)
+  with_server(() => {
+    target = open_target()
+    teams = List.filled_by(team_count, at => sign_up("team{at}"))
+    for team in teams { _ = enter(team, target, [stretched]) }
+
+    wait(hour + minute)
+    for team in teams {
+      expect team.get("{target}/score").json_at("score") == "90.00"
+    }
+  })
+}
+
+test "a round is scored even if the server was down at its deadline" {
+  with_server(() => {
+    (target, ann) = (open_target(), sign_up("ann"))
+    _ = enter(ann, target, [stretched])
+    kill()
+    wait(2 * hour)
+    start([])
+    expect enter(ann, target, [measured]).status() == 409
+
+    wait(minute)
+    expect ann.get("{target}/score").json_at("score") == "90.00"
+  })
+}
+
+test "whatever fails as teams race the deadline, just the entries that were kept are scored" {
+  set_time_limit(5m)
+  with_server(() => {
+    (target, teams) = (open_target(), [sign_up("ann"), sign_up("bo"), sign_up("cy")])
+    expect enter(teams[2], target, [stretched]).status() == 200
+    closes = time.parse(deadline) else panic("this is a time")
+    wait(closes - Clock.now() - 1ms)
+    replies = simulate(() => {
+      sent = tasks.map_index(2, at => {
+        _ = tasks.sleep(1ms * at)
+        enter(teams[at], target, [stretched])
+      })
+
+      wait(2s)
+      sent
+    })
+
+    wait(15 * minute)
+    for at, team in teams {
+      is_kept = team.get("{target}/entry").status() == 200
+      if at == 2 or replies[at].end is :status(200) { expect is_kept }
+      scored = team.get("{target}/score")
+      if is_kept {
+        expect scored.json_at("score") == "90.00"
+      } else {
+        expect scored.status() == 404
+      }
+    }
+  })
+}
+
 // The next tests find each route by themselves, and copy the requests that are sent here.
 fn set_up_team(name: Str) -> Customer {
   (team, spare, curator) = (sign_up(name), log_in(name), log_in("curator"))
+  soon = post_round(curator, "{Clock.now() + 1s}").text_at("id")
+  _ = enter(team, new_target(curator, "/rounds/{soon}"), [stretched])
+  wait(3s)
   _ = enter(team, new_target(curator, new_round(curator)), [measured, stretched])
   Customer {
     people: [team],

@@ -3,9 +3,10 @@ import error
 import server/private_rows { Private }
 import server/saved_state { Tx }
 import server/store
+import ./feedback { GuessReport }
 import ./geometry { Shape }
-import ./molecule { Molecule }
-import ./scoring { max_guesses }
+import ./molecule { Label, Molecule }
+import ./scoring { max_guesses, Score }
 
 // Curators work for the archive. Every other member is a team.
 pub const curator_role = 1
@@ -35,7 +36,8 @@ pub fn Round.check_open(self, now: Moment) {
 // The ids of a round and of a target.
 pub type TargetKey = (Text, Text)
 
-pub data Target { name: Name }
+// `interchangeable` has the groups of equivalent atoms, once the target is scored.
+pub data Target { name: Name, is_scored: Bool = false, interchangeable: List<List<Label>> = [] }
 
 // The large part of a target. Its measurement belongs to its round.
 pub data Structure { molecule: Molecule, measurement: Private<Shape> }
@@ -46,11 +48,15 @@ pub type EntryKey = (Text, Text, Text)
 // The team's first choice comes first.
 pub data Entry { guesses: List<Shape>, submitted_at: Moment } where 1 <= guesses.size <= max_guesses
 
+// An entry's score is public, and the report on each of its guesses is for its team.
+pub data Scorecard { score: Score, reports: Private<List<GuessReport>> }
+
 pub type State {
   pub rounds: store.Table<Text, Round, store.InMemory, RoundIndexes> = store.Table(),
   pub targets: store.Table<TargetKey, Target> = store.Table(),
   pub structures: store.Table<TargetKey, Structure> = store.Table(),
   pub entries: store.Table<EntryKey, Private<Entry>> = store.Table(),
+  pub scorecards: store.Table<EntryKey, Scorecard> = store.Table(),
 }
 
 pub State is store.Tables
@@ -64,10 +70,11 @@ pub fn State.structure(self, key: TargetKey) -> Structure { error.found(@structu
 
 pub State is saved_state.Stored {
   keeps_members = true
+  keeps_jobs = true
 
   fn rules(before: State, after: State, edit tx: Tx) {
     // A new table won't compile until it's listed here.
-    State { rounds, targets, structures, entries } = after
+    State { rounds, targets, structures, entries, scorecards } = after
 
     deadline_is_fixed = rounds.all_changes(before.rounds, (_, old_round, new_round) => {
       if old_round is none {
@@ -124,5 +131,17 @@ pub State is saved_state.Stored {
     kept_entered_in_time =
       tx.keeps_rule("no entry changes once the deadline has come", entered_in_time)
     proved require kept_entered_in_time
+
+    scored_once = scorecards.all_changes(before.scorecards, (key, old_card, _) => {
+      old_card is none and entries.has(key) and rounds.get(key.0)?.is_closed == true
+    })
+
+    tx.guard_rule("an entry is scored once, after its round has closed", scored_once)
+
+    none_missed = targets.all_changes(before.targets, (key, _, target) => {
+      target?.is_scored != true or scorecards.count_under(key) == entries.count_under(key)
+    })
+
+    tx.guard_rule("a target isn't scored until all of its entries are", none_missed)
   }
 }

@@ -103,3 +103,31 @@ test "no entry changes once the deadline has come" {
   expect not allows(open_round(), "ann", deadline, state => put_anns_entry(edit state))
   expect not allows(closed_round(), "ann", early, state => put_anns_entry(edit state))
 }
+
+fn score_anns_entry(edit state: State, score: Score = 50) {
+  state.scorecards.put(("r", "t", "ann"), Scorecard { score, reports: Private("ann", []) })
+}
+
+test "an entry is scored once, after its round has closed" {
+  expect not allows(closed_round(), "", deadline, state => score_anns_entry(edit state))
+
+  var entered = open_round()
+  put_anns_entry(edit entered)
+  expect not allows(entered, "", deadline, state => score_anns_entry(edit state))
+  close(edit entered)
+  expect allows(entered, "", deadline, state => score_anns_entry(edit state))
+  score_anns_entry(edit entered)
+  expect not allows(entered, "", deadline, state => score_anns_entry(edit state, 99))
+}
+
+fn mark_scored(edit state: State) {
+  _ = state.targets.update(("r", "t"), it => it.is_scored = true)
+}
+
+test "a target isn't scored until all of its entries are" {
+  var entered = closed_round()
+  put_anns_entry(edit entered)
+  expect not allows(entered, "", deadline, mark_scored)
+  score_anns_entry(edit entered)
+  expect allows(entered, "", deadline, mark_scored)
+}
