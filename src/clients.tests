@@ -56,3 +56,12 @@ pub fn entry_json(guesses: [Line]) -> Text {
 pub fn enter(team: TestClient, target: Str, guesses: [Line]) -> Reply {
   team.put("{target}/entry", entry_json(guesses))
 }
+
+// Each line has a rank, a team and its total.
+pub fn ranking_of(round: Str, query: Str = "") -> List<Text> {
+  reply = anonymous().get("{round}/ranking{query}")
+  List.filled_by(reply.int_at("ranking.size"), at => {
+    row = "ranking.{at}"
+    "{reply.int_at("{row}.rank")} {reply.text_at("{row}.team")} {reply.json_at("{row}.total")}"
+  })
+}

@@ -4,6 +4,8 @@ import server/http
 import ./geometry { Shape }
 import ./molecule { Atom, Bond, max_atoms, Molecule, PlacedAtom }
 
+pub type PageSize = Int where 1 <= it <= 200
+
 // The options of a route whose body has coordinates.
 pub const with_shapes = http.Options { max_body: 1 << 20 }
 

@@ -4,11 +4,11 @@ import tasks
 import time
 import server/access_test { Customer }
 import server/request_search
-import server/scenarios { anonymous, hour, kill, minute, move_clock, start, wait }
+import server/scenarios { TestClient, anonymous, hour, kill, minute, move_clock, start, wait }
 import server/two_worlds
 import ./clients {
-  deadline, enter, entry_json, measured, stretched, log_in, new_round, new_target, placed,
-  post_round, sign_up, target_json,
+  deadline, enter, entry_json, measured, ranking_of, stretched, log_in, new_round, new_target,
+  placed, post_round, sign_up, target_json,
 }
 
 with scenarios
@@ -237,6 +237,35 @@ test "whatever fails as teams race the deadline, just the entries that were kept
   })
 }
 
+// Returns a round and its two targets. Ann does best on the first, but Bo and Cy enter both.
+fn contested_round(curator: TestClient) -> (Text, Text, Text) {
+  round = new_round(curator)
+  (first, second) = (new_target(curator, round), new_target(curator, round))
+  _ = enter(sign_up("ann"), first, [measured])
+  for team in [sign_up("bo"), sign_up("cy")] {
+    for target in [first, second] { _ = enter(team, target, [stretched]) }
+  }
+
+  (round, first, second)
+}
+
+test "a closed round's ranking adds up each team's scores in that round" {
+  with_server(() => {
+    curator = log_in("curator")
+    (round, _, _) = contested_round(curator)
+    (other, empty) = (new_round(curator), new_round(curator))
+    _ = enter(log_in("ann"), new_target(curator, other), [stretched])
+    _ = new_target(curator, other)  // Nobody enters this one.
+    expect anonymous().get("{round}/ranking").text_at("error") == "not_scored"
+
+    wait(hour + minute)
+    expect ranking_of(round) == ["1 bo 180.00", "1 cy 180.00", "3 ann 100.00"]
+    expect ranking_of(round, "?skip=1&limit=1") == ["1 cy 180.00"]
+    expect ranking_of(round, "?skip=9").is_empty()
+    expect ranking_of(other) == ["1 ann 90.00"] and ranking_of(empty).is_empty()
+  })
+}
+
 // The next tests find each route by themselves, and copy the requests that are sent here.
 fn set_up_team(name: Str) -> Customer {
   (team, spare, curator) = (sign_up(name), log_in(name), log_in("curator"))
@@ -254,6 +283,7 @@ fn set_up_team(name: Str) -> Customer {
 
 const public_routes: List<Text> = [
   "GET /rounds",
+  "GET /rounds/:round_id/ranking",
   "GET /rounds/:round_id/targets",
   "GET /rounds/:round_id/targets/:target_id",
 ]

@@ -1,16 +1,19 @@
-// The routes that show scores.
+// The routes that show scores and rankings.
 import error
 import json { Json }
-import server/http { Request, SignedIn }
+import server/http { Anyone, Request, SignedIn }
 import server/verbs { Verbs }
 import ./access
 import ./feedback { GuessReport }
+import ./inputs { PageSize }
 import ./molecule { Label }
+import ./ranking { Standing, Tally, TargetScore }
 import ./scoring { Score }
-import ./state { database }
+import ./state { database, State }
 
 pub fn add_routes(edit router: http.Router<Text>) {
   router.read("GET /rounds/:round_id/targets/:target_id/score", show_score)
+  router.read("GET /rounds/:round_id/ranking", show_ranking)
 }
 
 fn not_scored() -> error.Error {
@@ -35,4 +38,35 @@ fn show_score(team: SignedIn<Text>, request: Request, round_id: Str, target_id: 
       guesses: access.own(team, scorecard.reports),
     }
   })
+}
+
+data Wanted is http.Query { skip: Size = 0, limit: PageSize = 50 }
+data RankingView is Json { team_count: Int, ranking: List<Standing> }
+
+// The ranking isn't stored, so it can't go stale.
+fn show_ranking(_: Anyone, request: Request, round_id: Str, wanted: Wanted) -> RankingView {
+  scores = database.read(request, state => scores_by_team(state, round_id))
+  rows =
+    request.compute(() => ranking.standings(scores.map((team, own) => Tally { team, scores: own })))
+  teams = database.members()
+  page = rows[min(wanted.skip, rows.size)..].first_items(wanted.limit).map(row => {
+    Standing { ..row, team: teams.get(row.team)?.name else panic("teams are never removed") }
+  })
+
+  RankingView { team_count: rows.size, ranking: page }
+}
+
+fn scores_by_team(state: State, round_id: Str) -> Map<Text, List<TargetScore>> {
+  if not state.round(round_id).is_closed { fail not_scored() }
+
+  var scores = Map<Text, List<TargetScore>>()
+  for key in state.targets.all().under(round_id).keys() {
+    if not state.target(key).is_scored { fail not_scored() }
+    for row in state.scorecards.all().under(key) {
+      (_, target, team) = row.key()
+      scores.get_or_insert(team, []).push(TargetScore { target, score: row.value().score })
+    }
+  }
+
+  scores
 }

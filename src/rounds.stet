@@ -3,6 +3,7 @@ import error
 import json { Json }
 import server/http { Anyone, Created, Reply, Request, Response, Staff }
 import server/verbs { Verbs }
+import ./inputs { PageSize }
 import ./state { database, Name, Round }
 
 pub fn add_routes(edit router: http.Router<Text>) {
@@ -28,7 +29,6 @@ fn create(curator: Staff<Text>, request: Request, new: NewRound) -> Response {
   })
 }
 
-type PageSize = Int where 1 <= it <= 200
 data Wanted is http.Query { from: Text = "", limit: PageSize = 50 }
 data RoundPage is Json { rounds: List<RoundView>, next: Text? }
 
