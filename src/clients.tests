@@ -65,3 +65,10 @@ pub fn ranking_of(round: Str, query: Str = "") -> List<Text> {
     "{reply.int_at("{row}.rank")} {reply.text_at("{row}.team")} {reply.json_at("{row}.total")}"
   })
 }
+
+pub fn disclose(client: TestClient, target: Str, public_at: Str) -> Reply {
+  client.post(
+    "{target}/disclosure",
+    json.object().put("public_at", public_at).put("source", "a preprint").finish(),
+  )
+}

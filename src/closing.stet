@@ -42,7 +42,7 @@ pub fn add_jobs(edit router: http.Router<Text>) {
 fn close(edit state: State, edit tx: Tx, round_id: Str) {
   _ = state.rounds.update(round_id, round => { round.is_closed = true })
   for target in state.targets.all().under(round_id).keys() {
-    Batches {}.add(edit tx, round_id, Batch { target })
+    if state.target(target).dropped is none { Batches {}.add(edit tx, round_id, Batch { target }) }
   }
 }
 

@@ -41,6 +41,7 @@ fn submit(
 
   database.write(request, team, (state, tx) => {
     state.round(round_id).check_open(tx.now)
+    state.target((round_id, target_id)).check_not_dropped()
     entry = Entry { guesses, submitted_at: tx.now }
     state.entries.put((round_id, target_id, tx.user_id), Private(tx.user_id, entry))
     http.json_of(200, Receipt { submitted_at: tx.now })

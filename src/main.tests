@@ -7,8 +7,8 @@ import server/request_search
 import server/scenarios { TestClient, anonymous, hour, kill, minute, move_clock, start, wait }
 import server/two_worlds
 import ./clients {
-  deadline, enter, entry_json, measured, ranking_of, stretched, log_in, new_round, new_target,
-  placed, post_round, sign_up, target_json,
+  deadline, disclose, enter, entry_json, measured, ranking_of, stretched, log_in, new_round,
+  new_target, placed, post_round, sign_up, target_json,
 }
 
 with scenarios
@@ -266,11 +266,47 @@ test "a closed round's ranking adds up each team's scores in that round" {
   })
 }
 
+test "a target whose shape became public is dropped for every team" {
+  with_server(() => {
+    (curator, earlier) = (log_in("curator"), "2027-02-01T00:00:00.000Z")
+    (round, first, _) = contested_round(curator)
+    ann = log_in("ann")
+    expect disclose(ann, first, earlier).status() == 403
+    expect disclose(curator, first, "2027-03-01T09:30:00Z").text_at("error") == "not_yet_public"
+    expect disclose(curator, first, earlier).status() == 200
+    expect disclose(curator, first, "2027-02-02T00:00:00Z").status() == 200
+    expect anonymous().get(first).text_at("dropped.public_at") == earlier
+    expect enter(ann, first, [measured]).text_at("error") == "dropped"
+
+    wait(hour + minute)
+    expect ann.get("{first}/score").text_at("error") == "dropped"
+    expect ranking_of(round) == ["1 bo 90.00", "1 cy 90.00"]
+  })
+}
+
+test "a disclosure that's found after closing counts only if it came before the deadline" {
+  with_server(() => {
+    curator = log_in("curator")
+    (round, first, second) = contested_round(curator)
+    wait(2 * hour)
+    expect disclose(curator, second, deadline).text_at("error") == "after_deadline"
+    expect ranking_of(round) == ["1 bo 180.00", "1 cy 180.00", "3 ann 100.00"]
+
+    expect disclose(curator, second, "2027-03-01T09:59:59.999Z").status() == 200
+    expect ranking_of(round) == ["1 ann 100.00", "2 bo 90.00", "2 cy 90.00"]
+    expect log_in("bo").get("{second}/score").text_at("error") == "dropped"
+
+    expect disclose(curator, first, "2027-03-01T10:30:00+01:00").status() == 200
+    expect ranking_of(round).is_empty()
+  })
+}
+
 // The next tests find each route by themselves, and copy the requests that are sent here.
 fn set_up_team(name: Str) -> Customer {
   (team, spare, curator) = (sign_up(name), log_in(name), log_in("curator"))
   soon = post_round(curator, "{Clock.now() + 1s}").text_at("id")
   _ = enter(team, new_target(curator, "/rounds/{soon}"), [stretched])
+  _ = disclose(curator, new_target(curator, "/rounds/{soon}"), "2027-02-01T00:00:00Z")
   wait(3s)
   _ = enter(team, new_target(curator, new_round(curator)), [measured, stretched])
   Customer {

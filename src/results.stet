@@ -29,6 +29,7 @@ data ScoreView is Json {
 fn show_score(team: SignedIn<Text>, request: Request, round_id: Str, target_id: Str) -> ScoreView {
   database.read(request, state => {
     target = state.target((round_id, target_id))
+    target.check_not_dropped()
     if not target.is_scored { fail not_scored() }
 
     scorecard = error.found(state.scorecards.get((round_id, target_id, team.id)))
@@ -43,7 +44,7 @@ fn show_score(team: SignedIn<Text>, request: Request, round_id: Str, target_id: 
 data Wanted is http.Query { skip: Size = 0, limit: PageSize = 50 }
 data RankingView is Json { team_count: Int, ranking: List<Standing> }
 
-// The ranking isn't stored, so it can't go stale.
+// The ranking isn't stored, so a target that's dropped after closing leaves it at once.
 fn show_ranking(_: Anyone, request: Request, round_id: Str, wanted: Wanted) -> RankingView {
   scores = database.read(request, state => scores_by_team(state, round_id))
   rows =
@@ -61,10 +62,13 @@ fn scores_by_team(state: State, round_id: Str) -> Map<Text, List<TargetScore>> {
 
   var scores = Map<Text, List<TargetScore>>()
   for key in state.targets.all().under(round_id).keys() {
-    if not state.target(key).is_scored { fail not_scored() }
+    target = state.target(key)
+    if target.dropped is not none { continue }
+    if not target.is_scored { fail not_scored() }
+
     for row in state.scorecards.all().under(key) {
-      (_, target, team) = row.key()
-      scores.get_or_insert(team, []).push(TargetScore { target, score: row.value().score })
+      (_, _, team) = row.key()
+      scores.get_or_insert(team, []).push(TargetScore { target: key.1, score: row.value().score })
     }
   }
 

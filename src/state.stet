@@ -1,5 +1,6 @@
 // The stored data, and the rules that every change to it follows.
 import error
+import json { Json }
 import server/private_rows { Private }
 import server/saved_state { Tx }
 import server/store
@@ -36,8 +37,23 @@ pub fn Round.check_open(self, now: Moment) {
 // The ids of a round and of a target.
 pub type TargetKey = (Text, Text)
 
+// When and where a target's shape became public.
+pub data Disclosure is Json { public_at: Moment, source: Source }
+pub type Source = Text where 1 <= it.char_count() <= 2_000
+
 // `interchangeable` has the groups of equivalent atoms, once the target is scored.
-pub data Target { name: Name, is_scored: Bool = false, interchangeable: List<List<Label>> = [] }
+pub data Target {
+  name: Name,
+  dropped: Disclosure? = none,
+  is_scored: Bool = false,
+  interchangeable: List<List<Label>> = [],
+}
+
+pub fn Target.check_not_dropped(self) {
+  if @dropped is not none {
+    fail error.conflict("the target's shape became public before the deadline", code: "dropped")
+  }
+}
 
 // The large part of a target. Its measurement belongs to its round.
 pub data Structure { molecule: Molecule, measurement: Private<Shape> }
@@ -110,6 +126,19 @@ pub State is saved_state.Stored {
     kept_added_in_time =
       tx.keeps_rule("only a curator adds a target, and only to an open round", added_in_time)
     proved require kept_added_in_time
+
+    drop_is_final = targets.all_changes(before.targets, ((round_id, _), old_target, target) => {
+      match (old_target?.dropped, target?.dropped) {
+        (none, some(disclosure)) => tx.role >= curator_role
+          and rounds.get(round_id) is some(round)
+          and disclosure.public_at < round.deadline
+        (earlier, later) => earlier == later
+      }
+    })
+
+    kept_drop_is_final =
+      tx.keeps_rule("a curator drops a target that went public early, for good", drop_is_final)
+    proved require kept_drop_is_final
 
     structure_is_fixed = structures.all_old_rows(before.structures, _ => false)
     kept_structure_is_fixed =

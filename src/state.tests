@@ -131,3 +131,18 @@ test "a target isn't scored until all of its entries are" {
   score_anns_entry(edit entered)
   expect allows(entered, "", deadline, mark_scored)
 }
+
+fn set_dropped(edit state: State, public_at: Moment?) {
+  dropped = public_at.map(at => Disclosure { public_at: at, source: "a preprint" })
+  _ = state.targets.update(("r", "t"), it => it.dropped = dropped)
+}
+
+test "a curator drops a target that went public early, for good" {
+  expect allows(closed_round(), "curator", deadline, state => set_dropped(edit state, early))
+  expect not allows(closed_round(), "ann", deadline, state => set_dropped(edit state, early))
+  expect not allows(closed_round(), "curator", deadline, state => set_dropped(edit state, deadline))
+
+  var dropped = open_round()
+  set_dropped(edit dropped, early)
+  expect not allows(dropped, "curator", early, state => set_dropped(edit state, none))
+}

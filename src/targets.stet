@@ -8,7 +8,7 @@ import server/verbs { Verbs }
 import ./access
 import ./inputs
 import ./molecule { Atom, Bond, PlacedAtom }
-import ./state { database, Name, Structure, Target, TargetKey }
+import ./state { database, Disclosure, Name, State, Structure, Target, TargetKey }
 
 const max_targets_per_round = 100
 
@@ -17,11 +17,14 @@ pub fn add_routes(edit router: http.Router<Text>) {
   router.read("GET /rounds/:round_id/targets", list)
   router.read("GET /rounds/:round_id/targets/:target_id", show)
   router.read("GET /rounds/:round_id/targets/:target_id/measurement", show_measurement)
+  router.write("POST /rounds/:round_id/targets/:target_id/disclosure", report_disclosure)
 }
 
-data Summary is Json { id: Text, name: Text }
+data Summary is Json { id: Text, name: Text, dropped: Disclosure? }
 
-fn summary(id: Str, target: Target) -> Summary { Summary { id, name: target.name } }
+fn summary(id: Str, target: Target) -> Summary {
+  Summary { id, name: target.name, dropped: target.dropped }
+}
 
 data NewTarget is Json {
   name: Name,
@@ -91,4 +94,41 @@ fn show_measurement(
     structure = state.structure((round_id, target_id))
     structure.molecule.placed_at(access.measurement_for_curator(curator, structure))
   })
+}
+
+fn report_disclosure(
+  curator: Staff<Text>,
+  request: Request,
+  round_id: Str,
+  target_id: Str,
+  disclosure: Disclosure,
+) -> Response {
+  database.write(request, curator, (state, tx) => {
+    error.check(
+      disclosure.public_at <= tx.now,
+      "public_at is in the future",
+      code: "not_yet_public",
+    )
+    key: TargetKey = (round_id, target_id)
+    drop_target(edit state, key, disclosure)
+    http.json_of(200, summary(target_id, state.target(key)))
+  })
+}
+
+// What matters is when the shape became public, and not when the archive found out.
+fn drop_target(edit state: State, key: TargetKey, disclosure: Disclosure) {
+  claim succeeds
+    == (state.targets.row(key) is not none
+      and state.rounds.row(key.0) is some(round)
+      and disclosure.public_at < round.deadline)
+  claim if succeeds { state.targets.row(key)?.dropped is not none }
+
+  target = state.target(key)
+  if disclosure.public_at >= state.round(key.0).deadline {
+    fail error.conflict("the shape stayed secret until the deadline", code: "after_deadline")
+  }
+
+  if target.dropped is none {
+    state.targets.put(key, Target { ..target, dropped: disclosure })
+  }
 }
