@@ -40,6 +40,8 @@ pub fn add_jobs(edit router: http.Router<Text>) {
 }
 
 fn close(edit state: State, edit tx: Tx, round_id: Str) {
+  if tx.now < state.round(round_id).deadline { fail error.unavailable("the clock was set back") }
+
   _ = state.rounds.update(round_id, round => { round.is_closed = true })
   for target in state.targets.all().under(round_id).keys() {
     if state.target(target).dropped is none { Batches {}.add(edit tx, round_id, Batch { target }) }

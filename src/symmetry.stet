@@ -90,6 +90,8 @@ fn Search.pin(self, coloring: Coloring, atom: Int) -> Coloring {
 fn Search.add_generators(edit self, coloring: Coloring) {
   atom = coloring.colors.find_where(color => coloring.is_shared(color)) else return
   pinned = @pin(coloring, atom)
+
+  // allow(may-not-terminate): each level pins one more atom.
   @add_generators(pinned)
 
   for other in coloring.atoms_of(coloring.colors[atom]) {
@@ -109,6 +111,7 @@ fn Search.find_symmetry(self, from: Coloring, to: Coloring) -> Renumbering? {
     if to.colors[atom] == color {
       images.push(atom)
     } else if from.is_shared(color) {
+      // allow(may-not-terminate): each level pins one more atom.
       return @try_each_image(from, to, atom)
     } else {
       images.push(to.colors.find(color) else panic("equal profiles have the same colors"))
