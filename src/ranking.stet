@@ -11,6 +11,17 @@ pub data Standing is Json { rank: Int, team: Text, total: Points, scores: List<T
 
 // The best team comes first. Teams that tie share a rank, as in 1, 2, 2, 4.
 pub fn standings(tallies: [Tally]) -> List<Standing> {
+  claim result.size == tallies.size
+  claim every tally in tallies {
+    any row in result {
+      row.team == tally.team and row.total == tally.scores.sum(it => it.score)
+    }
+  }
+
+  claim every a in result {
+    every b in result { (a.total > b.total) == (a.rank < b.rank) }
+  }
+
   var rows = tallies.map(tally => {
     Standing {
       rank: 1,
@@ -21,8 +32,16 @@ pub fn standings(tallies: [Tally]) -> List<Standing> {
   })
 
   rows.sort_by(row => -row.total)
-  for at in 1..rows.size {
-    rows[at].rank = if rows[at].total == rows[at - 1].total { rows[at - 1].rank } else { at + 1 }
+  for at in 0..rows.size {
+    invariant every i in 0..at { rows[i].rank <= i + 1 }
+    invariant every i in 0..at {
+      every j in 0..at {
+        (rows[i].total > rows[j].total) == (rows[i].rank < rows[j].rank)
+      }
+    }
+
+    is_tied = at > 0 and rows[at].total == rows[at - 1].total
+    rows[at].rank = if is_tied { rows[at - 1].rank } else { at + 1 }
   }
 
   rows

@@ -58,6 +58,15 @@ fn show_ranking(_: Anyone, request: Request, round_id: Str, wanted: Wanted) -> R
 }
 
 fn scores_by_team(state: State, round_id: Str) -> Map<Text, List<TargetScore>> {
+  // No team gets anything for a dropped target.
+  claim if succeeds {
+    every _, own in result {
+      every earned in own {
+        state.targets.row((round_id, earned.target))?.dropped is none
+      }
+    }
+  }
+
   if not state.round(round_id).is_closed { fail not_scored() }
 
   var scores = Map<Text, List<TargetScore>>()

@@ -11,6 +11,8 @@ import ./geometry { distance, Distance, Shape, units_per_angstrom }
 import ./molecule { Molecule }
 import ./symmetry { Pair }
 
+part invariance
+
 pub type Points = Decimal(2)
 pub type Score = Points where 0 <= it <= 100
 
@@ -29,13 +31,26 @@ const unbonded_gap = 6 * units_per_angstrom / 10
 pub data PairClass { pairs: List<Pair>, measured: List<Distance>, closest: Distance }
 
 // A measurement, in the form that guesses are compared with.
-pub type Answer { pub readonly classes: List<PairClass> }
+pub type Answer { pub readonly classes: List<PairClass>, pair_count: Size } where pair_count > 0
 
 pub fn Answer.new(molecule: Molecule, classes: [List<Pair>], measurement: Shape) -> Answer {
-  Answer { classes: classes.map(pairs => measure(molecule, pairs, measurement)) }
+  // The truth gets full marks.
+  claim if result.marks(measurement) returns marks { marks.score == 100 }
+
+  var measured = List<PairClass>()
+  for pairs in classes {
+    invariant measured.sum(class => error_in(class, measurement)) == 0
+    invariant measured.sum(class => overlap_in(class, measurement)) == 0
+
+    measured.push(measure(molecule, pairs, measurement))
+  }
+
+  Answer { classes: measured, pair_count: classes.sum(pairs => pairs.size) }
 }
 
 fn measure(molecule: Molecule, pairs: [Pair], measurement: Shape) -> PairClass {
+  claim error_in(result, measurement) == 0 and overlap_in(result, measurement) == 0
+
   measured = sorted_distances(pairs, measurement)
 
   // A strained cage really does bring atoms too close, and the truth mustn't be penalized.
@@ -49,27 +64,54 @@ fn usual_closest(molecule: Molecule, pair: Pair) -> Distance {
 }
 
 fn sorted_distances(pairs: [Pair], shape: Shape) -> List<Distance> {
+  claim result == distances_in(pairs, shape)
+
   pairs.map(pair => distance(shape[pair.0], shape[pair.1])).sorted()
 }
 
 pub data Marks is Json { score: Score, accuracy: Score, overlap_penalty: Points }
 
 pub fn Answer.marks(self, guess: Shape) -> Marks {
-  most_error = max_error * @classes.sum(class => class.pairs.size)
-  error = @classes.sum(class => class.error(sorted_distances(class.pairs, guess)))
-  overlap = @classes.sum(class => class.overlap(sorted_distances(class.pairs, guess)))
+  // An overlap of 0.001 Å or more costs points, if there were any to lose.
+  claim every class in @classes {
+    every pair in class.pairs {
+      if span(guess, pair) + 10 <= class.closest {
+        result.score < result.accuracy or result.score == 0
+      }
+    }
+  }
 
+  most_error = max_error * @pair_count
+  (error, overlap) = @totals(guess)
   accuracy = share_of(100, most_error - error, most_error)
   overlap_penalty = share_of(penalty_per_angstrom, overlap, units_per_angstrom)
   Marks { score: max(accuracy - overlap_penalty, 0), accuracy, overlap_penalty }
 }
 
-fn PairClass.error(self, guessed: [Distance]) -> Int {
-  List.filled_by(guessed.size, at => min((guessed[at] - @measured[at]).abs(), max_error)).sum()
+// Returns the total error of a guess's distances, and the total depth of its overlaps.
+fn Answer.totals(self, guess: Shape) -> (Int, Int) {
+  claim result.0 == @classes.sum(class => error_in(class, guess))
+  claim result.1 == @classes.sum(class => overlap_in(class, guess))
+  claim every class in @classes {
+    every pair in class.pairs { result.1 >= class.closest - span(guess, pair) }
+  }
+
+  var error = 0, overlap = 0
+  for class in @classes {
+    guessed = sorted_distances(class.pairs, guess)
+    error += total_error(guessed, class.measured)
+    overlap += guessed.sum(apart => max(class.closest - apart, 0))
+  }
+
+  (error, overlap)
 }
 
-fn PairClass.overlap(self, guessed: [Distance]) -> Int {
-  guessed.sum(apart => max(@closest - apart, 0))
+fn total_error(guessed: [Distance], measured: [Distance]) -> Int {
+  claim result == error_between(guessed, measured)
+
+  var total = 0
+  for at, apart in guessed { total += min((apart - measured[at]).abs(), max_error) }
+  total
 }
 
 fn share_of(points: Points, part: Int, whole: Int) -> Points {
@@ -85,6 +127,10 @@ const rank_percents: [Int; max_guesses] = [100, 95, 90, 85, 80]
 // An entry scores as its best guess does, once each is weighted by its rank.
 pub fn entry_score(ranked: [Score]) -> Score {
   require 1 <= ranked.size <= max_guesses
+
+  // A further guess can't hurt, and nor can a score come from nowhere.
+  claim every rank, score in ranked { result >= share_of(score, rank_percents[rank], 100) }
+  claim any score in ranked { result <= score }
 
   var best: Score = 0
   for rank, score in ranked { best = max(best, share_of(score, rank_percents[rank], 100)) }
