@@ -37,11 +37,6 @@ pub proof fn only_distances_count(answer: Answer, guess: Shape, moved: Shape) {
     after == before
   }
 
-  prove every pair: Pair { span(moved, pair) == span(guess, pair) }
-  prove every class in answer.classes {
-    distances_in(class.pairs, moved) == distances_in(class.pairs, guess)
-  }
-
   same_totals(answer.classes, moved, guess)
 }
 
@@ -115,9 +110,6 @@ proof fn class_is_shuffled(pairs: [Pair], guess: Shape, renumbered: Shape, image
   claim distances_in(pairs, renumbered) == distances_in(pairs, guess)
 
   shuffled = pairs.map(pair => image_of(pair, images))
-  prove every pair in pairs {
-    span(renumbered, pair) == span(guess, image_of(pair, images))
-  }
 
   prove pairs.map(pair => span(renumbered, pair)) == shuffled.map(pair => span(guess, pair))
   permutation_map(shuffled, pairs, pair => span(guess, pair))
