@@ -108,5 +108,5 @@ const radii: Map<Text, Int> = Map.of_pairs([
   ("Cm", 169),
 ])
 
-expect radii.size == 96 and covalent_radius("C") == 7_600
+expect radii.size == 96 and covalent_radius("C") == 760_000
 expect Element.of("Cl") is not none and Element.of("CL") is none

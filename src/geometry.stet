@@ -1,13 +1,13 @@
-// Positions and distances. They're whole numbers of 0.0001 Å, the precision of a molfile, so that a
-// score is exactly the same on every machine.
+// Positions and distances. They're whole millionths of an Å, so that their sums are exact in any
+// order, and rounding stays out of sight even when it's added up over many overlaps.
 
-pub const units_per_angstrom = 10_000
+pub const units_per_angstrom = 1_000_000
 
 // A coordinate as clients write it.
 pub type Angstroms = F64 where -10_000.0 <= it <= 10_000.0
 
-pub type Coordinate = Int where -100_000_000 <= it <= 100_000_000
-pub type Distance = Int where 0 <= it <= 400_000_000
+pub type Coordinate = Int where -10_000_000_000 <= it <= 10_000_000_000
+pub type Distance = Int where 0 <= it <= 40_000_000_000
 pub data Point { x: Coordinate, y: Coordinate, z: Coordinate }
 
 // A position for each of a molecule's atoms, in the molecule's order.
@@ -27,10 +27,16 @@ pub fn Point.to_angstroms(self) -> [Angstroms; 3] {
 }
 
 pub fn distance(a: Point, b: Point) -> Distance {
-  (x, y, z) = (a.x - b.x, a.y - b.y, a.z - b.z)
-  (x * x + y * y + z * z).isqrt()
+  length((a.x - b.x).abs(), (a.y - b.y).abs(), (a.z - b.z).abs())
 }
 
-expect Point.from_angstroms([1.23456, -0.00004, -1e4]).to_angstroms() == [1.2346, 0.0, -1e4]
+// The squares may not fit in an Int. The result always fits, since Distance covers the diagonal of
+// the space of coordinates.
+fn length(x: Int, y: Int, z: Int) -> Distance {
+  squared = F64(x) * F64(x) + F64(y) * F64(y) + F64(z) * F64(z)
+  squared.sqrt().round().to_int() else panic("a distance is finite")
+}
+
+expect Point.from_angstroms([1.2345678, -4e-7, -1e4]).to_angstroms() == [1.234568, 0.0, -1e4]
 expect distance(Point { x: 1, y: 1, z: 1 }, Point { x: 3, y: -2, z: 7 }) == 7
-expect distance(Point.from_angstroms([-1e4; 3]), Point.from_angstroms([1e4; 3])) == 346_410_161
+expect distance(Point.from_angstroms([-1e4; 3]), Point.from_angstroms([1e4; 3])) == 34_641_016_151

@@ -32,6 +32,8 @@ pub type Malformed =
 
 pub fn Molecule.new(take atoms: List<Atom>, take bonds: List<Bond>) -> Molecule {
   if not (2 <= atoms.size <= max_atoms) { fail Malformed.atom_count }
+
+  // allow(slow-guard): it adds one pass over the bonds.
   if graph.Graph.of_lists(link(atoms, bonds)).reached([0]).has(false) {
     fail Malformed.disconnected
   }

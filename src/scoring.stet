@@ -75,7 +75,7 @@ pub fn Answer.marks(self, guess: Shape) -> Marks {
   // An overlap of 0.001 Å or more costs points, if there were any to lose.
   claim every class in @classes {
     every pair in class.pairs {
-      if span(guess, pair) + 10 <= class.closest {
+      if span(guess, pair) + units_per_angstrom / 1_000 <= class.closest {
         result.score < result.accuracy or result.score == 0
       }
     }

@@ -74,6 +74,15 @@ test "moving and rotating a guess changes its marks only by rounding" (seed: u32
   expect (after.overlap_penalty - before.overlap_penalty).abs() <= 0.01
 }
 
+test "rounding doesn't build up over hundreds of slight overlaps" {
+  chain = molecule_of(List.filled_by(256, at => "C{at}").join("-"))
+  answer = answer_for(chain, on_a_line(List.filled_by(256, at => 1.06 * F64(at))))
+  guess = List.filled_by(256, at => Vec3 { x: 1.055 * F64(at), y: 0.0, z: 0.0 })
+  turn = Quat.from_rotation_vector(Vec3 { x: 0.3, y: 0.5, z: 0.7 })
+  turned = guess.map(at => turn.rotate(at))
+  expect (answer.marks(rounded(turned)).score - answer.marks(rounded(guess)).score).abs() <= 0.01
+}
+
 test "renumbering equivalent atoms doesn't change a guess's marks at all" (seed: u32) {
   var rng = random.new(seed)
   size = 2 + rng.below(7)
