@@ -23,3 +23,22 @@
 6. The measured shape itself gets full marks, and overlapping atoms cost points.
 7. Every accepted entry is scored once, and a team with more points never ranks below one with
    fewer.
+
+## Other rules
+
+- A team is one account, and can't be deleted, since rankings name it. Curators can't enter.
+- Curators judge whether a molecule is harmless, and watch for its shape becoming public. The
+  service checks neither.
+- A round has at most 100 targets. A molecule is one connected piece of 2 to 256 atoms, of elements
+  up to curium, with different labels of up to 16 characters.
+- Coordinates are within 10,000 Å of the origin, and are rounded to 0.000001 Å. A request that has
+  them may take 1 MiB. Scores are rounded to 0.01.
+- A new entry replaces the team's whole earlier one. An entry can't be withdrawn, and one that
+  arrives exactly at the deadline is late.
+- A disclosure can be reported after closing, and then changes the ranking at once. One that's dated
+  in the future, or at or after the deadline, is refused. If there are several, the first is kept.
+- A dropped target takes no entries and shows no scores. Its measurement is withheld until closing.
+- A ranking gets 409 `not_scored` until every target that counts has been scored.
+- Teams that tie share a rank, as in 1, 2, 2, 4. A team with no entry that counts isn't listed.
+- A region is an atom and those bonded to it. Each guess's report has up to three, by the mean error
+  of their atoms' distances, and up to ten overlaps. It names atoms as that guess did.

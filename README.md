@@ -1,4 +1,116 @@
 # Blind Molecule Shape Challenge
 
 An HTTP service that seals predicted shapes of small molecules, and scores them against withheld
-measurements.
+measurements. A *curator* at the archive announces a *round* and adds *targets* to it. *Teams* enter
+ranked guesses. At the deadline the round closes by itself, the measurements are revealed, and the
+entries are scored.
+
+## Running it
+
+    stet build
+    CURATOR_NAME=curator CURATOR_PASSWORD='a long password' tmp/main
+
+It listens on `HOST`:`PORT` (127.0.0.1:8080), and keeps its data in the folder `DATA` (data/). Those
+files aren't encrypted, so whoever can read them can read the measurements and the guesses. To add
+another curator, start it with another name.
+
+## A round in ten seconds
+
+```sh
+api=http://127.0.0.1:8080
+field() { sed "s/.*\"$1\":\"\([^\"]*\)\".*/\1/"; }
+curator=$(curl -s $api/login --json '{"name":"curator","password":"a long password"}' | field token)
+team=$(curl -s $api/join --json '{"name":"ann","password":"her own password"}' | field token)
+
+round=$api/rounds/$(curl -s $api/rounds --oauth2-bearer "$curator" \
+  --json '{"name":"Spring","deadline":"'$(date -u -d '+10 sec' +%FT%TZ)'"}' | field id)
+
+target=$round/targets/$(curl -s $round/targets --oauth2-bearer "$curator" --json '{
+  "name": "Ethanol",
+  "atoms": [{"label":"C1","element":"C","hydrogens":3},
+            {"label":"C2","element":"C","hydrogens":2},
+            {"label":"O1","element":"O","hydrogens":1}],
+  "bonds": [{"from":"C1","to":"C2"}, {"from":"C2","to":"O1","order":"single"}],
+  "measurement": [{"label":"C1","element":"C","position":[1.512,0,0]},
+                  {"label":"C2","element":"C","position":[0,0,0]},
+                  {"label":"O1","element":"O","position":[-0.437,1.362,0]}]}' | field id)
+
+curl -s -X PUT $target/entry --oauth2-bearer "$team" --json '{"guesses": [
+  [{"label":"C1","element":"C","position":[0,0,0]},
+   {"label":"C2","element":"C","position":[0,0,1.54]},
+   {"label":"O1","element":"O","position":[1.3,0,2.1]}]]}'
+
+sleep 12
+curl -s $target/score --oauth2-bearer "$team"
+curl -s $round/ranking
+```
+
+## The API
+
+Here `TARGET` stands for `/rounds/:round_id/targets/:target_id`.
+
+| Route | Who | What it does |
+|-|-|-|
+| `POST /join`, `POST /login` | anyone | Takes a `name` and a `password`, and returns a bearer `token` |
+| `POST /logout` | signed in | Ends the session |
+| `POST /rounds` | curator | Announces a round, with a `name` and a `deadline` |
+| `GET /rounds?from=&limit=` | anyone | Lists rounds, newest first. Pass a page's `next` as `from` |
+| `POST /rounds/:round_id/targets` | curator | Adds a target to an open round |
+| `GET /rounds/:round_id/targets` | anyone | Lists its targets, and says which are `dropped` |
+| `GET TARGET` | anyone | Shows the `atoms` and `bonds`, and after closing the `measurement` |
+| `GET TARGET/measurement` | curator | Shows the measurement at any time |
+| `POST TARGET/disclosure` | curator | Drops the target, given when (`public_at`) and where (`source`) its shape became public |
+| `PUT TARGET/entry`, `GET TARGET/entry` | team | Seals or shows its own `guesses`, best first |
+| `GET TARGET/score` | team | Shows its score, the interchangeable atoms, and each guess's marks, worst regions and overlaps |
+| `GET /rounds/:round_id/ranking?skip=&limit=` | anyone | Shows each team's rank, total and scores |
+| `GET /healthz` | anyone | Says that the server is up |
+
+A target's hydrogens should each be either listed as an atom, and then they're scored, or counted
+in their atom's `hydrogens`. A bond's `order` is `single` (the default), `double`, `triple`,
+`aromatic` or `other`. A guess has each of the target's atoms once, in any order, with its position
+in Å. A refusal has an `error` code and a `message`, and often the `field` at fault.
+
+## The score
+
+- **Interchangeable atoms.** A symmetry is any renumbering that keeps the elements, the counts of
+  hydrogens and which atoms are bonded. Bond orders are ignored, so it doesn't matter how a benzene
+  ring or a nitro group was drawn. Pairs of atoms are in one class if a symmetry turns one into the
+  other.
+- **Accuracy,** from 0 to 100. Within each class, the guessed and measured distances are matched
+  from the shortest up. Each earns full credit if it's exact, falling evenly to none at an error of
+  2 Å. Accuracy is the mean credit of all pairs. Each class is matched by itself, so the matches
+  needn't all come from one renumbering of the whole molecule.
+- **Overlaps** cost 10 points for each Å by which two atoms are too close. That's under 60% of the
+  sum of their covalent radii if they're bonded, and otherwise under that sum plus 0.6 Å. If the
+  measurement has such a pair closer still, that distance is the limit.
+- **A guess** scores its accuracy less that penalty, and at least 0.
+- **An entry** scores as its best guess, with the ranks weighted 100, 95, 90, 85 and 80%.
+- **The ranking** adds up each team's entries for the targets that weren't dropped.
+
+## What's proved, and what's only tested
+
+The proofs are about calls that return, and trust the libraries for sign-in and storage.
+
+Proved:
+- Two guesses with the same distances get the same marks, and moving a stored guess changes nothing.
+  That the rounding after a rotation barely changes the marks is only tested.
+- A renumbering that keeps each pair in its class changes nothing. That the classes are the right
+  ones is only tested, against a search of every renumbering.
+- The measured shape scores 100. Atoms that are 0.001 Å or more inside their limit cost a guess
+  points, if it has any. The limits and the amounts are only tested.
+- The check of a guess passes just when it has exactly the target's atoms. That each guess goes
+  through it, and that each position goes to the right atom, is only tested.
+- Only its team can change an entry, and only before the deadline. A deadline and a measurement
+  never change, and a round neither closes early nor reopens.
+- A stored measurement is opened only for a curator, or after closing. Stored guesses are opened
+  only for their team, or after closing for the scorer. What replies then show is only tested.
+- A disclosure drops its target just when it's dated before the deadline, a drop is never undone,
+  and the scores gathered for a ranking have none from a dropped target. That they have all the
+  others is only tested.
+- A team ranks above another just when its total is higher.
+
+Checked at every save: an entry is scored at most once, after closing, and a target isn't marked as
+scored while an entry is left.
+
+Only tested: the worst regions, the weights of ranks, and that entries are kept and scored through
+crashes, disk faults and races with the deadline.
