@@ -9,7 +9,9 @@ import ./inputs { PageSize }
 import ./molecule { Label }
 import ./ranking { Standing, Tally, TargetScore }
 import ./scoring { Score }
-import ./state { database, State }
+import ./state { database, State, TargetKey }
+
+part tallies
 
 pub fn add_routes(edit router: http.Router<Text>) {
   router.read("GET /rounds/:round_id/targets/:target_id/score", show_score)
@@ -55,31 +57,4 @@ fn show_ranking(_: Anyone, request: Request, round_id: Str, wanted: Wanted) -> R
   })
 
   RankingView { team_count: rows.size, ranking: page }
-}
-
-fn scores_by_team(state: State, round_id: Str) -> Map<Text, List<TargetScore>> {
-  // No team gets anything for a dropped target.
-  claim if succeeds {
-    every _, own in result {
-      every earned in own {
-        state.targets.row((round_id, earned.target))?.dropped is none
-      }
-    }
-  }
-
-  if not state.round(round_id).is_closed { fail not_scored() }
-
-  var scores = Map<Text, List<TargetScore>>()
-  for key in state.targets.all().under(round_id).keys() {
-    target = state.target(key)
-    if target.dropped is not none { continue }
-    if not target.is_scored { fail not_scored() }
-
-    for row in state.scorecards.all().under(key) {
-      (_, _, team) = row.key()
-      scores.get_or_insert(team, []).push(TargetScore { target: key.1, score: row.value().score })
-    }
-  }
-
-  scores
 }
