@@ -89,22 +89,52 @@ pub fn Molecule.shape_of(self, placed: [PlacedAtom]) -> Shape {
       and @atoms.all(atom => placed.count(line => line.is_of(atom)) == 1))
   claim if succeeds { result.size == @atoms.size }
 
+  // Each position goes to the atom that it was sent for.
+  claim if succeeds {
+    every at, atom in @atoms {
+      every line in placed {
+        if line.is_of(atom) { result[at].is_at(line.position) }
+      }
+    }
+  }
+
   if placed.find_where(line => not @atoms.any(atom => line.is_of(atom))) is some(at) {
     fail WrongAtoms.unknown(at)
   }
 
   var shape = List<Point>()
   for at, atom in @atoms {
+    invariant shape.size == at
+    invariant every done in 0..at {
+      every line in placed {
+        if line.is_of(@atoms[done]) { shape[done].is_at(line.position) }
+      }
+    }
+
     found = placed.first_where(line => line.is_of(atom)) else fail WrongAtoms.missing(at)
     if placed.count(line => line.is_of(atom)) > 1 { fail WrongAtoms.repeated(at) }
+    proof only_line_of(atom, placed)
     shape.push(Point.from_angstroms(found.position))
   }
 
   shape
 }
 
+proof fn only_line_of(atom: Atom, placed: [PlacedAtom]) {
+  require placed.count(line => line.is_of(atom)) <= 1
+
+  claim every i, a in placed {
+    every j, b in placed {
+      if a.is_of(atom) and b.is_of(atom) { i == j }
+    }
+  }
+}
+
 // The reverse of `shape_of`.
 pub fn Molecule.placed_at(self, shape: Shape) -> List<PlacedAtom> {
+  claim result.size == @atoms.size
+  claim every at, line in result { line.is_of(@atoms[at]) and shape[at].is_at(line.position) }
+
   List.filled_by(@atoms.size, at => {
     PlacedAtom {
       label: @atoms[at].label,
