@@ -1,4 +1,5 @@
-// Who may look inside sealed rows. A claim in main.stet says that no other code can.
+// Who may look inside sealed rows. A claim in main.stet says that no other code can, apart
+// from the rules of the stored data.
 import error
 import server/http { SignedIn, Staff }
 import server/private_rows { Private }

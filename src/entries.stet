@@ -5,8 +5,9 @@ import server/http { Request, Response, SignedIn }
 import server/private_rows { Private }
 import server/verbs { Verbs }
 import ./access
+import ./geometry { Shape }
 import ./inputs
-import ./molecule { PlacedAtom }
+import ./molecule { Molecule, PlacedAtom }
 import ./scoring { max_guesses }
 import ./state { curator_role, database, Entry }
 
@@ -35,9 +36,7 @@ fn submit(
 
   // A molecule never changes, so the guesses can be checked without holding up other writers.
   molecule = database.state().structure((round_id, target_id)).molecule
-  guesses = List.filled_by(new.guesses.size, at => {
-    inputs.read_shape(molecule, new.guesses[at], field: "guesses[{at}]")
-  })
+  guesses = read_guesses(molecule, new.guesses)
 
   database.write(request, team, (state, tx) => {
     state.round(round_id).check_open(tx.now)
@@ -46,6 +45,27 @@ fn submit(
     state.entries.put((round_id, target_id, tx.user_id), Private(tx.user_id, entry))
     http.json_of(200, Receipt { submitted_at: tx.now })
   })
+}
+
+fn read_guesses(molecule: Molecule, sent: Guesses) -> List<Shape> {
+  // Guesses are accepted just when each has exactly the target's atoms. They keep their ranks, and
+  // each atom gets the position that was sent for it.
+  claim succeeds == every placed in sent { molecule.has_same_atoms(placed) }
+  claim if succeeds {
+    result.size == sent.size
+      and every rank, placed in sent { molecule.is_shape_of(placed, result[rank]) }
+  }
+
+  var guesses = List<Shape>()
+  for at, placed in sent {
+    invariant guesses.size == at
+    invariant every rank in 0..at { molecule.has_same_atoms(sent[rank]) }
+    invariant every rank in 0..at { molecule.is_shape_of(sent[rank], guesses[rank]) }
+
+    guesses.push(inputs.read_shape(molecule, placed, field: "guesses[{at}]"))
+  }
+
+  guesses
 }
 
 data EntryView is Json { submitted_at: Moment, guesses: List<List<PlacedAtom>> }

@@ -18,12 +18,14 @@ import ./rounds
 import ./state { curator_role, database }
 import ./targets
 
-// Sealed rows are opened only by these functions, each of which says for whom.
+// Sealed rows are opened only by these functions, each of which says for whom. The rules only count
+// the positions in a row that's being saved.
 claim never uses private_rows.read_as except [
   access.measurement_for_curator,
   access.revealed_measurement,
   access.own,
   access.entries_to_score,
+  state.State.rules,
 ]
 
 fn add_routes(edit router: http.Router<Text>) {

@@ -82,21 +82,25 @@ fn PlacedAtom.is_of(self, atom: Atom) -> Bool {
   @label == atom.label and @element == atom.element
 }
 
-// Puts positions in the molecule's order. Fails unless they're of exactly the molecule's atoms.
-pub fn Molecule.shape_of(self, placed: [PlacedAtom]) -> Shape {
-  claim succeeds
-    == (placed.all(line => @atoms.any(atom => line.is_of(atom)))
-      and @atoms.all(atom => placed.count(line => line.is_of(atom)) == 1))
-  claim if succeeds { result.size == @atoms.size }
+// Whether there's one line for each of the molecule's atoms, and no other.
+pub spec fn Molecule.has_same_atoms(self, placed: [PlacedAtom]) -> Bool {
+  placed.all(line => @atoms.any(atom => line.is_of(atom)))
+    and @atoms.all(atom => placed.count(line => line.is_of(atom)) == 1)
+}
 
-  // Each position goes to the atom that it was sent for.
-  claim if succeeds {
-    every at, atom in @atoms {
-      every line in placed {
-        if line.is_of(atom) { result[at].is_at(line.position) }
-      }
+// Whether the shape has each atom where that atom's line put it.
+pub spec fn Molecule.is_shape_of(self, placed: [PlacedAtom], shape: Shape) -> Bool {
+  shape.size == @atoms.size and every at, atom in @atoms {
+    every line in placed {
+      if line.is_of(atom) { shape[at].is_at(line.position) }
     }
   }
+}
+
+// Puts positions in the molecule's order. Fails unless they're of exactly the molecule's atoms.
+pub fn Molecule.shape_of(self, placed: [PlacedAtom]) -> Shape {
+  claim succeeds == @has_same_atoms(placed)
+  claim if succeeds { @is_shape_of(placed, result) }
 
   if placed.find_where(line => not @atoms.any(atom => line.is_of(atom))) is some(at) {
     fail WrongAtoms.unknown(at)

@@ -145,6 +145,16 @@ pub State is saved_state.Stored {
       tx.keeps_rule("a target's atoms and measurement never change", structure_is_fixed)
     proved require kept_structure_is_fixed
 
+    // Routes read shapes before their change begins, where a rule's proof can't see. So the rules
+    // about shapes are guards.
+    is_measured = structures.all_changes(before.structures, ((round_id, _), _, row) => {
+      row is some(structure)
+        and structure.measurement.read(private_rows.read_as(round_id)) is some(shape)
+        and shape.size == structure.molecule.atoms.size
+    })
+
+    tx.guard_rule("a measurement has one position for each of its target's atoms", is_measured)
+
     own_entry = entries.all_changes(before.entries, ((_, _, team), _, entry) => {
       team == tx.user_id and entry is some(sealed) and sealed.owner == team
     })
@@ -160,6 +170,15 @@ pub State is saved_state.Stored {
     kept_entered_in_time =
       tx.keeps_rule("no entry changes once the deadline has come", entered_in_time)
     proved require kept_entered_in_time
+
+    has_all_atoms = entries.all_changes(before.entries, ((round_id, target_id, _), _, entry) => {
+      structures.get((round_id, target_id)) is some(structure)
+        and entry is some(sealed)
+        and sealed.read(private_rows.read_as(sealed.owner)) is some(opened)
+        and opened.guesses.all(guess => guess.size == structure.molecule.atoms.size)
+    })
+
+    tx.guard_rule("each guess has one position for each of its target's atoms", has_all_atoms)
 
     scored_once = scorecards.all_changes(before.scorecards, (key, old_card, _) => {
       old_card is none and entries.has(key) and rounds.get(key.0)?.is_closed == true

@@ -78,6 +78,16 @@ test "a target's atoms and measurement never change" {
   )
 }
 
+test "a measurement has one position for each of its target's atoms" {
+  size = each(0..=3)
+  is_allowed = allows(open_round(), "curator", early, state => {
+    add_target(edit state)
+    state.structures.insert(("r", "new"), structure_with(List.filled(size, 0.0)))
+  })
+
+  expect is_allowed == (size == 2)
+}
+
 fn put_anns_entry(edit state: State, reader: Str = "ann") {
   entry = Entry { guesses: [on_a_line([0.0, 1.0])], submitted_at: early }
   state.entries.put(("r", "t", "ann"), Private(reader, entry))
@@ -102,6 +112,24 @@ test "no entry changes once the deadline has come" {
   expect allows(open_round(), "ann", deadline - 1ms, state => put_anns_entry(edit state))
   expect not allows(open_round(), "ann", deadline, state => put_anns_entry(edit state))
   expect not allows(closed_round(), "ann", early, state => put_anns_entry(edit state))
+}
+
+fn allows_guesses(target_id: Str, sizes: [Size]) -> Bool {
+  entry = Entry {
+    guesses: sizes.map(size => on_a_line(List.filled(size, 0.0))),
+    submitted_at: early,
+  }
+
+  allows(open_round(), "ann", early, state => {
+    state.entries.put(("r", target_id, "ann"), Private("ann", entry))
+  })
+}
+
+test "each guess has one position for each of its target's atoms" {
+  expect allows_guesses("t", [2, 2]) and not allows_guesses("unknown", [2])
+
+  wrong = each(0, 1, 3)
+  expect not allows_guesses("t", [wrong, 2]) and not allows_guesses("t", [2, wrong])
 }
 
 fn score_anns_entry(edit state: State, score: Score = 50) {
