@@ -48,8 +48,8 @@ fn close(edit state: State, edit tx: Tx, round_id: Str) {
   }
 }
 
-// The scorecards go with their teams' ids.
-data Scored { interchangeable: List<List<Label>>, scorecards: List<(Text, Scorecard)> }
+// Each scorecard is for the team that owns its reports.
+data Scored { interchangeable: List<List<Label>>, scorecards: List<Scorecard> }
 
 fn score_batch(job: jobs.Job<Batch>) -> Scored {
   (state, batch) = (database.state(), job.value)
@@ -68,7 +68,7 @@ fn score(molecule: Molecule, measurement: Shape, entries: [(Text, Entry)]) -> Sc
   scorecards = entries.map(((team, entry)) => {
     reports = entry.guesses.map(guess => feedback.report(molecule, answer, guess))
     best = scoring.entry_score(reports.map(report => report.marks.score))
-    (team, Scorecard { score: best, reports: Private(team, reports) })
+    Scorecard { score: best, reports: Private(team, reports) }
   })
 
   interchangeable = classes.atoms
@@ -80,12 +80,15 @@ fn score(molecule: Molecule, measurement: Shape, entries: [(Text, Entry)]) -> Sc
 
 fn save(edit state: State, edit tx: Tx, batch: Batch, scored: Scored) {
   (round_id, target_id) = batch.target
-  for (team, scorecard) in scored.scorecards {
-    state.scorecards.insert((round_id, target_id, team), scorecard)
+  for scorecard in scored.scorecards {
+    state.scorecards.insert((round_id, target_id, scorecard.reports.owner), scorecard)
   }
 
-  if scored.scorecards.get(entries_per_batch - 1) is some((last_team, _)) {
-    Batches {}.add(edit tx, round_id, Batch { target: batch.target, after_team: last_team })
+  if scored.scorecards.get(entries_per_batch - 1) is some(last) {
+    Batches {}.add(edit tx, round_id, Batch {
+      target: batch.target,
+      after_team: last.reports.owner,
+    })
   } else {
     _ = state.targets.update(batch.target, target => {
       target.is_scored = true

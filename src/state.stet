@@ -127,6 +127,14 @@ pub State is saved_state.Stored {
       tx.keeps_rule("only a curator adds a target, and only to an open round", added_in_time)
     proved require kept_added_in_time
 
+    target_stays = targets.all_changes(before.targets, (_, old_target, new_target) => {
+      new_target is some(target) and (target.is_scored or old_target?.is_scored != true)
+    })
+
+    kept_target_stays =
+      tx.keeps_rule("a target is never removed, and once scored stays so", target_stays)
+    proved require kept_target_stays
+
     drop_is_final = targets.all_changes(before.targets, ((round_id, _), old_target, target) => {
       match (old_target?.dropped, target?.dropped) {
         (none, some(disclosure)) => tx.role >= curator_role
@@ -171,6 +179,16 @@ pub State is saved_state.Stored {
       tx.keeps_rule("no entry changes once the deadline has come", entered_in_time)
     proved require kept_entered_in_time
 
+    not_dropped = entries.all_changes(before.entries, ((round_id, target_id, _), _, _) => {
+      targets.get((round_id, target_id)) is some(target) and target.dropped is none
+    })
+
+    kept_not_dropped = tx.keeps_rule("a dropped target takes no entries", not_dropped)
+    proved require kept_not_dropped
+
+    by_a_team = entries.all_changes(before.entries, (_, _, _) => tx.role < curator_role)
+    tx.guard_rule("curators can't enter", by_a_team)
+
     has_all_atoms = entries.all_changes(before.entries, ((round_id, target_id, _), _, entry) => {
       structures.get((round_id, target_id)) is some(structure)
         and entry is some(sealed)
@@ -185,6 +203,13 @@ pub State is saved_state.Stored {
     })
 
     tx.guard_rule("an entry is scored once, after its round has closed", scored_once)
+
+    own_reports = scorecards.all_changes(before.scorecards, ((_, _, team), _, card) => {
+      card is some(scored) and scored.reports.owner == team
+    })
+
+    kept_own_reports = tx.keeps_rule("the reports on an entry are sealed for its team", own_reports)
+    proved require kept_own_reports
 
     none_missed = targets.all_changes(before.targets, (key, _, target) => {
       target?.is_scored != true or scorecards.count_under(key) == entries.count_under(key)

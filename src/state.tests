@@ -132,8 +132,8 @@ test "each guess has one position for each of its target's atoms" {
   expect not allows_guesses("t", [wrong, 2]) and not allows_guesses("t", [2, wrong])
 }
 
-fn score_anns_entry(edit state: State, score: Score = 50) {
-  state.scorecards.put(("r", "t", "ann"), Scorecard { score, reports: Private("ann", []) })
+fn score_anns_entry(edit state: State, score: Score = 50, reader: Str = "ann") {
+  state.scorecards.put(("r", "t", "ann"), Scorecard { score, reports: Private(reader, []) })
 }
 
 test "an entry is scored once, after its round has closed" {
@@ -148,6 +148,14 @@ test "an entry is scored once, after its round has closed" {
   expect not allows(entered, "", deadline, state => score_anns_entry(edit state, 99))
 }
 
+test "the reports on an entry are sealed for its team" {
+  var entered = closed_round()
+  put_anns_entry(edit entered)
+  reader = each("ann", "bo")
+  expect allows(entered, "", deadline, state => score_anns_entry(edit state, 50, reader))
+    == (reader == "ann")
+}
+
 fn mark_scored(edit state: State) {
   _ = state.targets.update(("r", "t"), it => it.is_scored = true)
 }
@@ -158,6 +166,16 @@ test "a target isn't scored until all of its entries are" {
   expect not allows(entered, "", deadline, mark_scored)
   score_anns_entry(edit entered)
   expect allows(entered, "", deadline, mark_scored)
+}
+
+test "a target is never removed, and once scored stays so" {
+  expect not allows(open_round(), "curator", early, state => state.targets.remove(("r", "t")))
+
+  var scored = closed_round()
+  mark_scored(edit scored)
+  expect not allows(scored, "", deadline, state => state.targets.put(("r", "t"), Target {
+    name: "T1",
+  }))
 }
 
 fn set_dropped(edit state: State, public_at: Moment?) {
@@ -173,4 +191,20 @@ test "a curator drops a target that went public early, for good" {
   var dropped = open_round()
   set_dropped(edit dropped, early)
   expect not allows(dropped, "curator", early, state => set_dropped(edit state, none))
+}
+
+test "a dropped target takes no entries" {
+  var dropped = open_round()
+  set_dropped(edit dropped, early)
+  expect not allows(dropped, "ann", early, state => put_anns_entry(edit state))
+}
+
+test "curators can't enter" {
+  entry = Entry { guesses: [on_a_line([0.0, 1.1])], submitted_at: early }
+  member = each("ann", "curator")
+  is_allowed = allows(open_round(), member, early, state => {
+    state.entries.put(("r", "t", member), Private(member, entry))
+  })
+
+  expect is_allowed == (member == "ann")
 }
