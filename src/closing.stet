@@ -52,25 +52,49 @@ fn close(edit state: State, edit tx: Tx, round_id: Str) {
 data Scored { interchangeable: List<List<Label>>, scorecards: List<Scorecard> }
 
 fn score_batch(job: jobs.Job<Batch>) -> Scored {
-  (state, batch) = (database.state(), job.value)
+  work = read_work(database.state(), job.value)
+  cores.compute(() => score(work)) else fail error.unavailable("scoring was interrupted")
+}
+
+// The entries go with their teams' ids.
+data Work { molecule: Molecule, measurement: Shape, entries: List<(Text, Entry)> }
+
+fn read_work(state: State, batch: Batch) -> Work {
+  // The molecule and the measurement are this target's own, and so is each team's entry.
+  claim if succeeds {
+    state.structures.row(batch.target) is some(structure)
+      and identical(result.molecule, structure.molecule)
+      and access.holds(structure.measurement, result.measurement)
+      and every (team, entry) in result.entries {
+        access.holds(state.entries.row((batch.target.0, batch.target.1, team)), entry)
+      }
+  }
+
   molecule = state.structure(batch.target).molecule
   measurement = access.revealed_measurement(state, batch.target) else panic("the round has closed")
   entries = access.entries_to_score(state, batch.target, batch.after_team, entries_per_batch)
     else panic("the round has closed")
 
-  cores.compute(() => score(molecule, measurement, entries))
-    else fail error.unavailable("scoring was interrupted")
+  Work { molecule, measurement, entries }
 }
 
-fn score(molecule: Molecule, measurement: Shape, entries: [(Text, Entry)]) -> Scored {
+fn score(work: Work) -> Scored {
+  // Each entry gets a scorecard for its team, from its own guesses and this measurement.
+  claim result.scorecards.size == work.entries.size
+  claim if Answer(
+    work.molecule,
+    symmetry.classes_of(work.molecule).pairs,
+    work.measurement,
+  ) returns answer {
+    every at, (team, entry) in work.entries {
+      identical(result.scorecards[at], scorecard(work.molecule, answer, team, entry))
+    }
+  }
+
+  Work { molecule, measurement, entries } = work
   classes = symmetry.classes_of(molecule)
   answer = Answer(molecule, classes.pairs, measurement)
-  scorecards = entries.map(((team, entry)) => {
-    reports = entry.guesses.map(guess => feedback.report(molecule, answer, guess))
-    best = scoring.entry_score(reports.map(report => report.marks.score))
-    Scorecard { score: best, reports: Private(team, reports) }
-  })
-
+  scorecards = entries.map(((team, entry)) => scorecard(molecule, answer, team, entry))
   interchangeable = classes.atoms
     .filter(class => class.size > 1)
     .map(class => class.map(atom => molecule.atoms[atom].label))
@@ -78,10 +102,29 @@ fn score(molecule: Molecule, measurement: Shape, entries: [(Text, Entry)]) -> Sc
   Scored { interchangeable, scorecards }
 }
 
+fn scorecard(molecule: Molecule, answer: Answer, team: Str, entry: Entry) -> Scorecard {
+  claim result.reports.owner == team
+  claim result.score == scoring.entry_score(entry.guesses.map(guess => answer.marks(guess).score))
+
+  reports = entry.guesses.map(guess => feedback.report(molecule, answer, guess))
+  best = scoring.entry_score(reports.map(report => report.marks.score))
+  prove reports.map(report => report.marks.score)
+    == entry.guesses.map(guess => answer.marks(guess).score)
+  Scorecard { score: best, reports: Private(team, reports) }
+}
+
 fn save(edit state: State, edit tx: Tx, batch: Batch, scored: Scored) {
+  // Each scorecard is stored under this target and its own team.
+  claim if succeeds {
+    every card in scored.scorecards {
+      state.scorecards.row((batch.target.0, batch.target.1, card.reports.owner)) is some(stored)
+        and identical(stored, card)
+    }
+  }
+
   (round_id, target_id) = batch.target
-  for scorecard in scored.scorecards {
-    state.scorecards.insert((round_id, target_id, scorecard.reports.owner), scorecard)
+  for card in scored.scorecards {
+    state.scorecards.insert((round_id, target_id, card.reports.owner), card)
   }
 
   if scored.scorecards.get(entries_per_batch - 1) is some(last) {

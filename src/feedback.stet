@@ -23,6 +23,8 @@ pub data GuessReport is Json {
 }
 
 pub fn report(molecule: Molecule, answer: Answer, guess: Shape) -> GuessReport {
+  claim result.marks == answer.marks(guess)
+
   GuessReport {
     marks: answer.marks(guess),
     worst_regions: worst_regions(molecule, errors_by_atom(answer, guess)),
