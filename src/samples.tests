@@ -1,7 +1,7 @@
 // Molecules and shapes for tests.
 import random
 import ./geometry { Angstroms, Point, Shape }
-import ./molecule { Atom, Bond, Molecule }
+import ./molecule { Atom, Bond, BondOrder, Molecule }
 import ./scoring { Answer }
 import ./symmetry
 
@@ -19,7 +19,8 @@ pub fn molecule_of(chains: Str) -> Molecule {
   Molecule(atoms, bonds)
 }
 
-// A random tree of carbons and a few nitrogens, with some more bonds that close rings.
+// A random tree of carbons and a few nitrogens, with some more bonds that close rings. In half
+// of these molecules, some atoms have a count of hydrogens.
 pub fn random_molecule(edit rng: random.Rng, size: Int) -> Molecule {
   labels = List.filled_by(size, at => if rng.chance(0.1) { "N{at}" } else { "C{at}" })
   density = rng.choice([0.0, 0.1, 0.5, 0.9]) else panic("there are choices")
@@ -32,12 +33,38 @@ pub fn random_molecule(edit rng: random.Rng, size: Int) -> Molecule {
   }
 
   rng.shuffle(edit bonds)
-  molecule_of(bonds.join(" "))
+  bare = molecule_of(bonds.join(" "))
+  share = rng.choice([0.0, 0.0, 0.2, 0.8]) else panic("there are choices")
+  Molecule(
+    bare.atoms.map(atom => Atom {
+      ..atom,
+      hydrogens: if rng.chance(share) { rng.between(1, 2) } else { 0 },
+    }),
+    bare.bonds.map(bond => Bond { ..bond, order: random_order(edit rng) }),
+  )
+}
+
+pub fn random_order(edit rng: random.Rng) -> BondOrder {
+  rng.choice(BondOrder.all) else panic("there are choices")
+}
+
+// For each two atoms, whether they're bonded. Unlike `neighbors`, the program doesn't use this.
+pub fn bond_table(molecule: Molecule) -> List<List<Bool>> {
+  labels = molecule.atoms.map(atom => atom.label)
+  var bonded = List.filled(labels.size, List.filled(labels.size, false))
+  for bond in molecule.bonds {
+    a = labels.find(bond.from) else panic("a bond joins two atoms")
+    b = labels.find(bond.to) else panic("a bond joins two atoms")
+    bonded[a][b] = true
+    bonded[b][a] = true
+  }
+
+  bonded
 }
 
 // Every renumbering that leaves the molecule as it was, found the slow and obvious way.
 pub fn all_symmetries(molecule: Molecule) -> List<List<Int>> {
-  (atoms, neighbors) = (molecule.atoms, molecule.neighbors())
+  (atoms, bonded) = (molecule.atoms, bond_table(molecule))
   var starts: List<List<Int>> = [[]]
   for next, atom in atoms {
     var longer = List<List<Int>>()
@@ -46,9 +73,7 @@ pub fn all_symmetries(molecule: Molecule) -> List<List<Int>> {
         fits = not start.has(image)
           and other.element == atom.element
           and other.hydrogens == atom.hydrogens
-          and every earlier in 0..next {
-            neighbors[next].has(earlier) == neighbors[image].has(start[earlier])
-          }
+          and every earlier in 0..next { bonded[next][earlier] == bonded[image][start[earlier]] }
 
         if fits { longer.push(start + [image]) }
       }

@@ -2,6 +2,7 @@ import random
 import vectors { Vec3 }
 import extra/space { Quat }
 import ./geometry { Point }
+import ./planted { Planted }
 import ./samples { all_symmetries, answer_for, molecule_of, on_a_line, random_molecule }
 
 const full_marks = Marks { score: 100, accuracy: 100, overlap_penalty: 0 }
@@ -92,6 +93,32 @@ test "renumbering equivalent atoms doesn't change a guess's marks at all" (seed:
   for images in all_symmetries(molecule) {
     expect answer.marks(images.map(atom => guess[atom])) == answer.marks(guess)
   }
+}
+
+fn expect_renumbering_is_free(edit rng: random.Rng, sample: Planted) {
+  size = sample.molecule.atoms.size
+  measured = random_positions(edit rng, size)
+  answer = answer_for(sample.molecule, rounded(measured))
+  guess = rounded(measured.map(at => at + random_vector(edit rng).scale(0.3)))
+  images = sample.random_symmetry(edit rng)
+
+  // These aren't rounded as marks are, so they show one pair in the wrong class among thousands.
+  expect answer.totals(images.map(atom => guess[atom])) == answer.totals(guess)
+  expect answer.totals(rounded(images.map(atom => measured[atom]))) == (0, 0)
+}
+
+test "renumbering changes nothing in a larger molecule, with counted hydrogens" (seed: u32) {
+  var rng = random.new(seed)
+  size = rng.between(10, 100)
+  sample = planted.draw(edit rng, size)
+  expect_renumbering_is_free(edit rng, sample)
+}
+
+test "renumbering changes nothing in the largest molecules" {
+  var rng = random.new(each(1, 2, 3, 4))
+  var sample = planted.draw(edit rng, 256)
+  while sample.molecule.atoms.size < 250 { sample = planted.draw(edit rng, 256) }
+  expect_renumbering_is_free(edit rng, sample)
 }
 
 test "an entry's best guess counts, and is worth less the lower it was ranked" {

@@ -1,6 +1,7 @@
 import random
 import ./molecule { Atom, Bond }
-import ./samples { all_symmetries, molecule_of, random_molecule }
+import ./planted
+import ./samples { all_symmetries, bond_table, molecule_of, random_molecule }
 
 fn interchangeable(molecule: Molecule) -> List<Text> {
   classes_of(molecule).atoms
@@ -90,4 +91,77 @@ test "the search ends when two halves differ only beyond many methyl groups" {
 
   expect classes_of(molecule_of(chains + sandwich(1, [6, 6]) + sandwich(2, [6, 6]))).atoms.size == 4
   expect classes_of(molecule_of(chains + sandwich(1, [6, 6]) + sandwich(2, [5, 7]))).atoms.size == 9
+}
+
+// Decides whether a symmetry turns one pair into another, by trying each image of each atom. Unlike
+// `all_symmetries` it stops at the first, so it can take larger molecules.
+data PlainSearch { hops: List<List<Int>>, candidates: List<List<Int>> }
+
+fn PlainSearch.new(molecule: Molecule) -> PlainSearch {
+  (atoms, size) = (molecule.atoms, molecule.atoms.size)
+  var hops: List<List<Int>> =
+    bond_table(molecule).map(row => row.map(is_bonded => if is_bonded { 1 } else { size }))
+  for via in 0..size {
+    hops[via][via] = 0
+    for a in 0..size {
+      for b in 0..size { hops[a][b] = min(hops[a][b], hops[a][via] + hops[via][b]) }
+    }
+  }
+
+  // An atom and its image have the same kinds of atoms at each number of bonds away.
+  views = hops.map(row => {
+    List.filled_by(size, at => (row[at], atoms[at].element, atoms[at].hydrogens)).sorted()
+  })
+
+  all: List<Int> = List.filled_by(size, atom => atom)
+  PlainSearch { hops, candidates: views.map(view => all.filter(other => views[other] == view)) }
+}
+
+fn PlainSearch.can_turn(self, from: Pair, to: Pair) -> Bool {
+  [to, (to.1, to.0)].any(((a, b)) => {
+    @candidates[from.0].has(a)
+      and @candidates[from.1].has(b)
+      and @can_finish(@narrowed(@narrowed(@candidates, from.0, a), from.1, b), 0)
+  })
+}
+
+// The images that each atom can still have, once `atom` has this one.
+fn PlainSearch.narrowed(self, images: [List<Int>], atom: Int, image: Int) -> List<List<Int>> {
+  List.filled_by(images.size, at => images[at].filter(it => @hops[image][it] == @hops[atom][at]))
+}
+
+fn PlainSearch.can_finish(self, images: [List<Int>], next: Int) -> Bool {
+  if images.any(left => left.is_empty()) { return false }
+  if next >= images.size { return true }
+  images[next].any(image => @can_finish(@narrowed(images, next, image), next + 1))
+}
+
+// Each pair has to turn into the first of its class, and no two of those into each other.
+fn PlainSearch.expect_agrees(self, classes: [List<Pair>]) {
+  for at, class in classes {
+    expect class[1..].all(pair => @can_turn(pair, class[0]))
+    expect not classes[..at].any(earlier => @can_turn(earlier[0], class[0]))
+  }
+}
+
+test "the classes of up to 40 atoms are those that a plain search gives" (seed: u32) {
+  var rng = random.new(seed)
+  size = rng.between(10, 40)
+  molecule = if rng.chance(0.25) {
+    random_molecule(edit rng, size)
+  } else {
+    planted.draw(edit rng, size).molecule
+  }
+
+  // One more hydrogen breaks some of the symmetries, and leaves many near misses.
+  var atoms = copy molecule.atoms
+  if rng.chance(0.5) { atoms[rng.below(molecule.atoms.size)].hydrogens += 1 }
+
+  changed = Molecule(atoms, molecule.bonds)
+  (classes, search) = (classes_of(changed), PlainSearch(changed))
+  search.expect_agrees(classes.pairs)
+  search.expect_agrees(classes.atoms.map(class => class.map(atom => (atom, atom))))
+  expect classes.atoms.flat_map(class => class).sorted()
+    == List.filled_by(atoms.size, at => Size(at))
+  expect Set.of(classes.pairs.flat_map(class => class)).size == atoms.size * (atoms.size - 1) / 2
 }
