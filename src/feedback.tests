@@ -1,4 +1,8 @@
-import ./samples { answer_for, molecule_of, on_a_line }
+import random
+import ./geometry { Point }
+import ./model { Positions }
+import ./planted
+import ./samples { answer_for, molecule_of, on_a_line, random_molecule }
 
 fn report_on(chains: Str, measured: Shape, guess: Shape) -> GuessReport {
   molecule = molecule_of(chains)
@@ -39,4 +43,66 @@ test "a hopeless guess gets a short report" {
   expect found.marks.score == 0
     and found.worst_regions.size == 3
     and found.worst_overlaps.size == 10
+}
+
+fn shape_at(positions: Positions) -> Shape { positions.map(Point.from_angstroms) }
+
+test "a report agrees with the plain version, on rings, branches and cages" (seed: u32) {
+  var rng = random.new(seed)
+  size = rng.between(2, 7)
+  molecule = if rng.chance(0.5) {
+    random_molecule(edit rng, size)
+  } else {
+    planted.draw(edit rng, size + 5).molecule
+  }
+
+  measured = model.scattered(edit rng, molecule.atoms.size)
+  spread = rng.choice([0.0005, 0.2, 2.0]) else panic("there are choices")
+  guess = model.shaken(edit rng, measured, spread)
+  found = report(molecule, answer_for(molecule, shape_at(measured)), shape_at(guess))
+  model.judge(molecule, measured, guess).expect_agrees(found)
+}
+
+// Reports on a flat molecule whose guess has one atom 2 Å above the rest.
+fn regions_after_lifting(chains: Str, flat: Positions, atom: Size) -> List<Region> {
+  var guess = copy flat
+  guess[atom][2] = 2.0
+  report_on(chains, shape_at(flat), shape_at(guess)).worst_regions
+}
+
+const ring = "C1-C2-C3-C4-C5-C6-C1"
+
+const hexagon: Positions = [
+  [1.5, 0.0, 0.0],
+  [0.75, 1.299, 0.0],
+  [-0.75, 1.299, 0.0],
+  [-1.5, 0.0, 0.0],
+  [-0.75, -1.299, 0.0],
+  [0.75, -1.299, 0.0],
+]
+
+test "a region reaches across the bond that closes a ring" {
+  // C1's distances are out by 1, 0.681, 0.606, 0.681 and 1 Å, and its neighbors' by 1 Å each.
+  expect regions_after_lifting(ring, hexagon, 0)[0]
+    == Region { center: "C1", atoms: ["C1", "C2", "C6"], mean_error: 0.398 }
+}
+
+test "a region has every branch of its center" {
+  cross: Positions = [
+    [1.5, 0.0, 0.0],
+    [0.0, 0.0, 0.0],
+    [-1.5, 0.0, 0.0],
+    [0.0, 1.5, 0.0],
+    [0.0, -1.5, 0.0],
+  ]
+
+  // Each bond is 1 Å too long, and counts for both of its atoms, which makes 8 Å in 20 distances.
+  expect regions_after_lifting("C1-N1-C2 C3-N1-O1", cross, 1)
+    == [Region { center: "N1", atoms: ["C1", "N1", "C2", "C3", "O1"], mean_error: 0.4 }]
+}
+
+test "the worst region has the misplaced atom, wherever it is on a ring with a forked branch" {
+  flat = hexagon + [[3.0, 0.0, 0.0], [3.75, 1.299, 0.0], [3.75, -1.299, 0.0]]
+  atom = each(0..9)
+  expect regions_after_lifting("{ring} C1-C7-C8 C7-C9", flat, atom)[0].atoms.has("C{atom + 1}")
 }

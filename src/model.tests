@@ -1,0 +1,137 @@
+// A slow, plain version of the score and the report, written from README.md and NOTES.md. It works
+// in Å, rounds only distances, and shares no code with the program's.
+import arrays
+import random
+import ./feedback { GuessReport }
+import ./geometry { Angstroms }
+import ./molecule { Label, Molecule }
+import ./samples { all_symmetries, bond_table }
+
+pub type Positions = List<[Angstroms; 3]>
+
+// Moves each atom by about `spread` Å along each axis, to a position that's stored exactly.
+pub fn shaken(edit rng: random.Rng, positions: Positions, spread: F64) -> Positions {
+  positions.map(
+    at => arrays.map(at, x => Angstroms(((x + spread * rng.normal()) * 1e6).round() / 1e6))
+  )
+}
+
+// These are crowded, so that some atoms overlap.
+pub fn scattered(edit rng: random.Rng, size: Size) -> Positions {
+  shaken(edit rng, List.filled(size, [0.0, 0.0, 0.0]), 1.5)
+}
+
+pub data Verdict {
+  molecule: Molecule,
+  accuracy: F64 = 0.0,
+  overlaps: Map<(Label, Label), F64> = Map(),
+  mean_errors: List<F64>,  // For each atom.
+}
+
+pub fn judge(molecule: Molecule, measured: Positions, guess: Positions) -> Verdict {
+  (atoms, bonded) = (molecule.atoms, bond_table(molecule))
+  var verdict = Verdict { molecule, mean_errors: List.filled(atoms.size, 0.0) }
+  for class in pair_classes(molecule) {
+    truths = class.map(pair => apart(measured, pair)).sorted_by(length => length)
+    for at, (a, b) in class.sorted_by(pair => apart(guess, pair)) {
+      error = (apart(guess, (a, b)) - truths[at]).abs()
+      verdict.accuracy += 100.0 * max(1.0 - error / 2.0, 0.0)
+        / F64(atoms.size * (atoms.size - 1) / 2)
+      for atom in [a, b] { verdict.mean_errors[atom] += error / F64(atoms.size - 1) }
+
+      radii = radius(atoms[a].element) + radius(atoms[b].element)
+      limit = min(if bonded[a][b] { 0.6 * radii } else { radii + 0.6 }, truths[0])
+      depth = limit - apart(guess, (a, b))
+      if depth > 0.0 { verdict.overlaps[(atoms[a].label, atoms[b].label)] = depth }
+    }
+  }
+
+  verdict
+}
+
+fn pair_classes(molecule: Molecule) -> Set<List<(Int, Int)>> {
+  symmetries = all_symmetries(molecule)
+  var classes = Set<List<(Int, Int)>>()
+  for b in 0..molecule.atoms.size {
+    for a in 0..b {
+      images = symmetries.map(image => (min(image[a], image[b]), max(image[a], image[b])))
+      classes.add(Set.of(images).keys().sorted())
+    }
+  }
+
+  classes
+}
+
+fn apart(positions: Positions, pair: (Int, Int)) -> F64 {
+  (a, b) = (positions[pair.0], positions[pair.1])
+  ((a[0] - b[0]).hypot(a[1] - b[1]).hypot(a[2] - b[2]) * 1e6).round() / 1e6
+}
+
+fn radius(element: Str) -> F64 {
+  match element {
+    "C" => 0.76
+    "N" => 0.71
+    else => panic("drawn molecules have only carbon and nitrogen")
+  }
+}
+
+fn Verdict.penalty(self) -> F64 { 10.0 * @overlaps.values().sum() }
+fn Verdict.score(self) -> F64 { max(@accuracy - @penalty(), 0.0) }
+
+pub fn entry_score(ranked: [Verdict]) -> F64 {
+  var best = 0.0
+  for rank, verdict in ranked { best = max(best, verdict.score() * (1.0 - 0.05 * F64(rank))) }
+  best
+}
+
+// Half of the last place of points, and of a length.
+pub const points_rounding = 0.00501
+const length_rounding = 0.000501
+
+pub fn Verdict.expect_agrees(self, report: GuessReport) {
+  marks = report.marks
+  expect (F64(marks.accuracy) - @accuracy).abs() <= points_rounding
+  expect (F64(marks.overlap_penalty) - @penalty()).abs() <= points_rounding
+  expect marks.score == max(marks.accuracy - marks.overlap_penalty, 0)
+  @expect_overlaps(report.worst_overlaps)
+  @expect_regions(report.worst_regions)
+}
+
+// Ties may come in either order, so each overlap has to be as deep as any that's left.
+fn Verdict.expect_overlaps(self, shown: [feedback.Overlap]) {
+  expect shown.size == min(@overlaps.size, 10)
+  var left = copy @overlaps
+  for overlap in shown {
+    depth = left.swap_remove(overlap.atoms) else panic("these atoms don't overlap")
+    expect (F64(overlap.depth) - depth).abs() <= length_rounding
+    expect left.all((_, other) => other <= depth + 1e-9)
+  }
+}
+
+fn Verdict.expect_regions(self, shown: [feedback.Region]) {
+  var left = @regions()
+  for region in shown {
+    (atoms, error) = copy left.get(region.center) else panic("this isn't a center that's left")
+    expect region.atoms == atoms
+    expect (F64(region.mean_error) - error).abs() <= length_rounding and region.mean_error > 0
+    expect left.all((_, other) => other.1 <= F64(region.mean_error) + length_rounding)
+    left.retain((center, _) => not atoms.has(center))
+  }
+
+  expect shown.size == 3 or (shown.size < 3 and left.all((_, other) => other.1 <= length_rounding))
+}
+
+// Each region's atoms and mean error, by its center.
+fn Verdict.regions(self) -> Map<Label, (List<Label>, F64)> {
+  atoms = @molecule.atoms
+  var regions = Map<Label, (List<Label>, F64)>()
+  for center, bonded in bond_table(@molecule) {
+    members = List.filled_by(atoms.size, at => at).filter(at => at == center or bonded[at])
+    if members.size > 2 or atoms.size == 2 {
+      error = members.sum(at => @mean_errors[at]) / F64(members.size)
+      regions[atoms[center].label] = (members.map(at => atoms[at].label), error)
+    }
+  }
+
+  regions
+}
