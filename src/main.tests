@@ -1,5 +1,6 @@
 // These tests run the real server on a simulated network, disk and clock.
 import json
+import random
 import tasks
 import time
 import server/access_test { Customer }
@@ -10,6 +11,8 @@ import ./clients {
   deadline, disclose, enter, entry_json, measured, ranking_of, stretched, log_in, new_round,
   new_target, placed, post_round, sign_up, target_json,
 }
+import ./contest { Contest }
+import ./samples { molecule_of, random_molecule }
 
 with scenarios
 
@@ -298,6 +301,52 @@ test "a disclosure that's found after closing counts only if it came before the 
 
     expect disclose(curator, first, "2027-03-01T10:30:00+01:00").status() == 200
     expect ranking_of(round).is_empty()
+  })
+}
+
+test "scores and rankings agree with the plain version, in three dimensions" (seed: u32) {
+  set_time_limit(5m)
+  with_server(() => {
+    var rng = random.new(seed)
+    (curator, teams) = (log_in("curator"), [sign_up("ann"), sign_up("bo"), sign_up("cy")])
+
+    // Most targets share a molecule, so that one's measurement or entries would fit another.
+    (common, rare) = (random_molecule(edit rng, 6), random_molecule(edit rng, 4))
+    var contests = [Contest(curator), Contest(curator)]
+    for edit contest in contests {
+      for molecule in [common, rare, common] { contest.add_target(edit rng, molecule) }
+    }
+
+    for (step_count, is_late) in [(24, false), (6, true)] {
+      for _ in 0..step_count {
+        (round, target, team) = (rng.below(2), rng.below(3), rng.below(3))
+        match rng.below(16) {
+          0 => contests[round].disclose(target)
+          1 => {
+            kill()
+            start([])
+          }
+          else => contests[round].enter(edit rng, teams[team], target, is_late)
+        }
+      }
+
+      wait(hour + minute)
+      for contest in contests { contest.expect_results(teams) }
+    }
+  })
+}
+
+test "each team gets its own scores when two targets each take several batches" {
+  with_server(() => {
+    var rng = random.new(1), contest = Contest(log_in("curator"))
+    teams = List.filled_by(30, at => sign_up("team{at}"))
+    for target in 0..2 {
+      contest.add_target(edit rng, molecule_of("N1-C1-C2-C3-C1"))
+      for team in teams { contest.enter(edit rng, team, target) }
+    }
+
+    wait(hour + minute)
+    contest.expect_results(teams)
   })
 }
 

@@ -49,6 +49,19 @@ pub fn judge(molecule: Molecule, measured: Positions, guess: Positions) -> Verdi
   verdict
 }
 
+pub fn interchangeable(molecule: Molecule) -> List<List<Label>> {
+  symmetries = all_symmetries(molecule)
+  var groups = List<List<Label>>()
+  for atom in 0..molecule.atoms.size {
+    images = Set.of(symmetries.map(image => image[atom])).keys().sorted()
+    if images.size > 1 {
+      groups.push_unique(images.map(image => molecule.atoms[image].label))
+    }
+  }
+
+  groups
+}
+
 fn pair_classes(molecule: Molecule) -> Set<List<(Int, Int)>> {
   symmetries = all_symmetries(molecule)
   var classes = Set<List<(Int, Int)>>()
