@@ -68,6 +68,34 @@ test "nothing that a team can ask for depends on a withheld measurement" {
   })
 }
 
+test "a measurement stays withheld when its target is dropped, or an earlier round closes" {
+  set_time_limit(5m)
+  is_dropped = each(true, false)
+  two_worlds.run(with_server, worlds => {
+    (curator, ann) = (log_in("curator"), sign_up("ann"))
+    earlier = post_round(curator, "2027-03-01T09:30:00Z").text_at("id")
+    _ = enter(ann, new_target(curator, "/rounds/{earlier}"), [stretched])
+
+    path = "{new_round(curator)}/targets"
+    created = worlds.secretly_either(
+      owner: curator,
+      outsiders: [ann, anonymous()],
+      () => curator.post(path, target_json()),
+      () => curator.post(path, target_json([-0.4, 0.0, 1.3])),
+    )
+
+    target = "{path}/{created.text_at("id")}"
+    expect enter(ann, target, [measured]).status() == 200
+    if is_dropped {
+      expect disclose(curator, target, "2027-02-01T00:00:00Z").status() == 200
+    }
+
+    wait(45 * minute)
+    expect ranking_of("/rounds/{earlier}") == ["1 ann 90.00"]
+    _ = enter(ann, target, [measured])
+  })
+}
+
 test "a target needs a curator, a sound molecule and an open round with room" {
   with_server(() => {
     curator = log_in("curator")
@@ -134,6 +162,41 @@ test "nobody else can tell that a team has entered, even a curator" {
     outsiders = [bo, log_in("curator"), anonymous()]
     _ = worlds.secretly(owner: ann, outsiders, () => enter(ann, target, [measured]))
     _ = enter(bo, target, [stretched])
+  })
+}
+
+test "after closing, others learn a team's score and nothing else about its guesses" {
+  set_time_limit(5m)
+  two_worlds.run(with_server, worlds => {
+    (curator, ann, bo) = (log_in("curator"), sign_up("ann"), sign_up("bo"))
+    round = new_round(curator)
+    target = new_target(curator, round)
+
+    // Both score 90, but they differ in size, in the best guess and its rank, and in overlaps.
+    _ = worlds.secretly_either(
+      owner: ann,
+      outsiders: [bo, curator, anonymous()],
+      () => enter(ann, target, [stretched]),
+      () => enter(ann, target, [[1.2, 0.0, 1.2], [0.0, 4.0, 9.0], measured]),
+    )
+
+    _ = enter(bo, target, [stretched])
+    wait(hour + minute)
+    expect ranking_of(round) == ["1 ann 90.00", "1 bo 90.00"]
+  })
+}
+
+test "an entry for a dropped target leaves no trace after closing" {
+  set_time_limit(5m)
+  delay = each(0, 61) * minute
+  two_worlds.run(with_server, worlds => {
+    (target, curator, ann, bo) = (open_target(), log_in("curator"), sign_up("ann"), sign_up("bo"))
+    outsiders = [bo, curator, anonymous()]
+    _ = worlds.secretly(owner: ann, outsiders, () => enter(ann, target, [measured]))
+    _ = enter(bo, target, [stretched])
+    wait(delay)
+    expect disclose(curator, target, "2027-02-01T00:00:00Z").status() == 200
+    wait(hour + minute)
   })
 }
 
