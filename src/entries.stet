@@ -9,7 +9,7 @@ import ./geometry { Shape }
 import ./inputs
 import ./molecule { Molecule, PlacedAtom }
 import ./scoring { max_guesses }
-import ./state { curator_role, database, Entry }
+import ./state { curator_role, database, Entry, State, TargetKey }
 
 pub fn add_routes(edit router: http.Router<Text>) {
   router.read("GET /rounds/:round_id/targets/:target_id/entry", show)
@@ -30,6 +30,9 @@ fn submit(
   target_id: Str,
   new: NewEntry,
 ) -> Response {
+  // It opens no measurement, so a refusal can't say how close a guess was.
+  claim never uses private_rows.read_as except [State.rules]
+
   if team.role >= curator_role {
     fail error.forbidden("curators know the answers, so they can't enter", code: "curator")
   }
@@ -68,15 +71,17 @@ fn read_guesses(molecule: Molecule, sent: Guesses) -> List<Shape> {
   guesses
 }
 
-data EntryView is Json { submitted_at: Moment, guesses: List<List<PlacedAtom>> }
+pub data EntryView is Json { submitted_at: Moment, guesses: List<List<PlacedAtom>> }
 
 fn show(team: SignedIn<Text>, request: Request, round_id: Str, target_id: Str) -> EntryView {
-  database.read(request, state => {
-    molecule = state.structure((round_id, target_id)).molecule
-    entry = access.own(team, error.found(state.entries.get((round_id, target_id, team.id))))
-    EntryView {
-      submitted_at: entry.submitted_at,
-      guesses: entry.guesses.map(guess => molecule.placed_at(guess)),
-    }
-  })
+  database.read(request, state => entry_view(state, team, (round_id, target_id)))
+}
+
+pub fn entry_view(state: State, team: SignedIn<Text>, key: TargetKey) -> EntryView {
+  molecule = state.structure(key).molecule
+  entry = access.own(team, error.found(state.entries.get((key.0, key.1, team.id))))
+  EntryView {
+    submitted_at: entry.submitted_at,
+    guesses: entry.guesses.map(guess => molecule.placed_at(guess)),
+  }
 }

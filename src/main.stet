@@ -13,6 +13,7 @@ import ./access
 import ./accounts
 import ./closing
 import ./entries
+import ./privacy
 import ./results
 import ./rounds
 import ./state { curator_role, database }

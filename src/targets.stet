@@ -20,7 +20,7 @@ pub fn add_routes(edit router: http.Router<Text>) {
   router.write("POST /rounds/:round_id/targets/:target_id/disclosure", report_disclosure)
 }
 
-data Summary is Json { id: Text, name: Text, dropped: Disclosure? }
+pub data Summary is Json { id: Text, name: Text, dropped: Disclosure? }
 
 fn summary(id: Str, target: Target) -> Summary {
   Summary { id, name: target.name, dropped: target.dropped }
@@ -53,18 +53,20 @@ fn create(curator: Staff<Text>, request: Request, round_id: Str, new: NewTarget)
   })
 }
 
-data TargetList is Json { targets: List<Summary> }
+pub data TargetList is Json { targets: List<Summary> }
 
 fn list(_: Anyone, request: Request, round_id: Str) -> TargetList {
-  database.read(request, state => {
-    _ = state.round(round_id)
-    TargetList {
-      targets: state.targets.all().under(round_id).map(row => summary(row.key().1, row.value())),
-    }
-  })
+  database.read(request, state => target_list(state, round_id))
 }
 
-data TargetView is Json {
+pub fn target_list(state: State, round_id: Str) -> TargetList {
+  _ = state.round(round_id)
+  TargetList {
+    targets: state.targets.all().under(round_id).map(row => summary(row.key().1, row.value())),
+  }
+}
+
+pub data TargetView is Json {
   summary: format.Flat<Summary>,
   atoms: List<Atom>,
   bonds: List<Bond>,
@@ -72,16 +74,17 @@ data TargetView is Json {
 }
 
 fn show(_: Anyone, request: Request, round_id: Str, target_id: Str) -> TargetView {
-  database.read(request, state => {
-    key: TargetKey = (round_id, target_id)
-    (target, molecule) = (state.target(key), state.structure(key).molecule)
-    TargetView {
-      summary: format.Flat { value: summary(target_id, target) },
-      atoms: molecule.atoms,
-      bonds: molecule.bonds,
-      measurement: access.revealed_measurement(state, key).map(shape => molecule.placed_at(shape)),
-    }
-  })
+  database.read(request, state => target_view(state, (round_id, target_id)))
+}
+
+pub fn target_view(state: State, key: TargetKey) -> TargetView {
+  (target, molecule) = (state.target(key), state.structure(key).molecule)
+  TargetView {
+    summary: format.Flat { value: summary(key.1, target) },
+    atoms: molecule.atoms,
+    bonds: molecule.bonds,
+    measurement: access.revealed_measurement(state, key).map(shape => molecule.placed_at(shape)),
+  }
 }
 
 fn show_measurement(
