@@ -43,25 +43,53 @@ pub fn Molecule.new(take atoms: List<Atom>, take bonds: List<Bond>) -> Molecule 
 
 // For each atom, the positions of those that it's bonded to.
 pub fn Molecule.neighbors(self) -> List<List<Int>> {
+  claim lists_bonds(result, @atoms, @bonds)
+
   link(@atoms, @bonds) catch _ { panic("a molecule's bonds were checked when it was made") }
 }
 
 pub fn Molecule.are_bonded(self, a: Atom, b: Atom) -> Bool {
+  claim result == has_bond(@bonds, a, b)
+
   @bonds.any(
     bond => (bond.from == a.label and bond.to == b.label)
       or (bond.from == b.label and bond.to == a.label)
   )
 }
 
+pub spec fn has_bond(bonds: [Bond], a: Atom, b: Atom) -> Bool {
+  any bond in bonds {
+    (bond.from, bond.to) == (a.label, b.label) or (bond.to, bond.from) == (a.label, b.label)
+  }
+}
+
+// Whether each atom's list has just the atoms that it's bonded to, once each.
+pub spec fn lists_bonds(neighbors: [List<Int>], atoms: [Atom], bonds: [Bond]) -> Bool {
+  neighbors.size == atoms.size and every a, bonded in neighbors {
+    (every b in bonded { 0 <= b < atoms.size })
+      and (every j in 0..bonded.size {
+        every i in 0..j { bonded[i] != bonded[j] }
+      })
+      and every b in 0..atoms.size { bonded.has(b) == has_bond(bonds, atoms[a], atoms[b]) }
+  }
+}
+
 fn link(atoms: [Atom], bonds: [Bond]) -> List<List<Int>> {
+  claim if succeeds { lists_bonds(result, atoms, bonds) }
+
   var positions = Map<Text, Int>()
   for at, atom in atoms {
+    invariant every label, place in positions { 0 <= place < at and atoms[place].label == label }
+    invariant every place in 0..at { positions.get(atoms[place].label) == place }
+
     if positions.has(atom.label) { fail Malformed.repeated_label(at) }
     positions[atom.label] = at
   }
 
   var neighbors = List.filled(atoms.size, List<Int>())
   for at, bond in bonds {
+    invariant lists_bonds(neighbors, atoms, bonds[..at])
+
     from = positions.get(bond.from) else fail Malformed.bad_bond(at)
     to = positions.get(bond.to) else fail Malformed.bad_bond(at)
     if from == to { fail Malformed.bad_bond(at) }

@@ -9,11 +9,21 @@
 import graph { UnionFind }
 import ./molecule { max_atoms, Molecule }
 
+part proofs/lists, proofs/refinement
+
 // Two atoms, by their positions in the molecule. The lower comes first.
 pub type Pair = (Size, Size)
 
 // Things are in the same class when some symmetry turns one into the other.
 pub data Classes { atoms: List<List<Size>>, pairs: List<List<Pair>> }
+
+// Whether each of `size` atoms is the image of just one.
+spec fn is_renumbering(images: [Int], size: Int) -> Bool {
+  images.size == size
+    and are_atoms(images, size)
+    and has_no_repeats(images)
+    and every atom in 0..size { images.has(atom) }
+}
 
 pub fn classes_of(molecule: Molecule) -> Classes {
   size = molecule.atoms.size
@@ -27,7 +37,7 @@ pub fn classes_of(molecule: Molecule) -> Classes {
 }
 
 // Atoms start out with the same color if they have the same element and count of hydrogens.
-fn first_colors(molecule: Molecule) -> List<Int> {
+fn first_colors(molecule: Molecule) -> List<Size> {
   kinds = molecule.atoms.map(atom => (atom.element, atom.hydrogens))
   kinds.map(kind => kinds.find(kind) else panic("it's in the list"))
 }
@@ -48,12 +58,12 @@ fn slot(a: Int, b: Int) -> Int { min(a, b) * max_atoms + max(a, b) }
 type Renumbering = List<Int>
 
 // An atom's color, and its neighbors' colors in order.
-type Surroundings = (Int, List<Int>)
+type Surroundings = (Size, List<Size>)
 
 // Atoms share a color until something tells them apart. A color is the number of atoms that sort
 // before it, so no symmetry changes it, and nor does one change `profile`, which has every atom's
 // surroundings in order.
-data Coloring { colors: List<Int>, profile: List<Surroundings> }
+data Coloring { colors: List<Size>, profile: List<Surroundings> }
 
 fn Coloring.is_shared(self, color: Int) -> Bool { @colors.count(other => other == color) > 1 }
 
@@ -61,29 +71,89 @@ fn Coloring.atoms_of(self, color: Int) -> List<Int> {
   List.filled_by(@colors.size, atom => atom).filter(atom => @colors[atom] == color)
 }
 
-type Search { neighbors: List<List<Int>> }
+type Search { neighbors: List<List<Int>> } where neighbors.size <= max_atoms
+  claim every bonded in @neighbors {
+    are_atoms(bonded, @neighbors.size) and has_no_repeats(bonded)
+  }
+
+// Each round of refinement adds a color, apart from the first and the last.
+const max_rounds = max_atoms + 1
 
 // Tells atoms apart by their neighbors' colors, until that shows nothing new.
-fn Search.refine(self, take start: List<Int>) -> Coloring {
-  var colors = start
-  for _ in 0..max_atoms + 1 {
-    around: List<Surroundings> = List.filled_by(colors.size, atom => {
-      (colors[atom], @neighbors[atom].map(other => colors[other]).sorted())
-    })
+fn Search.refine(self, take start: List<Size>) -> Coloring {
+  require start.size == @neighbors.size
 
-    profile = around.sorted()
-    refined: List<Int> = around.map(own => profile.partition_point(other => other < own))
-    if refined == colors { return Coloring { colors, profile } }
+  claim result.colors == @refined(old start, max_rounds) and @has_profile(result)
+
+  var colors = start
+  for round in 0..max_rounds {
+    invariant colors.size == @neighbors.size
+    invariant @refined(colors, max_rounds - round) == @refined(old start, max_rounds)
+
+    (refined, profile) = ranked(@surroundings(colors))
+    prove refined == @ranks(colors)
+    if refined == colors {
+      proof stable_colors_stay(self, colors, max_rounds - round)
+      return Coloring { colors, profile }
+    }
+
     colors = refined
   }
 
   panic("there can't be more colors than atoms")
 }
 
+// Returns how many sort before each one, and all of them in order.
+fn ranked(around: [Surroundings]) -> (List<Size>, List<Surroundings>) {
+  claim result.0 == around.map(own => around.count(other => other < own))
+  claim result.1 == around.sorted()
+
+  proof can_be_sorted(around)
+  profile = around.sorted()
+  prove every j in 0..profile.size {
+    every i in 0..j { not (profile[j] < profile[i]) }
+  }
+
+  prove every own in around {
+    profile.count(other => other < own) == around.count(other => other < own)
+  }
+
+  (around.map(own => rank_in(profile, own)), profile)
+}
+
+fn rank_in(profile: [Surroundings], own: Surroundings) -> Size {
+  proved require every j in 0..profile.size {
+    every i in 0..j { not (profile[j] < profile[i]) }
+  }
+
+  claim result == profile.count(other => other < own)
+
+  prove every j in 0..profile.size {
+    every i in 0..j { profile[i] < own or not (profile[j] < own) }
+  } by {
+    surroundings_are_ordered(profile[i], profile[j], own)
+  }
+
+  prove profile.is_partitioned(other => other < own)
+
+  profile.partition_point(other => other < own)
+}
+
+fn Search.surroundings(self, colors: [Size]) -> List<Surroundings> {
+  claim result == @around(colors)
+
+  List.filled_by(@neighbors.size, atom => {
+    (colors[atom], @neighbors[atom].map(other => colors[other]).sorted())
+  })
+}
+
 // Gives one atom a color of its own.
 fn Search.pin(self, coloring: Coloring, atom: Int) -> Coloring {
-  var colors = coloring.colors.map(color => 2 * color)
+  claim result.colors == @pinned(coloring.colors, atom) and @has_profile(result)
+
+  var colors: List<Size> = coloring.colors.map(color => 2 * color)
   colors[atom] += 1
+  prove colors == split_off(coloring.colors, atom)
   @refine(colors)
 }
 

@@ -1,0 +1,125 @@
+// Facts about shuffled and sorted lists, for the proof that the search misses no symmetry.
+part of symmetry
+
+spec fn are_atoms(list: [Int], size: Int) -> Bool {
+  every atom in list { 0 <= atom < size }
+}
+
+spec fn has_no_repeats<T: Exact>(items: [T]) -> Bool {
+  every i, a in items {
+    every j, b in items { i == j or not identical(a, b) }
+  }
+}
+
+proof fn same_members<T: Exact>(a: [T], b: [T]) {
+  require has_no_repeats(a) and has_no_repeats(b)
+  require every x in a {
+    any y in b { identical(x, y) }
+  }
+
+  require every y in b {
+    any x in a { identical(x, y) }
+  }
+
+  claim is_permutation(a, b)
+
+  prove every x in a + b { a.count_of(x) == 1 and b.count_of(x) == 1 } by {
+    at_most_once(a, x)
+    at_most_once(b, x)
+  }
+}
+
+proof fn at_most_once<T: Exact>(items: [T], item: T) {
+  require has_no_repeats(items)
+
+  claim items.count_of(item) <= 1
+}
+
+// The atom whose image this is.
+spec fn source_of(images: [Int], image: Int) -> Int {
+  claim if images.has(image) { 0 <= result < images.size and images[result] == image }
+
+  images.find_where(other => other == image) else 0
+}
+
+proof fn images_shuffle(images: [Int], before: [Int], after: [Int]) {
+  require is_renumbering(images, images.size)
+  require are_atoms(before, images.size) and has_no_repeats(before)
+  require are_atoms(after, images.size) and has_no_repeats(after)
+  require every atom in 0..images.size { after.has(images[atom]) == before.has(atom) }
+
+  claim is_permutation(before.map(atom => images[atom]), after)
+
+  moved = before.map(atom => images[atom])
+  prove every image in after { moved.has(image) } by {
+    source = source_of(images, image)
+    prove images.has(image) and after.has(images[source])
+    prove before.has(source)
+    prove moved[source_of(before, source)] == image
+  }
+
+  same_members(moved, after)
+}
+
+proof fn sorted_colors_agree(a: [Size], b: [Size]) {
+  require is_permutation(a, b)
+
+  claim a.sorted() == b.sorted()
+}
+
+proof fn lists_are_ordered(a: List<Size>, b: List<Size>, c: List<Size>) {
+  claim not (a < a) and (a < b or b < a or a == b)
+  claim if a < b and b < c { a < c }
+}
+
+proof fn surroundings_are_ordered(a: Surroundings, b: Surroundings, c: Surroundings) {
+  claim not (a < a) and (a < b or b < a or a == b)
+  claim if a < b and b < c { a < c }
+
+  lists_are_ordered(a.1, b.1, c.1)
+}
+
+// Whether a proof's list is small enough for code to sort.
+spec fn fits(around: [Surroundings]) -> Bool {
+  around.size <= max_atoms and every own in around { own.1.size <= Size.max_items() }
+}
+
+proof fn can_be_sorted(around: [Surroundings]) {
+  claim is_strict_weak_order(around, (a, b) => a < b)
+
+  prove every a in around {
+    every b in around {
+      every c in around { not (a < b and b < a) and (not (a < c) or a < b or b < c) }
+    }
+  } by {
+    surroundings_are_ordered(a, b, c)
+    surroundings_are_ordered(a, b, a)
+    surroundings_are_ordered(b, a, c)
+  }
+}
+
+proof fn sorting_orders(around: [Surroundings]) {
+  require fits(around)
+
+  claim every j in 0..around.size {
+    every i in 0..j { not (around.sorted()[j] < around.sorted()[i]) }
+  }
+
+  can_be_sorted(around)
+}
+
+proof fn profiles_agree(a: [Surroundings], b: [Surroundings]) {
+  require fits(a) and fits(b) and is_permutation(a, b)
+
+  claim a.sorted() == b.sorted()
+
+  sorting_orders(a)
+  sorting_orders(b)
+  (x, y) = (a.sorted(), b.sorted())
+  prove is_permutation(x, y)
+  prove every i in 1..y.size { y[i - 1] < y[i] or identical(y[i - 1], y[i]) } by {
+    surroundings_are_ordered(y[i - 1], y[i], y[i])
+  }
+
+  permutation_sorted(x, y, (first, second) => first < second)
+}
