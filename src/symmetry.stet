@@ -9,7 +9,7 @@
 import graph { UnionFind }
 import ./molecule { max_atoms, Molecule }
 
-part proofs/lists, proofs/refinement
+part proofs/lists, proofs/refinement, proofs/search
 
 // Two atoms, by their positions in the molecule. The lower comes first.
 pub type Pair = (Size, Size)
@@ -66,10 +66,6 @@ type Surroundings = (Size, List<Size>)
 data Coloring { colors: List<Size>, profile: List<Surroundings> }
 
 fn Coloring.is_shared(self, color: Int) -> Bool { @colors.count(other => other == color) > 1 }
-
-fn Coloring.atoms_of(self, color: Int) -> List<Int> {
-  List.filled_by(@colors.size, atom => atom).filter(atom => @colors[atom] == color)
-}
 
 type Search { neighbors: List<List<Int>> } where neighbors.size <= max_atoms
   claim every bonded in @neighbors {
@@ -165,13 +161,12 @@ fn Search.orbits(self, coloring: Coloring) -> UnionFind {
 
   // allow(may-not-terminate): each level pins one more atom.
   var sets = @orbits(pinned)
-  for other in coloring.atoms_of(coloring.colors[atom]) {
+  for other, color in coloring.colors {
+    if color != coloring.colors[atom] { continue }
     if sets.find(slot(other, other)) == sets.find(slot(atom, atom)) { continue }
     found = @find_symmetry(pinned, @pin(coloring, other)) else continue
-    if found[atom] != other or not turns_colors(found, coloring, coloring) {
-      panic("pinning only splits colors, and keeps their order")
-    }
-
+    if found[atom] != other { panic("the two pinned atoms have the same color") }
+    check_colors(found, coloring, coloring)
     join(edit sets, found)
   }
 
@@ -187,6 +182,15 @@ fn join(edit sets: UnionFind, images: Renumbering) {
 
 // Returns a symmetry that turns one coloring into the other, if there is one.
 fn Search.find_symmetry(self, from: Coloring, to: Coloring) -> Renumbering? {
+  proved require @has_profile(from) and @has_profile(to)
+  claim @is_answer(result, from.colors, to.colors)
+
+  prove every images: Renumbering {
+    if @is_symmetry(images) and turns(images, from.colors, to.colors) { from.profile == to.profile }
+  } by {
+    one_round_turns(self, images, from.colors, to.colors)
+  }
+
   if from.profile != to.profile { return none }
 
   var images = Renumbering()
@@ -201,36 +205,85 @@ fn Search.find_symmetry(self, from: Coloring, to: Coloring) -> Renumbering? {
     }
   }
 
-  if not (@keeps_bonds(images) and turns_colors(images, from, to)) {
-    panic("atoms of one color have the same bonds to an atom whose color is its own")
-  }
-
+  @check_bonds(images)
+  check_colors(images, from, to)
   images
 }
 
-fn Search.keeps_bonds(self, images: Renumbering) -> Bool {
-  images.sorted() == List.filled_by(@neighbors.size, atom => atom)
-    and every atom, bonded in @neighbors {
-      bonded.map(other => images[other]).sorted() == @neighbors[images[atom]].sorted()
-    }
-}
-
-fn turns_colors(images: Renumbering, from: Coloring, to: Coloring) -> Bool {
-  images.map(image => to.colors[image]) == from.colors
+spec fn Search.is_answer(self, found: Renumbering?, from: [Int], to: [Int]) -> Bool {
+  if found is some(images) {
+    @is_symmetry(images) and turns(images, from, to)
+  } else {
+    @cannot_turn(from, to)
+  }
 }
 
 // Goes on with `find_symmetry` where an atom has to move, and has several places to go.
 fn Search.try_each_image(self, from: Coloring, to: Coloring, atom: Int) -> Renumbering? {
+  claim @is_answer(result, from.colors, to.colors)
+
   pinned = @pin(from, atom)
   var dead_ends = List<Coloring>()
-  for image in to.atoms_of(from.colors[atom]) {
+  for image, color in to.colors {
+    invariant every dead_end in dead_ends {
+      @has_profile(dead_end) and @cannot_turn(pinned.colors, dead_end.colors)
+    }
+
+    invariant every tried in 0..image { @cannot_move(from.colors, to.colors, atom, tried) }
+
+    if color != from.colors[atom] { continue }
     choice = @pin(to, image)
+    proof image_is_ruled_out(self, from.colors, to.colors, atom, image)
+    prove every dead_end in dead_ends {
+      @cannot_turn(pinned.colors, choice.colors) or @cannot_turn(choice.colors, dead_end.colors)
+    } by {
+      dead_ends_spread(self, pinned.colors, choice.colors, dead_end.colors)
+    }
 
     // Without this, a dead end would be explored again for each way to turn each methyl group.
     if dead_ends.any(dead_end => @find_symmetry(choice, dead_end) is not none) { continue }
-    if @find_symmetry(pinned, choice) is some(found) { return found }
+    if @find_symmetry(pinned, choice) is some(found) {
+      check_colors(found, from, to)
+      return found
+    }
+
     dead_ends.push(choice)
   }
 
+  proof no_image_is_left(self, from.colors, to.colors, atom)
   none
+}
+
+// Refinement ensures what these two check, but that isn't proved.
+fn Search.check_bonds(self, images: Renumbering) {
+  claim @is_symmetry(images)
+
+  size = @neighbors.size
+  is_one_to_one = images.size == size
+    and (every atom, image in images { 0 <= image < size and not images[..atom].has(image) })
+    and every atom in 0..size { images.has(atom) }
+  if not is_one_to_one { panic("the search finds only renumberings") }
+
+  for atom, bonded in @neighbors {
+    invariant every a in 0..atom {
+      every b in 0..size { @neighbors[images[a]].has(images[b]) == @neighbors[a].has(b) }
+    }
+
+    if bonded.map(other => images[other]).sorted() != @neighbors[images[atom]].sorted() {
+      panic("the search finds only symmetries")
+    }
+
+    prove is_permutation(bonded.map(other => images[other]), @neighbors[images[atom]])
+    proof shuffle_has_images(images, bonded, @neighbors[images[atom]])
+  }
+}
+
+fn check_colors(images: Renumbering, from: Coloring, to: Coloring) {
+  claim turns(images, from.colors, to.colors)
+
+  size = images.size
+  are_kept = from.colors.size == size
+    and to.colors.size == size
+    and every atom, image in images { to.colors.get(image) == from.colors[atom] }
+  if not are_kept { panic("pinning only splits colors, and keeps their order") }
 }

@@ -61,6 +61,19 @@ proof fn images_shuffle(images: [Int], before: [Int], after: [Int]) {
   same_members(moved, after)
 }
 
+proof fn shuffle_has_images(images: [Int], before: [Int], after: [Int]) {
+  require is_renumbering(images, images.size) and are_atoms(before, images.size)
+  require is_permutation(before.map(atom => images[atom]), after)
+
+  claim every atom in 0..images.size { after.has(images[atom]) == before.has(atom) } by {
+    moved = before.map(other => images[other])
+    permutation_has_same_items(moved, after)
+    prove moved.has(images[atom]) == after.has(images[atom])
+    prove if before.has(atom) { moved[source_of(before, atom)] == images[atom] }
+    prove if moved.has(images[atom]) { before[source_of(moved, images[atom])] == atom }
+  }
+}
+
 proof fn sorted_colors_agree(a: [Size], b: [Size]) {
   require is_permutation(a, b)
 
