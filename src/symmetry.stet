@@ -9,7 +9,7 @@
 import graph { UnionFind }
 import ./molecule { max_atoms, Molecule }
 
-part proofs/lists, proofs/refinement, proofs/search
+part proofs/lists, proofs/orbits, proofs/refinement, proofs/search
 
 // Two atoms, by their positions in the molecule. The lower comes first.
 pub type Pair = (Size, Size)
@@ -52,7 +52,11 @@ fn all_pairs(size: Size) -> List<Pair> {
 }
 
 // The number of a pair, in either order. An atom has that of its pair with itself.
-fn slot(a: Int, b: Int) -> Int { min(a, b) * max_atoms + max(a, b) }
+fn slot(a: Int, b: Int) -> Int {
+  claim result == slot_of(a, b)
+
+  min(a, b) * max_atoms + max(a, b)
+}
 
 // The atom that each atom turns into.
 type Renumbering = List<Int>
@@ -80,14 +84,16 @@ fn Search.refine(self, take start: List<Size>) -> Coloring {
   require start.size == @neighbors.size
 
   claim result.colors == @refined(old start, max_rounds) and @has_profile(result)
+  claim only_splits(old start, result.colors)
 
   var colors = start
   for round in 0..max_rounds {
-    invariant colors.size == @neighbors.size
+    invariant only_splits(old start, colors)
     invariant @refined(colors, max_rounds - round) == @refined(old start, max_rounds)
 
     (refined, profile) = ranked(@surroundings(colors))
     prove refined == @ranks(colors)
+    proof one_round_splits(self, colors)
     if refined == colors {
       proof stable_colors_stay(self, colors, max_rounds - round)
       return Coloring { colors, profile }
@@ -146,6 +152,7 @@ fn Search.surroundings(self, colors: [Size]) -> List<Surroundings> {
 // Gives one atom a color of its own.
 fn Search.pin(self, coloring: Coloring, atom: Int) -> Coloring {
   claim result.colors == @pinned(coloring.colors, atom) and @has_profile(result)
+  claim only_splits(coloring.colors, result.colors)
 
   var colors: List<Size> = coloring.colors.map(color => 2 * color)
   colors[atom] += 1
@@ -156,27 +163,66 @@ fn Search.pin(self, coloring: Coloring, atom: Int) -> Coloring {
 // Puts two slots in one set if a symmetry that keeps these colors turns one into the other. It
 // starts with those that leave one atom in place, and adds one for each other place that it can go.
 fn Search.orbits(self, coloring: Coloring) -> UnionFind {
-  atom = coloring.colors.find_where(color => coloring.is_shared(color)) else return UnionFind()
+  claim @misses_none(coloring.colors, result) and @adds_none(coloring.colors, result)
+
+  atom = coloring.colors.find_where(color => coloring.is_shared(color)) else {
+    proof nothing_can_move(self, coloring.colors)
+    return UnionFind()
+  }
+
   pinned = @pin(coloring, atom)
 
   // allow(may-not-terminate): each level pins one more atom.
   var sets = @orbits(pinned)
+  spec first_sets = sets
+  proof unpinning_adds_none(self, pinned.colors, coloring.colors, sets)
   for other, color in coloring.colors {
+    invariant @adds_none(coloring.colors, sets) and only_merges(first_sets, sets)
+    invariant every tried in 0..other {
+      set_of(sets, tried, tried) == set_of(sets, atom, atom)
+        or @cannot_move(coloring.colors, coloring.colors, atom, tried)
+    }
+
     if color != coloring.colors[atom] { continue }
-    if sets.find(slot(other, other)) == sets.find(slot(atom, atom)) { continue }
+    spec unread = sets
+    is_reached = sets.find(slot(other, other)) == sets.find(slot(atom, atom))
+    proof reading_adds_none(self, coloring.colors, unread, sets)
+    if is_reached { continue }
+
+    proof image_is_ruled_out(self, coloring.colors, coloring.colors, atom, other)
     found = @find_symmetry(pinned, @pin(coloring, other)) else continue
     if found[atom] != other { panic("the two pinned atoms have the same color") }
     check_colors(found, coloring, coloring)
+    spec before = sets
     join(edit sets, found)
+    proof joining_adds_none(self, found, coloring.colors, before, sets)
   }
 
+  proof unpinning_misses_none(self, coloring.colors, atom, first_sets, sets)
   sets
 }
 
 // Puts each slot in the same set as its image.
 fn join(edit sets: UnionFind, images: Renumbering) {
+  proved require images.size <= max_atoms and are_atoms(images, images.size)
+  claim keeps_sets(images, sets) and is_joined(old sets, sets, images)
+
   for a in 0..images.size {
-    for b in a..images.size { _ = sets.union(slot(a, b), slot(images[a], images[b])) }
+    invariant is_joined(old sets, sets, images)
+    invariant every x in 0..a {
+      every y in x..images.size { set_of(sets, images[x], images[y]) == set_of(sets, x, y) }
+    }
+
+    for b in a..images.size {
+      invariant is_joined(old sets, sets, images)
+      invariant every x in 0..a {
+        every y in x..images.size { set_of(sets, images[x], images[y]) == set_of(sets, x, y) }
+      }
+
+      invariant every y in a..b { set_of(sets, images[a], images[y]) == set_of(sets, a, y) }
+
+      _ = sets.union(slot(a, b), slot(images[a], images[b]))
+    }
   }
 }
 

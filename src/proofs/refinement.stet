@@ -110,3 +110,36 @@ proof fn pinning_turns(search: Search, images: [Int], from: [Int], to: [Int], at
 
   refining_turns(search, images, split_off(from, atom), split_off(to, images[atom]), max_rounds)
 }
+
+// Whether atoms that had different colors still do.
+spec fn only_splits(before: [Int], after: [Int]) -> Bool {
+  after.size == before.size and every a in 0..after.size {
+    every b in 0..after.size {
+      if after[a] == after[b] { before[a] == before[b] }
+    }
+  }
+}
+
+proof fn one_round_splits(search: Search, colors: [Size]) {
+  require colors.size == search.neighbors.size
+
+  claim only_splits(colors, search.ranks(colors))
+
+  (around, ranks) = (search.around(colors), search.ranks(colors))
+  prove every a in 0..colors.size {
+    every b in 0..colors.size {
+      if colors[a] < colors[b] { ranks[a] < ranks[b] }
+    }
+  } by {
+    lower_color_ranks_first(around, around[a], around[b])
+  }
+}
+
+proof fn lower_color_ranks_first(around: [Surroundings], a: Surroundings, b: Surroundings) {
+  require a.0 < b.0
+
+  claim around.count(other => other < a) + around.count_of(a) <= around.count(other => other < b)
+
+  surroundings_are_ordered(a, a, a)
+  if around.size > 0 { lower_color_ranks_first(around[..around.size - 1], a, b) }
+}
