@@ -7,9 +7,9 @@
 // Each methyl group multiplies the number of symmetries by six, so they're never listed. The search
 // finds a few that generate the rest, by the usual method of individualization and refinement.
 import graph { UnionFind }
-import ./molecule { max_atoms, Molecule }
+import ./molecule { Atom, has_bond, lists_bonds, max_atoms, Molecule }
 
-part proofs/lists, proofs/orbits, proofs/refinement, proofs/search
+part proofs/classes, proofs/lists, proofs/orbits, proofs/refinement, proofs/search
 
 // Two atoms, by their positions in the molecule. The lower comes first.
 pub type Pair = (Size, Size)
@@ -25,27 +25,169 @@ spec fn is_renumbering(images: [Int], size: Int) -> Bool {
     and every atom in 0..size { images.has(atom) }
 }
 
-pub fn classes_of(molecule: Molecule) -> Classes {
-  size = molecule.atoms.size
-  search = Search { neighbors: molecule.neighbors() }
-  roots = search.orbits(search.refine(first_colors(molecule))).labels(size * max_atoms)
-  atoms: List<Size> = List.filled_by(size, atom => atom)
-  Classes {
-    atoms: atoms.group_by(atom => roots[slot(atom, atom)]).values(),
-    pairs: all_pairs(size).group_by(((a, b)) => roots[slot(a, b)]).values(),
+spec fn are_alike(a: Atom, b: Atom) -> Bool {
+  a.element == b.element and a.hydrogens == b.hydrogens
+}
+
+pub spec fn is_symmetry(molecule: Molecule, images: [Int]) -> Bool {
+  (atoms, bonds) = (molecule.atoms, molecule.bonds)
+  is_renumbering(images, atoms.size)
+    and (every a, image in images { are_alike(atoms[image], atoms[a]) })
+    and every a in 0..atoms.size {
+      every b in 0..atoms.size {
+        has_bond(bonds, atoms[images[a]], atoms[images[b]]) == has_bond(bonds, atoms[a], atoms[b])
+      }
+    }
+}
+
+pub spec fn turns_pair(images: [Int], from: Pair, to: Pair) -> Bool {
+  images.get(from.0) is some(a)
+    and images.get(from.1) is some(b)
+    and min(a, b) == to.0
+    and max(a, b) == to.1
+}
+
+pub spec fn are_interchangeable(molecule: Molecule, from: Pair, to: Pair) -> Bool {
+  any images: List<Int> {
+    is_symmetry(molecule, images) and turns_pair(images, from, to)
   }
+}
+
+// Whether the class has just the pairs that are interchangeable with any one of its own, once each.
+pub spec fn is_pair_class(molecule: Molecule, class: [Pair]) -> Bool {
+  has_no_repeats(class) and every from in class {
+    from.0 < from.1 < molecule.atoms.size and every to: Pair {
+      if to.0 < to.1 < molecule.atoms.size {
+        class.has(to) == are_interchangeable(molecule, from, to)
+      }
+    }
+  }
+}
+
+pub spec fn is_atom_class(molecule: Molecule, class: [Size]) -> Bool {
+  every from in class {
+    from < molecule.atoms.size and every to: Size {
+      if to < molecule.atoms.size {
+        class.has(to) == are_interchangeable(molecule, (from, from), (to, to))
+      }
+    }
+  }
+}
+
+pub spec fn is_in_one<T: Exact>(item: T, classes: [List<T>]) -> Bool {
+  classes.sum(class => class.count_of(item)) == 1
+}
+
+pub fn classes_of(molecule: Molecule) -> Classes {
+  // Two atoms, or two pairs, are in one class just when a symmetry turns one into the other.
+  claim every class in result.atoms { is_atom_class(molecule, class) }
+  claim every class in result.pairs { is_pair_class(molecule, class) }
+
+  // Each atom, and each pair, is in just one class.
+  claim every atom: Size {
+    if atom < molecule.atoms.size { is_in_one(atom, result.atoms) }
+  }
+
+  claim every pair: Pair {
+    if pair.0 < pair.1 < molecule.atoms.size { is_in_one(pair, result.pairs) }
+  }
+
+  roots = roots_of(molecule)
+  Classes { atoms: atom_classes(molecule, roots), pairs: pair_classes(molecule, roots) }
+}
+
+// For each slot, the first one that's interchangeable with it.
+fn roots_of(molecule: Molecule) -> List<Size> {
+  claim are_orbits(result, molecule)
+
+  (search, kinds) = (Search { neighbors: molecule.neighbors() }, first_colors(molecule))
+  sets = search.orbits(search.refine(kinds))
+  prove every from: Pair {
+    every to: Pair {
+      if from.0 <= from.1 < kinds.size and to.0 <= to.1 < kinds.size {
+        (set_of(sets, from.0, from.1) == set_of(sets, to.0, to.1))
+          == are_interchangeable(molecule, from, to)
+      }
+    }
+  } by {
+    sets_are_orbits(molecule, search, kinds, sets, from, to)
+  }
+
+  sets.labels(kinds.size * max_atoms)
+}
+
+fn atom_classes(molecule: Molecule, roots: [Size]) -> List<List<Size>> {
+  proved require are_orbits(roots, molecule)
+  claim every class in result { is_atom_class(molecule, class) }
+  claim every atom: Size {
+    if atom < molecule.atoms.size { is_in_one(atom, result) }
+  }
+
+  atoms: List<Size> = List.filled_by(molecule.atoms.size, atom => atom)
+  prove every atom: Size {
+    if atom < atoms.size { atoms[atom] == atom and atoms.has(atom) }
+  }
+
+  grouped(atoms, atom => root_of(roots, atom, atom))
+}
+
+fn pair_classes(molecule: Molecule, roots: [Size]) -> List<List<Pair>> {
+  proved require are_orbits(roots, molecule)
+  claim every class in result { is_pair_class(molecule, class) }
+  claim every pair: Pair {
+    if pair.0 < pair.1 < molecule.atoms.size { is_in_one(pair, result) }
+  }
+
+  grouped(all_pairs(molecule.atoms.size), pair => root_of(roots, pair.0, pair.1))
+}
+
+fn root_of(roots: [Size], a: Size, b: Size) -> Size? {
+  if max(a, b) < max_atoms { roots.get(slot(a, b)) } else { none }
+}
+
+fn grouped<T: Copy + Equal + Plain>(items: [T], key: fn(T) -> Size?) -> List<List<T>> {
+  proved require has_no_repeats(items)
+  claim every item in items { is_in_one(item, result) }
+  claim every class in result { is_group(class, items, key) }
+
+  groups = items.group_by(key)
+  prove every item in items { is_in_one(item, groups.values()) } by {
+    at_most_once(items, item)
+    sum_by_groups(items, key, groups, other => if identical(other, item) { 1 } else { 0 })
+  }
+
+  prove every root, group in groups { is_group(group, items, key) } by {
+    filter_is_group(items, key, root)
+  }
+
+  groups.values()
 }
 
 // Atoms start out with the same color if they have the same element and count of hydrogens.
 fn first_colors(molecule: Molecule) -> List<Size> {
+  claim are_kinds(result, molecule.atoms)
+
   kinds = molecule.atoms.map(atom => (atom.element, atom.hydrogens))
   kinds.map(kind => kinds.find(kind) else panic("it's in the list"))
 }
 
 fn all_pairs(size: Size) -> List<Pair> {
+  claim has_no_repeats(result) and every pair: Pair { result.has(pair) == (pair.0 < pair.1 < size) }
+
   var pairs = List<Pair>()
   for a in 0..size {
-    for b in a + 1..size { pairs.push((a, b)) }
+    invariant has_no_repeats(pairs)
+    invariant every pair: Pair { pairs.has(pair) == (pair.0 < pair.1 < size and pair.0 < a) }
+
+    for b in a + 1..size {
+      invariant has_no_repeats(pairs)
+      invariant every pair: Pair {
+        pairs.has(pair) == (pair.0 < pair.1 < size and (pair.0 < a or (pair.0 == a and pair.1 < b)))
+      }
+
+      prove not pairs.has((a, b))
+      pairs.push((a, b))
+    }
   }
 
   pairs

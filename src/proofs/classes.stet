@@ -1,0 +1,86 @@
+// Carries what's proved of the search over to the molecule and its classes.
+part of symmetry
+
+// Whether two slots have the same root just when a symmetry turns one into the other.
+spec fn are_orbits(roots: [Int], molecule: Molecule) -> Bool {
+  size = molecule.atoms.size
+  size <= max_atoms and roots.size == size * max_atoms and every from: Pair {
+    every to: Pair {
+      if from.0 <= from.1 < size and to.0 <= to.1 < size {
+        (roots[slot_of(from.0, from.1)] == roots[slot_of(to.0, to.1)])
+          == are_interchangeable(molecule, from, to)
+      }
+    }
+  }
+}
+
+spec fn are_kinds(colors: [Int], atoms: [Atom]) -> Bool {
+  colors.size == atoms.size and every a in 0..atoms.size {
+    every b in 0..atoms.size { (colors[a] == colors[b]) == are_alike(atoms[a], atoms[b]) }
+  }
+}
+
+proof fn sets_are_orbits(
+  molecule: Molecule,
+  search: Search,
+  kinds: [Int],
+  sets: UnionFind,
+  from: Pair,
+  to: Pair,
+) {
+  require lists_bonds(search.neighbors, molecule.atoms, molecule.bonds)
+    and are_kinds(kinds, molecule.atoms)
+  require only_splits(kinds, search.refined(kinds, max_rounds))
+  require search.misses_none(search.refined(kinds, max_rounds), sets)
+  require search.adds_none(search.refined(kinds, max_rounds), sets)
+  require from.0 <= from.1 < kinds.size and to.0 <= to.1 < kinds.size
+
+  claim (set_of(sets, from.0, from.1) == set_of(sets, to.0, to.1))
+    == are_interchangeable(molecule, from, to)
+
+  colors = search.refined(kinds, max_rounds)
+  prove every images: Renumbering {
+    is_symmetry(molecule, images) == search.keeps_colors(images, colors)
+  } by {
+    prove is_symmetry(molecule, images) == search.keeps_colors(images, kinds)
+    if search.keeps_colors(images, kinds) {
+      refining_turns(search, images, kinds, kinds, max_rounds)
+    }
+  }
+
+  prove every images: Renumbering {
+    if is_renumbering(images, kinds.size) {
+      (slot_of(images[from.0], images[from.1]) == slot_of(to.0, to.1))
+        == turns_pair(images, from, to)
+    }
+  }
+
+  if set_of(sets, from.0, from.1) == set_of(sets, to.0, to.1) {
+    reaches_its_set(search, colors, sets, from.0, from.1, to.0, to.1)
+  }
+}
+
+spec fn is_group<T: Exact>(group: [T], items: [T], key: fn(T) -> Size?) -> Bool {
+  has_no_repeats(group) and every from in group {
+    items.has(from) and every to in items { group.has(to) == (key(to) == key(from)) }
+  }
+}
+
+proof fn filter_is_group<T: Exact>(items: [T], key: fn(T) -> Size?, root: Size?) {
+  require has_no_repeats(items)
+
+  claim is_group(items.filter(item => key(item) == root), items, key)
+
+  group = items.filter(item => key(item) == root)
+  filter_has_no_repeats(items, item => key(item) == root)
+  prove every from in group { items.has(from) and key(from) == root }
+  prove every to in items { group.has(to) == (key(to) == root) }
+}
+
+proof fn filter_has_no_repeats<T: Exact>(items: [T], keep: fn(T) -> Bool) {
+  require has_no_repeats(items)
+
+  claim has_no_repeats(items.filter(keep))
+
+  if items.size > 0 { filter_has_no_repeats(items[..items.size - 1], keep) }
+}
