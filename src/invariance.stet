@@ -60,7 +60,56 @@ pub proof fn moving_changes_nothing(
   only_distances_count(answer, guess, moved)
 }
 
-// It's only tested that every symmetry of the molecule shuffles each class, as this requires.
+// Renumbering a guess by any symmetry of its molecule leaves its marks exactly as they were.
+pub proof fn symmetry_changes_nothing(
+  molecule: Molecule,
+  measurement: Shape,
+  guess: Shape,
+  renumbered: Shape,
+  images: [Size],
+) {
+  require symmetry.is_symmetry(molecule, images)
+  require guess.size == images.size and renumbered.size == images.size
+  require every atom, image in images { renumbered[atom] == guess[image] }
+
+  claim if symmetry.classes_of(molecule) returns classes
+      and Answer(molecule, classes.pairs, measurement) returns answer
+      and answer.marks(guess) returns before
+      and answer.marks(renumbered) returns after {
+    after == before
+  }
+
+  if symmetry.classes_of(molecule) returns found
+      and Answer(molecule, found.pairs, measurement) returns truth {
+    prove every at, class in truth.classes { is_shuffled(class.pairs, images) } by {
+      symmetry_shuffles(molecule, found.pairs[at], images)
+    }
+
+    renumbering_changes_nothing(truth, guess, renumbered, images)
+  }
+}
+
+spec fn is_shuffled(pairs: [Pair], images: [Size]) -> Bool {
+  pairs.all(pair => pair.0 < images.size and pair.1 < images.size)
+    and is_permutation(pairs.map(pair => image_of(pair, images)), pairs)
+}
+
+proof fn symmetry_shuffles(molecule: Molecule, pairs: [Pair], images: [Size]) {
+  require symmetry.is_symmetry(molecule, images) and symmetry.is_pair_class(molecule, pairs)
+
+  claim is_shuffled(pairs, images)
+
+  moved = pairs.map(pair => image_of(pair, images))
+  prove every at, pair in pairs { pairs.has(moved[at]) } by {
+    prove symmetry.turns_pair(images, pair, moved[at])
+    prove symmetry.are_interchangeable(molecule, pair, moved[at])
+  }
+
+  prove symmetry.has_no_repeats(moved)
+  symmetry.same_size_and_members(moved, pairs)
+}
+
+// The same holds for any classes, and any renumbering that shuffles each of them.
 pub proof fn renumbering_changes_nothing(
   answer: Answer,
   guess: Shape,

@@ -36,9 +36,12 @@ pub type Answer { pub readonly classes: List<PairClass>, pair_count: Size } wher
 pub fn Answer.new(molecule: Molecule, classes: [List<Pair>], measurement: Shape) -> Answer {
   // The truth gets full marks.
   claim if result.marks(measurement) returns marks { marks.score == 100 }
+  claim result.classes.size == classes.size
+    and every at, class in result.classes { class.pairs == classes[at] }
 
   var measured = List<PairClass>()
-  for pairs in classes {
+  for done, pairs in classes {
+    invariant measured.size == done and every at, class in measured { class.pairs == classes[at] }
     invariant measured.sum(class => error_in(class, measurement)) == 0
     invariant measured.sum(class => overlap_in(class, measurement)) == 0
 

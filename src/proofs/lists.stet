@@ -5,7 +5,7 @@ spec fn are_atoms(list: [Int], size: Int) -> Bool {
   every atom in list { 0 <= atom < size }
 }
 
-spec fn has_no_repeats<T: Exact>(items: [T]) -> Bool {
+pub spec fn has_no_repeats<T: Exact>(items: [T]) -> Bool {
   every i, a in items {
     every j, b in items { i == j or not identical(a, b) }
   }
@@ -26,6 +26,22 @@ proof fn same_members<T: Exact>(a: [T], b: [T]) {
   prove every x in a + b { a.count_of(x) == 1 and b.count_of(x) == 1 } by {
     at_most_once(a, x)
     at_most_once(b, x)
+  }
+}
+
+pub proof fn same_size_and_members(a: [Pair], b: [Pair]) {
+  require has_no_repeats(a) and a.size == b.size and every pair in a { b.has(pair) }
+  decreases a.size
+
+  claim is_permutation(a, b)
+
+  if a.last() is some(last) and b.find_where(pair => pair == last) is some(at) {
+    (rest, others) = (a[..a.size - 1], b.without(at))
+    prove every pair in rest { others.has(pair) }
+    same_size_and_members(rest, others)
+    prove a == rest + [last]
+    prove is_permutation(others + [last], b)
+    prove is_permutation(rest + [last], others + [last])
   }
 }
 
