@@ -30,6 +30,10 @@ const unbonded_gap = 6 * units_per_angstrom / 10
 // which they overlap.
 pub data PairClass { pairs: List<Pair>, measured: List<Distance>, closest: Distance }
 
+spec fn PairClass.is_from(self, pairs: [Pair], measurement: Shape) -> Bool {
+  @pairs == pairs and @measured == distances_in(pairs, measurement)
+}
+
 // A measurement, in the form that guesses are compared with.
 pub type Answer { pub readonly classes: List<PairClass>, pair_count: Size } where pair_count > 0
 
@@ -37,11 +41,13 @@ pub fn Answer.new(molecule: Molecule, classes: [List<Pair>], measurement: Shape)
   // The truth gets full marks.
   claim if result.marks(measurement) returns marks { marks.score == 100 }
   claim result.classes.size == classes.size
-    and every at, class in result.classes { class.pairs == classes[at] }
+    and every at, class in result.classes { class.is_from(classes[at], measurement) }
+  claim result.pair_count == classes.sum(pairs => pairs.size)
 
   var measured = List<PairClass>()
   for done, pairs in classes {
-    invariant measured.size == done and every at, class in measured { class.pairs == classes[at] }
+    invariant measured.size == done
+      and every at, class in measured { class.is_from(classes[at], measurement) }
     invariant measured.sum(class => error_in(class, measurement)) == 0
     invariant measured.sum(class => overlap_in(class, measurement)) == 0
 
@@ -53,6 +59,7 @@ pub fn Answer.new(molecule: Molecule, classes: [List<Pair>], measurement: Shape)
 
 fn measure(molecule: Molecule, pairs: [Pair], measurement: Shape) -> PairClass {
   claim error_in(result, measurement) == 0 and overlap_in(result, measurement) == 0
+  claim result.is_from(pairs, measurement)
 
   measured = sorted_distances(pairs, measurement)
 
@@ -83,6 +90,14 @@ pub fn Answer.marks(self, guess: Shape) -> Marks {
       }
     }
   }
+
+  // Accuracy is the mean credit of the pairs, and overlaps cost 10 points for each Å.
+  spec full_credit = 2_000_000 * @pair_count
+  spec credit = full_credit - @classes.sum(class => error_in(class, guess))
+  spec depth = @classes.sum(class => overlap_in(class, guess))
+  claim is_share(result.accuracy, 100, credit, full_credit)
+  claim is_share(result.overlap_penalty, 10, depth, 1_000_000)
+  claim result.score == max(result.accuracy - result.overlap_penalty, 0)
 
   most_error = max_error * @pair_count
   (error, overlap) = @totals(guess)
@@ -117,7 +132,14 @@ fn total_error(guessed: [Distance], measured: [Distance]) -> Int {
   total
 }
 
+// Whether `share` is `points * part / whole`, to the nearest 0.01.
+spec fn is_share(share: Points, points: Points, part: Int, whole: Int) -> Bool {
+  (share * whole - points * part).abs() * 2 <= Points(0.01) * whole
+}
+
 fn share_of(points: Points, part: Int, whole: Int) -> Points {
+  claim if whole > 0 { is_share(result, points, part, whole) }
+
   points.mul_div(part, whole, :half_up)
     else panic("a molecule has a pair, and its totals are small")
 }
@@ -134,6 +156,10 @@ pub fn entry_score(ranked: [Score]) -> Score {
   // A further guess can't hurt, and nor can a score come from nowhere.
   claim every rank, score in ranked { result >= share_of(score, rank_percents[rank], 100) }
   claim any score in ranked { result <= score }
+
+  // It's the best of the guesses' scores, each less 5% for each rank below the first.
+  claim any rank, score in ranked { is_share(result, score, 100 - 5 * rank, 100) }
+  claim every rank, score in ranked { result * 100 + 0.5 >= score * (100 - 5 * rank) }
 
   var best: Score = 0
   for rank, score in ranked { best = max(best, share_of(score, rank_percents[rank], 100)) }
