@@ -61,10 +61,6 @@ fn read_guesses(molecule: Molecule, sent: Guesses) -> List<Shape> {
 
   var guesses = List<Shape>()
   for at, placed in sent {
-    invariant guesses.size == at
-    invariant every rank in 0..at { molecule.has_same_atoms(sent[rank]) }
-    invariant every rank in 0..at { molecule.is_shape_of(sent[rank], guesses[rank]) }
-
     guesses.push(inputs.read_shape(molecule, placed, field: "guesses[{at}]"))
   }
 

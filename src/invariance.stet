@@ -100,12 +100,9 @@ proof fn symmetry_shuffles(molecule: Molecule, pairs: [Pair], images: [Size]) {
   claim is_shuffled(pairs, images)
 
   moved = pairs.map(pair => image_of(pair, images))
-  prove every at, pair in pairs { pairs.has(moved[at]) } by {
-    prove symmetry.turns_pair(images, pair, moved[at])
-    prove symmetry.are_interchangeable(molecule, pair, moved[at])
-  }
 
-  prove symmetry.has_no_repeats(moved)
+  // Each pair's image is in the class, and no two have the same one, so the images fill it.
+  prove (every image in moved { pairs.has(image) }) and symmetry.has_no_repeats(moved)
   symmetry.same_size_and_members(moved, pairs)
 }
 

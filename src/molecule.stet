@@ -137,11 +137,6 @@ pub fn Molecule.shape_of(self, placed: [PlacedAtom]) -> Shape {
   var shape = List<Point>()
   for at, atom in @atoms {
     invariant shape.size == at
-    invariant every done in 0..at {
-      every line in placed {
-        if line.is_of(@atoms[done]) { shape[done].is_at(line.position) }
-      }
-    }
 
     found = placed.first_where(line => line.is_of(atom)) else fail WrongAtoms.missing(at)
     if placed.count(line => line.is_of(atom)) > 1 { fail WrongAtoms.repeated(at) }

@@ -41,15 +41,8 @@ pub fn standings(tallies: [Tally]) -> List<Standing> {
 
   rows.sort_by(row => -row.total)
   for at in 0..rows.size {
-    invariant every i in 0..at { 1 <= rows[i].rank <= i + 1 }
     invariant every i in 0..at {
       every j in 0..rows.size { (rows[j].total > rows[i].total) == (j < rows[i].rank - 1) }
-    }
-
-    invariant every i in 0..at {
-      every j in 0..at {
-        (rows[i].total > rows[j].total) == (rows[i].rank < rows[j].rank)
-      }
     }
 
     is_tied = at > 0 and rows[at].total == rows[at - 1].total

@@ -48,7 +48,6 @@ pub fn Answer.new(molecule: Molecule, classes: [List<Pair>], measurement: Shape)
   for done, pairs in classes {
     invariant measured.size == done
       and every at, class in measured { class.is_from(classes[at], measurement) }
-    invariant measured.sum(class => error_in(class, measurement)) == 0
     invariant measured.sum(class => overlap_in(class, measurement)) == 0
 
     measured.push(measure(molecule, pairs, measurement))

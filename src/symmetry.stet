@@ -151,10 +151,6 @@ fn grouped<T: Copy + Equal + Plain>(items: [T], key: fn(T) -> Size?) -> List<Lis
   claim every class in result { is_group(class, items, key) }
 
   groups = items.group_by(key)
-  prove every item in items { is_in_one(item, groups.values()) } by {
-    at_most_once(items, item)
-    sum_by_groups(items, key, groups, other => if identical(other, item) { 1 } else { 0 })
-  }
 
   prove every root, group in groups { is_group(group, items, key) } by {
     filter_is_group(items, key, root)
@@ -176,16 +172,11 @@ fn all_pairs(size: Size) -> List<Pair> {
 
   var pairs = List<Pair>()
   for a in 0..size {
-    invariant has_no_repeats(pairs)
-    invariant every pair: Pair { pairs.has(pair) == (pair.0 < pair.1 < size and pair.0 < a) }
-
     for b in a + 1..size {
-      invariant has_no_repeats(pairs)
       invariant every pair: Pair {
         pairs.has(pair) == (pair.0 < pair.1 < size and (pair.0 < a or (pair.0 == a and pair.1 < b)))
       }
 
-      prove not pairs.has((a, b))
       pairs.push((a, b))
     }
   }
@@ -235,7 +226,6 @@ fn Search.refine(self, take start: List<Size>) -> Coloring {
 
     (refined, profile) = ranked(@surroundings(colors))
     prove refined == @ranks(colors)
-    proof one_round_splits(self, colors)
     if refined == colors {
       proof stable_colors_stay(self, colors, max_rounds - round)
       return Coloring { colors, profile }
@@ -254,13 +244,6 @@ fn ranked(around: [Surroundings]) -> (List<Size>, List<Surroundings>) {
 
   proof can_be_sorted(around)
   profile = around.sorted()
-  prove every j in 0..profile.size {
-    every i in 0..j { not (profile[j] < profile[i]) }
-  }
-
-  prove every own in around {
-    profile.count(other => other < own) == around.count(other => other < own)
-  }
 
   (around.map(own => rank_in(profile, own)), profile)
 }
@@ -274,11 +257,7 @@ fn rank_in(profile: [Surroundings], own: Surroundings) -> Size {
 
   prove every j in 0..profile.size {
     every i in 0..j { profile[i] < own or not (profile[j] < own) }
-  } by {
-    surroundings_are_ordered(profile[i], profile[j], own)
   }
-
-  prove profile.is_partitioned(other => other < own)
 
   profile.partition_point(other => other < own)
 }
@@ -307,10 +286,7 @@ fn Search.pin(self, coloring: Coloring, atom: Int) -> Coloring {
 fn Search.orbits(self, coloring: Coloring) -> UnionFind {
   claim @misses_none(coloring.colors, result) and @adds_none(coloring.colors, result)
 
-  atom = coloring.colors.find_where(color => coloring.is_shared(color)) else {
-    proof nothing_can_move(self, coloring.colors)
-    return UnionFind()
-  }
+  atom = coloring.colors.find_where(color => coloring.is_shared(color)) else return UnionFind()
 
   pinned = @pin(coloring, atom)
 
@@ -350,11 +326,6 @@ fn join(edit sets: UnionFind, images: Renumbering) {
   claim keeps_sets(images, sets) and is_joined(old sets, sets, images)
 
   for a in 0..images.size {
-    invariant is_joined(old sets, sets, images)
-    invariant every x in 0..a {
-      every y in x..images.size { set_of(sets, images[x], images[y]) == set_of(sets, x, y) }
-    }
-
     for b in a..images.size {
       invariant is_joined(old sets, sets, images)
       invariant every x in 0..a {

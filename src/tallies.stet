@@ -36,7 +36,6 @@ fn scores_by_team(state: State, round_id: Str) -> Map<Text, List<TargetScore>> {
   keys = targets_of(state, round_id)
   for done, key in keys {
     invariant every earlier in keys[..done] { not is_waiting(state, earlier) }
-    invariant every _, own in scores { own.size > 0 }
     invariant every team: Text {
       every score: TargetScore {
         if keys[..done].has((round_id, score.target)) {

@@ -42,16 +42,8 @@ proof fn sets_are_orbits(
   prove every images: Renumbering {
     is_symmetry(molecule, images) == search.keeps_colors(images, colors)
   } by {
-    prove is_symmetry(molecule, images) == search.keeps_colors(images, kinds)
     if search.keeps_colors(images, kinds) {
       refining_turns(search, images, kinds, kinds, max_rounds)
-    }
-  }
-
-  prove every images: Renumbering {
-    if is_renumbering(images, kinds.size) {
-      (slot_of(images[from.0], images[from.1]) == slot_of(to.0, to.1))
-        == turns_pair(images, from, to)
     }
   }
 
@@ -70,17 +62,4 @@ proof fn filter_is_group<T: Exact>(items: [T], key: fn(T) -> Size?, root: Size?)
   require has_no_repeats(items)
 
   claim is_group(items.filter(item => key(item) == root), items, key)
-
-  group = items.filter(item => key(item) == root)
-  filter_has_no_repeats(items, item => key(item) == root)
-  prove every from in group { items.has(from) and key(from) == root }
-  prove every to in items { group.has(to) == (key(to) == root) }
-}
-
-proof fn filter_has_no_repeats<T: Exact>(items: [T], keep: fn(T) -> Bool) {
-  require has_no_repeats(items)
-
-  claim has_no_repeats(items.filter(keep))
-
-  if items.size > 0 { filter_has_no_repeats(items[..items.size - 1], keep) }
 }

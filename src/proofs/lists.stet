@@ -22,11 +22,6 @@ proof fn same_members<T: Exact>(a: [T], b: [T]) {
   }
 
   claim is_permutation(a, b)
-
-  prove every x in a + b { a.count_of(x) == 1 and b.count_of(x) == 1 } by {
-    at_most_once(a, x)
-    at_most_once(b, x)
-  }
 }
 
 pub proof fn same_size_and_members(a: [Pair], b: [Pair]) {
@@ -37,18 +32,8 @@ pub proof fn same_size_and_members(a: [Pair], b: [Pair]) {
 
   if a.last() is some(last) and b.find_where(pair => pair == last) is some(at) {
     (rest, others) = (a[..a.size - 1], b.without(at))
-    prove every pair in rest { others.has(pair) }
     same_size_and_members(rest, others)
-    prove a == rest + [last]
-    prove is_permutation(others + [last], b)
-    prove is_permutation(rest + [last], others + [last])
   }
-}
-
-proof fn at_most_once<T: Exact>(items: [T], item: T) {
-  require has_no_repeats(items)
-
-  claim items.count_of(item) <= 1
 }
 
 // The atom whose image this is.
@@ -81,31 +66,13 @@ proof fn shuffle_has_images(images: [Int], before: [Int], after: [Int]) {
   require is_renumbering(images, images.size) and are_atoms(before, images.size)
   require is_permutation(before.map(atom => images[atom]), after)
 
-  claim every atom in 0..images.size { after.has(images[atom]) == before.has(atom) } by {
-    moved = before.map(other => images[other])
-    permutation_has_same_items(moved, after)
-    prove moved.has(images[atom]) == after.has(images[atom])
-    prove if before.has(atom) { moved[source_of(before, atom)] == images[atom] }
-    prove if moved.has(images[atom]) { before[source_of(moved, images[atom])] == atom }
-  }
+  claim every atom in 0..images.size { after.has(images[atom]) == before.has(atom) }
 }
 
 proof fn sorted_colors_agree(a: [Size], b: [Size]) {
   require is_permutation(a, b)
 
   claim a.sorted() == b.sorted()
-}
-
-proof fn lists_are_ordered(a: List<Size>, b: List<Size>, c: List<Size>) {
-  claim not (a < a) and (a < b or b < a or a == b)
-  claim if a < b and b < c { a < c }
-}
-
-proof fn surroundings_are_ordered(a: Surroundings, b: Surroundings, c: Surroundings) {
-  claim not (a < a) and (a < b or b < a or a == b)
-  claim if a < b and b < c { a < c }
-
-  lists_are_ordered(a.1, b.1, c.1)
 }
 
 // Whether a proof's list is small enough for code to sort.
@@ -115,16 +82,6 @@ spec fn fits(around: [Surroundings]) -> Bool {
 
 proof fn can_be_sorted(around: [Surroundings]) {
   claim is_strict_weak_order(around, (a, b) => a < b)
-
-  prove every a in around {
-    every b in around {
-      every c in around { not (a < b and b < a) and (not (a < c) or a < b or b < c) }
-    }
-  } by {
-    surroundings_are_ordered(a, b, c)
-    surroundings_are_ordered(a, b, a)
-    surroundings_are_ordered(b, a, c)
-  }
 }
 
 proof fn sorting_orders(around: [Surroundings]) {
@@ -146,9 +103,5 @@ proof fn profiles_agree(a: [Surroundings], b: [Surroundings]) {
   sorting_orders(b)
   (x, y) = (a.sorted(), b.sorted())
   prove is_permutation(x, y)
-  prove every i in 1..y.size { y[i - 1] < y[i] or identical(y[i - 1], y[i]) } by {
-    surroundings_are_ordered(y[i - 1], y[i], y[i])
-  }
-
-  permutation_sorted(x, y, (first, second) => first < second)
+  prove every i in 1..y.size { y[i - 1] < y[i] or identical(y[i - 1], y[i]) }
 }

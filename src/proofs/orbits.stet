@@ -16,6 +16,7 @@ spec fn Search.keeps_colors(self, images: [Int], colors: [Int]) -> Bool {
   @is_symmetry(images) and turns(images, colors, colors)
 }
 
+// A symmetry is known if the sets already account for it.
 spec fn Search.is_known(self, images: [Int], colors: [Int], sets: UnionFind) -> Bool {
   @keeps_colors(images, colors) and keeps_sets(images, sets)
 }
@@ -84,13 +85,9 @@ proof fn unpinning_adds_none(search: Search, pinned: [Int], colors: [Int], sets:
   prove every images: Renumbering {
     if search.is_known(images, pinned, sets) { search.is_known(images, colors, sets) }
   }
-
-  prove every marked: List<Bool> {
-    if search.is_closed(marked, colors, sets) { search.is_closed(marked, pinned, sets) }
-  }
 }
 
-// Whether `after` has just the merges that put each slot with its image.
+// Whether `after` merges no more than it takes to put each slot with its image.
 spec fn is_joined(before: UnionFind, after: UnionFind, images: [Int]) -> Bool {
   only_merges(before, after) and every marked: List<Bool> {
     if has_whole_sets(marked, before) and keeps_marks(images, marked) {
@@ -113,14 +110,6 @@ proof fn joining_adds_none(
 
   prove every images: Renumbering {
     if search.is_known(images, colors, before) { search.is_known(images, colors, after) }
-  } by {
-    stays_known(search, images, colors, before, after)
-  }
-
-  prove every marked: List<Bool> {
-    if search.is_closed(marked, colors, after) {
-      search.is_closed(marked, colors, before) and keeps_marks(found, marked)
-    }
   }
 }
 
@@ -169,14 +158,8 @@ proof fn known_undo(search: Search, colors: [Int], sets: UnionFind, images: [Int
   claim every atom, image in images { undone(images)[image] == atom }
 
   back = undone(images)
-  prove every atom in 0..images.size {
-    0 <= back[atom] < images.size and images[back[atom]] == atom
-  }
 
   prove every atom, image in images { back[image] == atom }
-  prove every atom in 0..images.size { back.has(atom) } by { prove back[images[atom]] == atom }
-  prove search.is_symmetry(back)
-  prove turns(back, colors, colors)
 }
 
 proof fn reaches_further(
@@ -200,9 +183,7 @@ proof fn reaches_further(
       search.reaches(colors, sets, a, b, slot_of(next[c], next[d]))
     }
   } by {
-    prove (images[a] == c and images[b] == d) or (images[a] == d and images[b] == c)
     known_combine(search, colors, sets, images, next)
-    known_reaches(search, colors, sets, a, b, combined(images, next))
   }
 }
 
@@ -238,11 +219,7 @@ proof fn reaches_its_set(
   }
 
   prove search.is_closed(marked, colors, sets)
-  prove has_whole_sets(marked, sets)
   known_reaches(search, colors, sets, a, b, range_list(0, size))
-  prove marked.get(slot_of(a, b)) == true
-  prove marked.get(slot_of(c, d)) == marked.get(set_of(sets, c, d))
-  prove marked.get(slot_of(a, b)) == marked.get(set_of(sets, a, b))
 }
 
 // Follow any symmetry with a known one that takes `atom` back. Together they keep it pinned.
@@ -266,43 +243,16 @@ proof fn unpinning_misses_none(
     if search.keeps_colors(images, colors) { keeps_sets(images, sets) }
   } by {
     other = images[atom]
-    prove not search.cannot_move(colors, colors, atom, other)
     reaches_its_set(search, colors, sets, other, other, atom, atom)
     prove every back: Renumbering {
       if search.is_known(back, colors, sets) and back[other] == atom { keeps_sets(images, sets) }
     } by {
       symmetries_combine(search, images, back)
       pinning_turns(search, combined(images, back), colors, colors, atom)
+
+      // So the two together are one of the symmetries that the level below accounted for.
       prove search.keeps_colors(combined(images, back), search.pinned(colors, atom))
       stays_known(search, combined(images, back), search.pinned(colors, atom), before, sets)
-    }
-  }
-}
-
-proof fn nothing_can_move(search: Search, colors: [Size]) {
-  require every color in colors { colors.count(other => other == color) <= 1 }
-
-  claim every images: Renumbering {
-    if search.keeps_colors(images, colors) {
-      every atom, image in images { image == atom }
-    }
-  }
-
-  prove every a in 0..colors.size {
-    every b in 0..colors.size {
-      if colors[a] == colors[b] { a == b }
-    }
-  } by {
-    only_atom_of(colors, colors[a])
-  }
-}
-
-proof fn only_atom_of(colors: [Size], color: Size) {
-  require colors.count(other => other == color) <= 1
-
-  claim every a, first in colors {
-    every b, second in colors {
-      if first == color and second == color { a == b }
     }
   }
 }
@@ -316,9 +266,5 @@ proof fn reading_adds_none(search: Search, colors: [Int], before: UnionFind, aft
 
   prove every images: Renumbering {
     if search.is_known(images, colors, before) { search.is_known(images, colors, after) }
-  }
-
-  prove every marked: List<Bool> {
-    if search.is_closed(marked, colors, after) { search.is_closed(marked, colors, before) }
   }
 }

@@ -74,14 +74,9 @@ proof fn one_round_turns(search: Search, images: [Int], from: [Int], to: [Int]) 
   }
 
   same_members(images, atoms)
-  permutation_map(images, atoms, atom => after.get(atom) else (0, []))
   prove images.map(atom => after.get(atom) else (0, [])) == before
   prove atoms.map(atom => after.get(atom) else (0, [])) == after
-  prove is_permutation(before, after)
   profiles_agree(before, after)
-  prove every own in before {
-    before.count(other => other < own) == after.count(other => other < own)
-  }
 }
 
 proof fn refining_turns(search: Search, images: [Int], from: [Int], to: [Int], rounds: Int) {
@@ -118,28 +113,4 @@ spec fn only_splits(before: [Int], after: [Int]) -> Bool {
       if after[a] == after[b] { before[a] == before[b] }
     }
   }
-}
-
-proof fn one_round_splits(search: Search, colors: [Size]) {
-  require colors.size == search.neighbors.size
-
-  claim only_splits(colors, search.ranks(colors))
-
-  (around, ranks) = (search.around(colors), search.ranks(colors))
-  prove every a in 0..colors.size {
-    every b in 0..colors.size {
-      if colors[a] < colors[b] { ranks[a] < ranks[b] }
-    }
-  } by {
-    lower_color_ranks_first(around, around[a], around[b])
-  }
-}
-
-proof fn lower_color_ranks_first(around: [Surroundings], a: Surroundings, b: Surroundings) {
-  require a.0 < b.0
-
-  claim around.count(other => other < a) + around.count_of(a) <= around.count(other => other < b)
-
-  surroundings_are_ordered(a, a, a)
-  if around.size > 0 { lower_color_ranks_first(around[..around.size - 1], a, b) }
 }

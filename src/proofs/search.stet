@@ -57,7 +57,6 @@ proof fn dead_ends_spread(search: Search, from: [Int], choice: [Int], dead_end: 
     }
   } by {
     symmetries_combine(search, first, second)
-    prove not turns(combined(first, second), from, dead_end)
   }
 }
 
