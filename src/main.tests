@@ -133,6 +133,17 @@ test "a team can replace its entry until the deadline" {
   })
 }
 
+test "a session that has logged out can't read or change its team's entry" {
+  with_server(() => {
+    (target, ann) = (open_target(), sign_up("ann"))
+    expect enter(ann, target, [measured]).status() == 200
+    _ = ann.post("/logout", "")
+    expect ann.get("{target}/entry").status() == 401
+    expect enter(ann, target, [stretched]).status() == 401
+    expect log_in("ann").get("{target}/entry").json_at("guesses") == json.encode([placed(measured)])
+  })
+}
+
 test "an entry needs a team, and one to five guesses that each have exactly the target's atoms" {
   with_server(() => {
     (target, ann) = (open_target(), sign_up("ann"))
