@@ -89,28 +89,63 @@ in Å. A refusal has an `error` code and a `message`, and often the `field` at f
 
 ## What's proved, and what's only tested
 
-The proofs are about calls that return, and trust the libraries for sign-in and storage.
+The proofs are about calls that return, and trust the libraries for sign-in and storage. They're
+about the functions that the routes and the scoring job call. That those pass on the right caller,
+inputs and results is only tested, with whole rounds that are compared with a plain version of the
+score (src/model.tests).
 
-Proved:
+### Proved
+
+The score:
+- Two atoms, or two pairs, are in one class just when a symmetry turns one into the other, and each
+  is in just one class. This rests on a check, on every call, that each renumbering the search finds
+  is a symmetry. That the check passes, and that the search ends in good time, is only tested.
+- Renumbering a guess by any symmetry of its molecule leaves its marks exactly as they were.
 - Two guesses with the same distances get the same marks, and moving a stored guess changes nothing.
   That the rounding after a rotation barely changes the marks is only tested.
-- A renumbering that keeps each pair in its class changes nothing. That the classes are the right
-  ones is only tested, against a search of every renumbering.
+- Distances are straight lines in three dimensions. The accuracy, the penalty, a guess's score and
+  the weights of ranks are as described above, to within rounding. The limit under which two atoms
+  overlap is only tested.
 - The measured shape scores 100. Atoms that are 0.001 Å or more inside their limit cost a guess
-  points, if it has any. The limits and the amounts are only tested.
-- The check of a guess passes just when it has exactly the target's atoms. That each guess goes
-  through it, and that each position goes to the right atom, is only tested.
-- Only its team can change an entry, and only before the deadline. A deadline and a measurement
-  never change, and a round neither closes early nor reopens.
+  points, if it has any.
+
+From an entry to the ranking:
+- An entry's guesses pass their check just when each has exactly the target's atoms. They keep their
+  ranks, and each atom gets the position that was sent for it.
+- The scorer reads a target's own molecule, measurement and entries. It scores each team's guesses
+  against that measurement, and stores the result under that team and target. That its batches reach
+  every entry isn't proved, but is checked at every save.
+- The scores gathered for a ranking are each team's stored ones, once each, for just the targets
+  that weren't dropped. They're gathered just when the round has closed and those are all scored.
+- A team's total is the sum of its scores, and its rank is 1 plus the number of teams with more. The
+  best comes first. The pages and the teams' names are only tested.
+- A disclosure drops its target just when it's dated before the deadline. That one dated in the
+  future is refused first is only tested.
+
+Every change to the saved data:
+- Only its team can change an entry, only before the deadline, and not if the target was dropped.
+- A deadline and a measurement never change, and a round neither closes early nor reopens.
+- Only a curator adds or drops a target. None is removed, and a drop is never undone.
+- An entry and its reports are sealed for their own team.
+
+Secrets:
 - A stored measurement is opened only for a curator, or after closing. Stored guesses are opened
-  only for their team, or after closing for the scorer. What replies then show is only tested.
-- A disclosure drops its target just when it's dated before the deadline, a drop is never undone,
-  and the scores gathered for a ranking have none from a dropped target. That they have all the
-  others is only tested.
-- A team ranks above another just when its total is higher.
+  only for their team, or after closing for the scorer. The check at every save opens both too.
+- Until its round closes, a measurement makes no difference to the list of targets, or to the GET of
+  a target, an entry or a score, even if its target was dropped. Another team's entry and reports
+  never make a difference to those. That includes refusals, but not how long a reply takes.
+- The routes for the ranking and for sealing an entry open no measurement or guess, apart from that
+  check. That they and the remaining routes give nothing away is only tested: before and after
+  closing, and with a target dropped.
 
-Checked at every save: an entry is scored at most once, after closing, and a target isn't marked as
-scored while an entry is left.
+### Checked at every save
 
-Only tested: the worst regions, the weights of ranks, and that entries are kept and scored through
-crashes, disk faults and races with the deadline.
+- A measurement, and each guess, has one position for each of its target's atoms.
+- Curators can't enter.
+- An entry is scored at most once, after closing, and a target isn't marked as scored while an entry
+  is left.
+
+### Only tested
+
+- The worst regions and overlaps in a report, on chains, rings, branches and cages.
+- That entries are kept and scored through crashes, disk faults and races with the deadline.
