@@ -1,6 +1,5 @@
 // A slow, plain version of the score and the report, written from README.md and NOTES.md. It works
 // in Å, rounds only distances, and shares no code with the program's.
-import arrays
 import random
 import ./feedback { GuessReport }
 import ./geometry { Angstroms }
@@ -11,9 +10,10 @@ pub type Positions = List<[Angstroms; 3]>
 
 // Moves each atom by about `spread` Å along each axis, to a position that's stored exactly.
 pub fn shaken(edit rng: random.Rng, positions: Positions, spread: F64) -> Positions {
-  positions.map(
-    at => arrays.map(at, x => Angstroms(((x + spread * rng.normal()) * 1e6).round() / 1e6))
-  )
+  positions.map(at => {
+    moved = at.map(x => Angstroms(((x + spread * rng.normal()) * 1e6).round() / 1e6))
+    [moved[0], moved[1], moved[2]]
+  })
 }
 
 // These are crowded, so that some atoms overlap.
