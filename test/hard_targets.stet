@@ -2,6 +2,7 @@
 // only shows in the built server.
 import exec
 import json
+import random
 import web
 import ./built { announce, Atom, await_ranking, Bond, sign_in, start }
 
@@ -36,6 +37,48 @@ fn sandwiches() -> Molecule {
   molecule
 }
 
+// Adds a tree with this many branches at each level, whose tips are metals with twelve ring atoms.
+fn Molecule.add_tree(edit self, edit rng: random.Rng, parents: [Int], branches: [Int]) {
+  if branches.first() is some(count) {
+    fork = @add("C", parents)
+    for _ in 0..count { @add_tree(edit rng, [fork], branches[1..]) }
+  } else {
+    size = rng.between(5, 6)
+    @add_rings(@add("Cr", parents), [size, 12 - size])
+  }
+}
+
+fn tree(edit rng: random.Rng, branches: [Int]) -> Molecule {
+  var molecule = Molecule {}
+  molecule.add_tree(edit rng, [], branches)
+  molecule
+}
+
+// The cells of a drawn Latin square, bonded if they share a row, a column or a symbol. Every cell
+// and every bond has the same surroundings, though there are few symmetries.
+fn latin_square(edit rng: random.Rng) -> Molecule {
+  var symbols = List.filled_by(256, cell => (cell / 16) ^ (cell % 16))
+  for _ in 0..500 {
+    (top, bottom, left, right) =
+      (16 * rng.below(16), 16 * rng.below(16), rng.below(16), rng.below(16))
+    if symbols[top + left] == symbols[bottom + right]
+        and symbols[top + right] == symbols[bottom + left] {
+      for row in [top, bottom] { symbols.swap(row + left, row + right) }
+    }
+  }
+
+  with_bonds((a, b) => a / 16 == b / 16 or a % 16 == b % 16 or symbols[a] == symbols[b])
+}
+
+fn with_bonds(are_bonded: fn(Int, Int) -> Bool) -> Molecule {
+  var molecule = Molecule {}
+  for atom in 0..256 {
+    _ = molecule.add("C", List.filled_by(atom, at => at).filter(other => are_bonded(other, atom)))
+  }
+
+  molecule
+}
+
 fn offer(curator: web.Client, round: Str, molecule: Molecule) {
   body = json.object()
     .put("name", "hard")
@@ -51,8 +94,23 @@ fn offer(curator: web.Client, round: Str, molecule: Molecule) {
 fn main() {
   server = start()
   curator = sign_in("/login", "curator")
-  round = announce(curator, 15s)
-  offer(curator, round, sandwiches())
-  _ = await_ranking(curator, round)
+  var rng = random.new(1)
+  molecules = [
+    sandwiches(),
+    tree(edit rng, [4]),
+    tree(edit rng, [2, 3]),
+    tree(edit rng, [4, 4]),
+    latin_square(edit rng),
+    with_bonds((_, _) => rng.chance(0.95)),
+  ]
+
+  var rounds = List<Text>()
+  for molecule in molecules {
+    round = announce(curator, 20s)
+    offer(curator, round, molecule)
+    rounds.push(round)
+  }
+
+  for round in rounds { _ = await_ranking(curator, round) }
   _ = exec.stop(server, :kill, 0s)
 }
