@@ -31,6 +31,8 @@
   service checks neither.
 - A round has at most 100 targets. A molecule is one connected piece of 2 to 256 atoms, of elements
   up to curium, with different labels of up to 16 characters.
+- A target is scored on trial as it's added, and refused with 422 `too_hard` if that takes over 3 s
+  of CPU time. Ordinary molecules take about 0.1 s at most.
 - Coordinates are within 10,000 Å of the origin, and are rounded to 0.000001 Å. A request that has
   them may take 1 MiB. Scores are rounded to 0.01.
 - A new entry replaces the team's whole earlier one. An entry can't be withdrawn, and one that

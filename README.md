@@ -148,4 +148,5 @@ Secrets:
 ### Only tested
 
 - The worst regions and overlaps in a report, on chains, rings, branches and cages.
+- That a target which would take too long to score is refused, so it can't block a ranking.
 - That entries are kept and scored through crashes, disk faults and races with the deadline.

@@ -2,6 +2,7 @@
 import cores
 import error
 import json { Json }
+import tasks
 import server/http
 import server/jobs
 import server/private_rows { Private }
@@ -16,6 +17,11 @@ import ./symmetry
 
 // This bounds a job's time and the size of its change, however many teams have entered.
 const entries_per_batch = 25
+
+// A batch gets far more CPU time than its target's trial did, since it has entries to score too,
+// and may run on a slower machine.
+const trial_cpu = 3s
+const batch_cpu = 60s
 
 // A target's next entries, in the order of their teams' ids.
 data Batch { target: TargetKey, after_team: Text = "" }
@@ -34,7 +40,13 @@ pub fn add_jobs(edit router: http.Router<Text>) {
   })
 
   router.background(() => {
-    options = jobs.Options { give_up: :not_ever, max_concurrent: 4 }
+    options = jobs.Options {
+      give_up: :not_ever,
+      max_concurrent: 4,
+      limits: tasks.Limits { cpu: :total(batch_cpu) },
+      try_timeout: 10m,
+    }
+
     Batches {}.run(database, :exact, score_batch, save, options)
   })
 }
@@ -52,7 +64,24 @@ fn close(edit state: State, edit tx: Tx, round_id: Str) {
 data Scored { interchangeable: List<List<Label>>, scorecards: List<Scorecard> }
 
 fn score_batch(job: jobs.Job<Batch>) -> Scored {
-  work = read_work(database.state(), job.value)
+  score_on_helper(read_work(database.state(), job.value))
+}
+
+// Scores a new target with no entries, and fails if that takes too long. The search for symmetries
+// can take exponential time, and one target that's never scored would block its round's ranking.
+pub fn check_can_be_scored(molecule: Molecule, measurement: Shape) {
+  work = Work { molecule, measurement, entries: [] }
+  limits = tasks.Limits { cpu: :total(trial_cpu) }
+  _ = tasks.isolated(limits, () => score_on_helper(work)) catch tasks.StopReport(stop) {
+    fail match stop.reason {
+      :cpu => error.new(422, "this molecule takes too long to score", code: "too_hard")
+      :memory | :canceled | :shutdown => error.unavailable("scoring was interrupted")
+      :panic => error.new(500, "scoring panicked")
+    }
+  }
+}
+
+fn score_on_helper(work: Work) -> Scored {
   cores.compute(() => score(work)) else fail error.unavailable("scoring was interrupted")
 }
 

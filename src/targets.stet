@@ -6,6 +6,7 @@ import server/http { Anyone, Created, Reply, Request, Response, Staff }
 import server/private_rows { Private }
 import server/verbs { Verbs }
 import ./access
+import ./closing
 import ./inputs
 import ./molecule { Atom, Bond, PlacedAtom }
 import ./state { database, Disclosure, Name, State, Structure, Target, TargetKey }
@@ -36,6 +37,7 @@ data NewTarget is Json {
 fn create(curator: Staff<Text>, request: Request, round_id: Str, new: NewTarget) -> Response {
   molecule = inputs.read_molecule(new.atoms, new.bonds)
   measurement = inputs.read_shape(molecule, new.measurement, field: "measurement")
+  closing.check_can_be_scored(molecule, measurement)
   database.write(request, curator, (state, tx) => {
     state.round(round_id).check_open(tx.now)
     if state.targets.count_under(round_id) >= max_targets_per_round {
