@@ -37,6 +37,14 @@ test "the deepest overlap comes first" {
     == [Overlap { atoms: ("C1", "C3"), depth: 1.62 }, Overlap { atoms: ("C1", "C2"), depth: 0.112 }]
 }
 
+test "a strained cage that's out only by rounding has no overlaps" {
+  // The two ends of bicyclo[1.1.1]pentane are so close that their measured distance is their limit.
+  bridges: Positions = [[1.243, 0.0, 0.0], [-0.621, 1.076, 0.0], [-0.621, -1.076, 0.0]]
+  measured = shape_at([[0.0, 0.0, 0.937], [0.0, 0.0, -0.937]] + bridges)
+  guess = shape_at([[0.0, 0.0, 0.936999], [0.0, 0.0, -0.937]] + bridges)
+  expect report_on("C1 C2 C1-C3-C2 C1-C4-C2 C1-C5-C2", measured, guess).worst_overlaps.is_empty()
+}
+
 test "a hopeless guess gets a short report" {
   chain = List.filled_by(20, at => "C{at}").join("-")
   found = report_on(chain, evenly_spaced(20), on_a_line([0.0; 20]))
