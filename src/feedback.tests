@@ -1,4 +1,6 @@
 import random
+import vectors { Vec3 }
+import extra/space { Quat }
 import ./geometry { Point }
 import ./model { Positions }
 import ./planted
@@ -69,6 +71,22 @@ test "a report agrees with the plain version, on rings, branches and cages" (see
   guess = model.shaken(edit rng, measured, spread)
   found = report(molecule, answer_for(molecule, shape_at(measured)), shape_at(guess))
   model.judge(molecule, measured, guess).expect_agrees(found)
+}
+
+test "the measured shape has nothing to report, however it's turned and however crowded" (
+  seed: u32,
+) {
+  var rng = random.new(seed)
+  size = rng.between(2, 12)
+  (molecule, measured) = (random_molecule(edit rng, size), model.scattered(edit rng, size))
+  turn = Quat.from_rotation_vector(Vec3 { x: rng.normal(), y: rng.normal(), z: rng.normal() })
+  guess = measured.map(at => {
+    turned = turn.rotate(Vec3 { x: at[0], y: at[1], z: at[2] })
+    Point.from_angstroms([turned.x, turned.y, turned.z])
+  })
+
+  found = report(molecule, answer_for(molecule, shape_at(measured)), guess)
+  expect found.worst_regions.is_empty() and found.worst_overlaps.is_empty()
 }
 
 // Reports on a flat molecule whose guess has one atom 2 Å above the rest.
