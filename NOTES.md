@@ -43,7 +43,8 @@
 - A ranking gets 409 `not_scored` until every target that counts has been scored.
 - Teams that tie share a rank, as in 1, 2, 2, 4. A team with no entry that counts isn't listed.
 - A region is an atom and those bonded to it. Each guess's report has up to three, by the mean error
-  of their atoms' distances, and up to ten overlaps. It names atoms as that guess did.
+  of their atoms' distances, and up to ten overlaps. It names atoms as that guess did. An overlap
+  is left out if its depth rounds to 0.000 Å.
 - An atom with one bond isn't a region's center, unless there are only two atoms. A region is left
   out if its error rounds to 0.000 Å, or if its center is in a worse one that's shown.
 - Regions use the score's matching of distances. So where interchangeable pairs were measured at

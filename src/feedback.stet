@@ -87,12 +87,15 @@ fn worst_overlaps(molecule: Molecule, answer: Answer, guess: Shape) -> List<Over
   }
 
   found.sort_by(((depth, _, _)) => -depth)
-  found.first_items(overlaps_shown).map(((depth, a, b)) => {
+  deepest = found.first_items(overlaps_shown).map(((depth, a, b)) => {
     Overlap {
       atoms: (molecule.atoms[a].label, molecule.atoms[b].label),
       depth: mean_length(depth, 1),
     }
   })
+
+  // Where the limit is the measured distance, rounding alone can put a pair just inside it.
+  deepest.filter(overlap => overlap.depth > 0)
 }
 
 fn mean_length(total_units: Int, count: Int) -> Length {

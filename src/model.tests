@@ -112,8 +112,9 @@ pub fn Verdict.expect_agrees(self, report: GuessReport) {
 
 // Ties may come in either order, so each overlap has to be as deep as any that's left.
 fn Verdict.expect_overlaps(self, shown: [feedback.Overlap]) {
-  expect shown.size == min(@overlaps.size, 10)
   var left = copy @overlaps
+  left.retain((_, depth) => depth > 0.0004995)  // Any others round to 0.000 Å.
+  expect shown.size == min(left.size, 10)
   for overlap in shown {
     depth = left.swap_remove(overlap.atoms) else panic("these atoms don't overlap")
     expect (F64(overlap.depth) - depth).abs() <= length_rounding
