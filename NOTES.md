@@ -2,29 +2,7 @@
 
 ## Open questions for the owner
 
-- **Should a guess be judged under one renumbering of the whole molecule?** Today each class of
-  pairs is matched by itself, which flatters wrong guesses at symmetric molecules. With four equal
-  arms, a guess got up to 19 points more than under its best renumbering, and two wrong guesses
-  changed places about a quarter of the time. It also blurs the regions: with one end of nonane
-  turned wrongly, the first region missed it in about 1 case in 8. No fast way is known to find the
-  best renumbering of every molecule, and settling for a good one could break rule 3 below.
-- **May one measurement be in two rounds?** Today it may, as when a curator announces a round again
-  to mend its deadline. The earlier round then reveals the shape while the later one still takes
-  entries, and the later target counts until a curator reports that. The service could instead
-  refuse or drop a target whose measurement it already has.
-- **Should a target have to give its hydrogens?** Today a count that's left out is 0, and bond
-  orders are ignored. So if isobutene is sent with just its carbons, its CH2 is interchangeable with
-  its methyls, and a guess that swaps them scores 100.
-- **Should a mirror image lose points?** The spec scores distances, and a mirror image has the same
-  ones. Today it gets the same score.
-- **How much should a guess's rank count?** The spec doesn't say. Today an entry has up to five
-  guesses, each rank is worth 5% less than the first, and the best weighted guess counts.
-- **Should the archive approve teams?** Today anyone can sign up, so one group could get more
-  guesses by using several names, or take a name that looks like another team's. Nothing limits
-  how much those accounts store between them.
-- **May a curator take back a mistake?** Today a deadline, a target and a drop are all final, so
-  that nobody can steer the ranking. A target with a mistyped measurement stays in its round, even
-  one whose atoms are all at one point.
+None.
 
 ## Rules that must always hold
 

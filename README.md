@@ -78,8 +78,11 @@ in Å. A refusal has an `error` code and a `message`, and often the `field` at f
   other.
 - **Accuracy,** from 0 to 100. Within each class, the guessed and measured distances are matched
   from the shortest up. Each earns full credit if it's exact, falling evenly to none at an error of
-  2 Å. Accuracy is the mean credit of all pairs. Each class is matched by itself, so the matches
-  needn't all come from one renumbering of the whole molecule.
+  2 Å. Accuracy is the mean credit of all pairs. A mirror image has the same distances, so it gets
+  the same accuracy.
+- **Each class is matched by itself,** because renumbering must never change a score. So the matches
+  needn't all come from one renumbering of the whole molecule. This can flatter a wrong guess at a
+  very symmetric molecule, and blur its worst regions.
 - **Overlaps** cost 10 points for each Å by which two atoms are too close. That's under 60% of the
   sum of their covalent radii if they're bonded, and otherwise under that sum plus 0.6 Å. If the
   measurement has such a pair closer still, that distance is the limit.
