@@ -29,6 +29,10 @@ pub type Line = [Angstroms; 3]
 pub const measured: Line = [-1.2, 0.0, 1.2]
 pub const stretched: Line = [-1.2, 0.0, 1.5]  // This scores 90.
 
+// Another measurement, for a scene with several targets. Up to 30 steps, `stretched` scores 90
+// against it too, since one bond's error grows by as much as the other's shrinks.
+pub fn off_center(steps: Int) -> Line { [-1.2, 0.01 * F64(steps), 1.2] }
+
 fn dioxide() -> Molecule {
   molecule_of("O1-C1-O2") catch _ { panic("this is a molecule") }
 }
@@ -45,8 +49,8 @@ pub fn target_json(line: Line = measured) -> Text {
 }
 
 // Returns the new target's path.
-pub fn new_target(curator: TestClient, round: Str) -> Text {
-  "{round}/targets/{curator.post("{round}/targets", target_json()).text_at("id")}"
+pub fn new_target(curator: TestClient, round: Str, line: Line = measured) -> Text {
+  "{round}/targets/{curator.post("{round}/targets", target_json(line)).text_at("id")}"
 }
 
 pub fn entry_json(guesses: [Line]) -> Text {

@@ -9,7 +9,7 @@ import server/scenarios { TestClient, anonymous, hour, kill, minute, move_clock,
 import server/two_worlds
 import ./clients {
   deadline, disclose, enter, entry_json, measured, ranking_of, stretched, log_in, new_round,
-  new_target, placed, post_round, sign_up, target_json,
+  new_target, off_center, placed, post_round, sign_up, target_json,
 }
 import ./contest { Contest }
 import ./samples { molecule_of, random_molecule }
@@ -74,7 +74,7 @@ test "a measurement stays withheld when its target is dropped, or an earlier rou
   two_worlds.run(with_server, worlds => {
     (curator, ann) = (log_in("curator"), sign_up("ann"))
     earlier = post_round(curator, "2027-03-01T09:30:00Z").text_at("id")
-    _ = enter(ann, new_target(curator, "/rounds/{earlier}"), [stretched])
+    _ = enter(ann, new_target(curator, "/rounds/{earlier}", off_center(1)), [stretched])
 
     path = "{new_round(curator)}/targets"
     created = worlds.secretly_either(
@@ -107,7 +107,10 @@ test "a target needs a curator, a sound molecule and an open round with room" {
     mismeasured = good.replace(`"C","position"`, `"N","position"`)
     expect curator.post(path, mismeasured).text_at("field") == "measurement[1]"
 
-    for _ in 0..100 { expect curator.post(path, good).status() == 201 }
+    for step in 1..=100 {
+      expect curator.post(path, target_json([-1.2, 0.0, 1.2 + 0.01 * F64(step)])).status() == 201
+    }
+
     expect curator.post(path, good).text_at("error") == "round_full"
     wait(hour)
     expect curator.post(path, good).text_at("error") == "closed"
@@ -317,7 +320,7 @@ test "whatever fails as teams race the deadline, just the entries that were kept
 // Returns a round and its two targets. Ann does best on the first, but Bo and Cy enter both.
 fn contested_round(curator: TestClient) -> (Text, Text, Text) {
   round = new_round(curator)
-  (first, second) = (new_target(curator, round), new_target(curator, round))
+  (first, second) = (new_target(curator, round), new_target(curator, round, off_center(1)))
   _ = enter(sign_up("ann"), first, [measured])
   for team in [sign_up("bo"), sign_up("cy")] {
     for target in [first, second] { _ = enter(team, target, [stretched]) }
@@ -331,8 +334,8 @@ test "a closed round's ranking adds up each team's scores in that round" {
     curator = log_in("curator")
     (round, _, _) = contested_round(curator)
     (other, empty) = (new_round(curator), new_round(curator))
-    _ = enter(log_in("ann"), new_target(curator, other), [stretched])
-    _ = new_target(curator, other)  // Nobody enters this one.
+    _ = enter(log_in("ann"), new_target(curator, other, off_center(2)), [stretched])
+    _ = new_target(curator, other, off_center(3))  // Nobody enters this one.
     expect anonymous().get("{round}/ranking").text_at("error") == "not_scored"
 
     wait(hour + minute)
@@ -427,11 +430,14 @@ test "each team gets its own scores when two targets each take several batches" 
 // The next tests find each route by themselves, and copy the requests that are sent here.
 fn set_up_team(name: Str) -> Customer {
   (team, spare, curator) = (sign_up(name), log_in(name), log_in("curator"))
+  step = 2 * curator.get("/rounds").int_at("rounds.size")  // Each call needs new measurements.
   soon = post_round(curator, "{Clock.now() + 1s}").text_at("id")
-  _ = enter(team, new_target(curator, "/rounds/{soon}"), [stretched])
-  _ = disclose(curator, new_target(curator, "/rounds/{soon}"), "2027-02-01T00:00:00Z")
+  _ = enter(team, new_target(curator, "/rounds/{soon}", off_center(step)), [stretched])
+  dropped = new_target(curator, "/rounds/{soon}", off_center(step + 1))
+  _ = disclose(curator, dropped, "2027-02-01T00:00:00Z")
   wait(3s)
-  _ = enter(team, new_target(curator, new_round(curator)), [measured, stretched])
+  still_open = new_target(curator, new_round(curator), off_center(step + 2))
+  _ = enter(team, still_open, [measured, stretched])
   Customer {
     people: [team],
     staff: [curator],

@@ -12,14 +12,14 @@ fn shape(spacing: F64) -> List<Atom> {
 }
 
 // A tree whose atoms have this many branches. The more they have, the more symmetries there are.
-fn target(branches: Int) -> Text {
+fn target(branches: Int, spacing: F64) -> Text {
   atoms = List.filled_by(atom_count, at => Atom { label: "C{at}" })
   bonds = List.filled_by(atom_count - 1, at => Bond { from: "C{at / branches}", to: "C{at + 1}" })
   json.object()
     .put("name", "tree")
     .put("atoms", atoms)
     .put("bonds", bonds)
-    .put("measurement", shape(1.5))
+    .put("measurement", shape(spacing))
     .finish()
 }
 
@@ -27,9 +27,9 @@ fn main() {
   var server = start()
   (curator, ann) = (sign_in("/login", "curator"), sign_in("/join", "ann"))
   round = announce(curator, 15s)
-  entry = json.object().put("guesses", [0.0, 1.5, 1.0, 2.0, 39.0].map(shape)).finish()
-  for branches in [1, 3, atom_count] {
-    id = curator.post_json<Made>("/rounds/{round}/targets", target(branches)).id
+  for (branches, spacing) in [(1, 1.5), (3, 1.51), (atom_count, 1.52)] {
+    entry = json.object().put("guesses", [0.0, spacing, 1.0, 2.0, 39.0].map(shape)).finish()
+    id = curator.post_json<Made>("/rounds/{round}/targets", target(branches, spacing)).id
     _ = ann.request("/rounds/{round}/targets/{id}/entry", web.Request {
       method: "PUT",
       body: :json(entry),
