@@ -12,6 +12,7 @@ import ./clients {
   new_target, off_center, placed, post_round, sign_up, target_json,
 }
 import ./contest { Contest }
+import ./offers { ethanol, Offer }
 import ./samples { molecule_of, random_molecule }
 
 with scenarios
@@ -424,6 +425,31 @@ test "each team gets its own scores when two targets each take several batches" 
 
     wait(hour + minute)
     contest.expect_results(teams)
+  })
+}
+
+test "a measurement belongs to one target, in any round, open or closed, dropped or not" {
+  with_server(() => {
+    curator = log_in("curator")
+    earlier = "/rounds/{post_round(curator, "2027-03-01T09:30:00Z").text_at("id")}"
+    later = new_round(curator)
+    target = ethanol().expect_added(curator, earlier)
+    for round in [earlier, later] { ethanol().expect_copy_of(curator, round, target) }
+    expect anonymous().get("{earlier}/targets").int_at("targets.size") == 1
+    expect anonymous().get("{later}/targets").int_at("targets.size") == 0
+
+    var turned =
+      Offer("O1-C2-C3", [1, 2, 3], [[5.0, 4.563, 6.362], [5.0, 5.0, 5.0], [5.0, 6.512, 5.0]])
+    turned.name = "Another name"
+    turned.expect_copy_of(curator, later, target)
+    for c1 in [1.507, 1.516, 1.517] { ethanol(c1).expect_copy_of(curator, later, target) }
+    for c1 in [1.506999, 1.518] { _ = ethanol(c1).expect_added(curator, later) }
+
+    expect disclose(curator, target, "2027-02-01T00:00:00Z").status() == 200
+    wait(45 * minute)
+    kill()
+    start([])
+    ethanol().expect_copy_of(curator, later, target)
   })
 }
 

@@ -1,0 +1,73 @@
+// Targets as a curator sends them, for the scenes about which ones are refused.
+import json { Json }
+import server/scenarios { Reply, TestClient, stored_rows }
+import ./geometry { Angstroms }
+import ./model { Positions }
+import ./molecule { Bond, PlacedAtom }
+import ./samples { molecule_of }
+
+pub data OfferedAtom is Json { label: Text, element: Text, hydrogens: Int? }
+
+pub data Offer {
+  name: Text = "T1",
+  atoms: List<OfferedAtom>,
+  bonds: List<Bond>,
+  positions: Positions,
+}
+
+// `hydrogens` has the counts of the first atoms, and the other atoms leave theirs out.
+pub fn Offer.new(chains: Str, hydrogens: [Int], take positions: Positions) -> Offer {
+  molecule = molecule_of(chains) catch _ { panic("this is a molecule") }
+  atoms = List.filled_by(molecule.atoms.size, at => {
+    atom = molecule.atoms[at]
+    OfferedAtom { label: atom.label, element: atom.element, hydrogens: hydrogens.get(at) }
+  })
+
+  Offer { atoms, bonds: molecule.bonds, positions }
+}
+
+// README.md's ethanol, with C1 this far along the x axis.
+pub fn ethanol(c1: Angstroms = 1.512) -> Offer {
+  Offer("C1-C2-O1", [3, 2, 1], [[c1, 0.0, 0.0], [0.0, 0.0, 0.0], [-0.437, 1.362, 0.0]])
+}
+
+pub fn Offer.body(self) -> Text {
+  measurement = List.filled_by(@atoms.size, at => {
+    PlacedAtom { label: @atoms[at].label, element: @atoms[at].element, position: @positions[at] }
+  })
+
+  json.object()
+    .put("name", @name)
+    .put("atoms", @atoms)
+    .put("bonds", @bonds)
+    .put("measurement", measurement)
+    .finish()
+}
+
+pub fn Offer.send(self, client: TestClient, round: Str) -> Reply {
+  client.post("{round}/targets", @body())
+}
+
+// Returns the new target's path.
+pub fn Offer.expect_added(self, curator: TestClient, round: Str) -> Text {
+  reply = @send(curator, round)
+  expect reply.status() == 201
+  "{round}/targets/{reply.text_at("id")}"
+}
+
+// Expects this refusal, and that it changes nothing. Returns its message.
+pub fn Offer.expect_refused(self, curator: TestClient, round: Str, status: Int, code: Str) -> Text {
+  before = stored_rows()
+  reply = @send(curator, round)
+  expect reply.status() == status and reply.text_at("error") == code
+  expect stored_rows() == before
+  reply.text_at("message")
+}
+
+// Expects to be told that the target at this path has the measurement.
+pub fn Offer.expect_copy_of(self, curator: TestClient, round: Str, target: Str) {
+  ["", "rounds", round_id, "targets", target_id] =
+    target.split('/').list() else panic("this is a target's path")
+  message = @expect_refused(curator, round, 409, "already_measured")
+  expect message == "target {target_id} in round {round_id} already has this measurement"
+}
