@@ -12,6 +12,7 @@ import ./clients {
   new_target, off_center, placed, post_round, sign_up, target_json,
 }
 import ./contest { Contest }
+import ./model { Measured }
 import ./offers { ethanol, Offer }
 import ./samples { molecule_of, random_molecule }
 
@@ -450,6 +451,55 @@ test "a measurement belongs to one target, in any round, open or closed, dropped
     kill()
     start([])
     ethanol().expect_copy_of(curator, later, target)
+  })
+}
+
+test "a measurement is refused just when the plain version finds it in a target" (seed: u32) {
+  set_time_limit(5m)
+  with_server(() => {
+    var rng = random.new(seed), accepted = Map<Text, Measured>()
+    (curator, size) = (log_in("curator"), rng.between(2, 7))
+    rounds = [new_round(curator), new_round(curator)]
+    var sent = Measured {
+      elements: List.filled_by(size, _ => Text(["C", "C", "N", "H"][rng.below(4)])),
+      positions: model.spaced(edit rng, size, gap: 0.7),
+    }
+
+    for _ in 0..12 {
+      // Each is an exact copy of the last, or is nudged by about the tolerance, or has its elements
+      // changed.
+      sent = offers.disguised(edit rng, sent)
+      match rng.below(6) {
+        0 | 1 => sent.positions = model.shaken(edit rng, sent.positions, 0.002)
+        2 => sent.elements.swap(0, 1)
+        3 => sent.elements[0] = "O"
+        else => {}
+      }
+
+      (offer, round) = (offers.chain(edit rng, sent), rounds[rng.below(2)])
+      owners = accepted.keys().filter(target => accepted[target].is_same_as(sent))
+      if owners.is_empty() {
+        accepted[offer.expect_added(curator, round)] = sent
+      } else {
+        message = offer.expect_refused(curator, round, 409, "already_measured")
+        expect owners.map(offers.already_in).has(message)
+      }
+    }
+  })
+}
+
+test "whatever fails while copies of a measurement arrive together, just one target gets it" {
+  with_server(() => {
+    (curator, copies) = (log_in("curator"), [ethanol(), ethanol(1.514)])
+    rounds = [new_round(curator), new_round(curator)]
+    replies = simulate(() => tasks.map_index(2, at => copies[at].send(curator, rounds[at])))
+
+    _ = ethanol().send(curator, rounds[0])  // Both may have been lost.
+    counts = rounds.map(round => anonymous().get("{round}/targets").int_at("targets.size"))
+    expect counts.sum() == 1
+    for at, reply in replies {
+      if reply.end is :status(201) { expect counts[at] == 1 }
+    }
   })
 }
 

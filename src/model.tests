@@ -1,5 +1,6 @@
-// A slow, plain version of the score and the report, written from README.md and NOTES.md. It works
-// in Å, rounds only distances, and shares no code with the program's.
+// A slow, plain version of the score, the report and the rules for measurements, written from
+// README.md and NOTES.md. It works in Å, rounds only distances, and shares no code with the
+// program's.
 import random
 import ./feedback { GuessReport }
 import ./geometry { Angstroms }
@@ -8,10 +9,13 @@ import ./samples { all_symmetries, bond_table }
 
 pub type Positions = List<[Angstroms; 3]>
 
+// The nearest coordinate that's stored exactly.
+pub fn stored(x: F64) -> Angstroms { Angstroms((x * 1e6).round() / 1e6) }
+
 // Moves each atom by about `spread` Å along each axis, to a position that's stored exactly.
 pub fn shaken(edit rng: random.Rng, positions: Positions, spread: F64) -> Positions {
   positions.map(at => {
-    moved = at.map(x => Angstroms(((x + spread * rng.normal()) * 1e6).round() / 1e6))
+    moved = at.map(x => stored(x + spread * rng.normal()))
     [moved[0], moved[1], moved[2]]
   })
 }
@@ -19,6 +23,44 @@ pub fn shaken(edit rng: random.Rng, positions: Positions, spread: F64) -> Positi
 // These are crowded, so that some atoms overlap.
 pub fn scattered(edit rng: random.Rng, size: Size) -> Positions {
   shaken(edit rng, List.filled(size, [0.0, 0.0, 0.0]), 1.5)
+}
+
+// The same, but no two atoms are less than `gap` Å apart.
+pub fn spaced(edit rng: random.Rng, size: Size, gap: F64) -> Positions {
+  loop {
+    positions = scattered(edit rng, size)
+    if distances(positions).all((_, length) => length >= gap) { return positions }
+  }
+}
+
+pub fn distances(positions: Positions) -> Map<(Int, Int), F64> {
+  var found = Map<(Int, Int), F64>()
+  for b in 0..positions.size {
+    for a in 0..b { found[(a, b)] = apart(positions, (a, b)) }
+  }
+
+  found
+}
+
+pub data Measured { elements: List<Text>, positions: Positions }
+
+pub fn Measured.is_same_as(self, other: Measured) -> Bool {
+  @elements.sorted() == other.elements.sorted() and @elements.all(a => @elements.all(b => {
+    (ours, theirs) = (@between(a, b), other.between(a, b))
+    every at, length in ours { (length - theirs[at]).abs() <= 0.005 + 1e-9 }
+  }))
+}
+
+// The distances between two elements, from the shortest up.
+fn Measured.between(self, first: Str, second: Str) -> List<F64> {
+  var lengths = List<F64>()
+  for (a, b), length in distances(@positions) {
+    if [(a, b), (b, a)].any(((from, to)) => @elements[from] == first and @elements[to] == second) {
+      lengths.push(length)
+    }
+  }
+
+  lengths.sorted_by(length => length)
 }
 
 pub data Verdict {

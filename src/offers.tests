@@ -1,8 +1,11 @@
 // Targets as a curator sends them, for the scenes about which ones are refused.
 import json { Json }
+import random
+import vectors { Vec3 }
+import extra/space { Quat }
 import server/scenarios { Reply, TestClient, stored_rows }
 import ./geometry { Angstroms }
-import ./model { Positions }
+import ./model { Measured, Positions }
 import ./molecule { Bond, PlacedAtom }
 import ./samples { molecule_of }
 
@@ -29,6 +32,32 @@ pub fn Offer.new(chains: Str, hydrogens: [Int], take positions: Positions) -> Of
 // README.md's ethanol, with C1 this far along the x axis.
 pub fn ethanol(c1: Angstroms = 1.512) -> Offer {
   Offer("C1-C2-O1", [3, 2, 1], [[c1, 0.0, 0.0], [0.0, 0.0, 0.0], [-0.437, 1.362, 0.0]])
+}
+
+// A chain of these atoms, with drawn counts of hydrogens.
+pub fn chain(edit rng: random.Rng, measured: Measured) -> Offer {
+  labels = List.filled_by(measured.elements.size, at => "{measured.elements[at]}{at}")
+  Offer(labels.join("-"), labels.map(_ => rng.below(4)), measured.positions)
+}
+
+// Moves, rotates and renumbers a measurement, and may mirror it.
+pub fn disguised(edit rng: random.Rng, measured: Measured) -> Measured {
+  var order = List.filled_by(measured.elements.size, at => at)
+  rng.shuffle(edit order)
+  (turn, shift) =
+    (Quat.from_rotation_vector(random_vector(edit rng)), random_vector(edit rng).scale(100.0))
+  mirror = if rng.chance(0.2) { -1.0 } else { 1.0 }
+  positions: Positions = order.map(atom => {
+    at = measured.positions[atom]
+    moved = turn.rotate(Vec3 { x: mirror * at[0], y: at[1], z: at[2] }) + shift
+    [model.stored(moved.x), model.stored(moved.y), model.stored(moved.z)]
+  })
+
+  Measured { elements: order.map(atom => measured.elements[atom]), positions }
+}
+
+fn random_vector(edit rng: random.Rng) -> Vec3<F64> {
+  Vec3 { x: rng.normal(), y: rng.normal(), z: rng.normal() }
 }
 
 pub fn Offer.body(self) -> Text {
@@ -64,10 +93,12 @@ pub fn Offer.expect_refused(self, curator: TestClient, round: Str, status: Int, 
   reply.text_at("message")
 }
 
-// Expects to be told that the target at this path has the measurement.
 pub fn Offer.expect_copy_of(self, curator: TestClient, round: Str, target: Str) {
-  ["", "rounds", round_id, "targets", target_id] =
-    target.split('/').list() else panic("this is a target's path")
-  message = @expect_refused(curator, round, 409, "already_measured")
-  expect message == "target {target_id} in round {round_id} already has this measurement"
+  expect @expect_refused(curator, round, 409, "already_measured") == already_in(target)
+}
+
+// What a curator is told if the target at this path has their measurement.
+pub fn already_in(target: Text) -> Text {
+  [_, _, round_id, _, target_id] = target.split('/').list() else panic("this is a target's path")
+  "target {target_id} in round {round_id} already has this measurement"
 }
