@@ -16,6 +16,10 @@ None.
 6. The measured shape itself gets full marks, and overlapping atoms cost points.
 7. Every accepted entry is scored once, and a team with more points never ranks below one with
    fewer.
+8. A measurement that the service already has is never accepted again, however it's moved, rotated
+   or renumbered, even if both requests arrive together.
+9. A refused target changes nothing, and nobody but a curator learns anything about a measurement
+   from a refusal.
 
 ## Other rules
 
@@ -26,6 +30,8 @@ None.
   up to curium, with different labels of up to 16 characters.
 - A target is scored on trial as it's added, and refused with 422 `too_hard` if that takes over 3 s
   of CPU time. Ordinary molecules take about 0.1 s at most.
+- A request that repeats the `idempotency-key` of an accepted target gets its 201 again, and not
+  `already_measured`.
 - Coordinates are within 10,000 Å of the origin, and are rounded to 0.000001 Å. A request that has
   them may take 1 MiB. Scores are rounded to 0.01.
 - A new entry replaces the team's whole earlier one. An entry can't be withdrawn, and one that

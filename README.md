@@ -70,6 +70,18 @@ in their atom's `hydrogens`. A bond's `order` is `single` (the default), `double
 `aromatic` or `other`. A guess has each of the target's atoms once, in any order, with its position
 in Å. A refusal has an `error` code and a `message`, and often the `field` at fault.
 
+## Targets that are refused
+
+A target can't be taken back, so one that would spoil its round is refused as it's added. Targets
+that are already stored still open and score, even those that would now be refused.
+
+- **409 `already_measured`,** if any target has the same measurement, in any round, open or closed,
+  dropped or not. The message gives the ids of such a target and its round. Two measurements are the
+  same if they list as many atoms of each element, and for each pair of elements (C–C, C–O and so
+  on) their distances, matched from the shortest up, each differ by at most 0.005 Å. So a mirror
+  image is the same too. A copy with some atoms left out, or a fresh measurement of the same
+  molecule, is still the curator's to notice.
+
 ## The score
 
 - **Interchangeable atoms.** A symmetry is any renumbering that keeps the elements, the counts of
@@ -152,4 +164,5 @@ Secrets:
 
 - The worst regions and overlaps in a report, on chains, rings, branches and cages.
 - That a target which would take too long to score is refused, so it can't block a ranking.
+- That a copy of a measurement is refused, against a plain version, and when two arrive together.
 - That entries are kept and scored through crashes, disk faults and races with the deadline.

@@ -14,6 +14,7 @@ import ./accounts
 import ./closing
 import ./entries
 import ./privacy
+import ./refusals
 import ./results
 import ./rounds
 import ./state { curator_role, database }
@@ -59,7 +60,7 @@ fn main() {
         port,
         http_config,
         sign_in,
-        http.coded_errors,
+        refusals.respond,
         add_routes,
         store: database.upkeep(),
       )

@@ -503,6 +503,27 @@ test "whatever fails while copies of a measurement arrive together, just one tar
   })
 }
 
+test "a request that's repeated with its idempotency key isn't refused as a copy of itself" {
+  with_server(() => {
+    round = new_round(log_in("curator"))
+    curator = log_in("curator").with_header("idempotency-key", "ethanol")
+    target = ethanol().expect_added(curator, round)
+    expect ethanol().expect_added(curator, round) == target
+  })
+}
+
+test "only a curator can find out that a target has a measurement" {
+  with_server(() => {
+    curator = log_in("curator")
+    round = new_round(curator)
+    _ = ethanol().expect_added(curator, round)
+    for (outsider, status) in [(sign_up("ann"), 403), (anonymous(), 401)] {
+      (right, wrong) = (ethanol().send(outsider, round), ethanol(1.6).send(outsider, round))
+      expect right.status() == status and wrong.status() == status and right.body == wrong.body
+    }
+  })
+}
+
 // The next tests find each route by themselves, and copy the requests that are sent here.
 fn set_up_team(name: Str) -> Customer {
   (team, spare, curator) = (sign_up(name), log_in(name), log_in("curator"))

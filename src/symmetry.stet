@@ -165,7 +165,7 @@ fn first_colors(molecule: Molecule) -> List<Size> {
   kinds.map(kind => kinds.find(kind) else panic("it's in the list"))
 }
 
-fn all_pairs(size: Size) -> List<Pair> {
+pub fn all_pairs(size: Size) -> List<Pair> {
   claim has_no_repeats(result) and every pair: Pair { result.has(pair) == (pair.0 < pair.1 < size) }
 
   var pairs = List<Pair>()

@@ -7,8 +7,10 @@ import server/private_rows { Private }
 import server/verbs { Verbs }
 import ./access
 import ./closing
+import ./fingerprint { Fingerprint }
 import ./inputs
 import ./molecule { Atom, Bond, PlacedAtom }
+import ./refusals
 import ./state { database, Disclosure, Name, State, Structure, Target, TargetKey }
 
 const max_targets_per_round = 100
@@ -38,12 +40,19 @@ fn create(curator: Staff<Text>, request: Request, round_id: Str, new: NewTarget)
   molecule = inputs.read_molecule(new.atoms, new.bonds)
   measurement = inputs.read_shape(molecule, new.measurement, field: "measurement")
   closing.check_can_be_scored(molecule, measurement)
+
+  // A measurement never changes, so those stored so far can be compared without holding up other
+  // writers. A copy is still refused inside the write, so that a repeated request gets its 201.
+  fingerprint = Fingerprint(molecule, measurement)
+  different = database.read(request, state => targets_unlike(state, curator, fingerprint))
+
   database.write(request, curator, (state, tx) => {
     state.round(round_id).check_open(tx.now)
     if state.targets.count_under(round_id) >= max_targets_per_round {
       fail error.conflict("a round has at most {max_targets_per_round} targets", code: "round_full")
     }
 
+    check_is_new(state, curator, fingerprint, different)
     (id, target) = (tx.new_id(), Target { name: new.name })
     state.targets.insert((round_id, id), target)
     state.structures.insert((round_id, id), Structure {
@@ -53,6 +62,42 @@ fn create(curator: Staff<Text>, request: Request, round_id: Str, new: NewTarget)
 
     Created(summary(id, target)).respond()
   })
+}
+
+fn targets_unlike(state: State, curator: Staff<Text>, fingerprint: Fingerprint) -> Set<TargetKey> {
+  Set.of(
+    state.structures.all()
+      .keys()
+      .filter(key => not has_measurement(state, curator, key, fingerprint))
+  )
+}
+
+// Fails if any target has this measurement. Those in `different` are known not to.
+fn check_is_new(
+  state: State,
+  curator: Staff<Text>,
+  fingerprint: Fingerprint,
+  different: Set<TargetKey>,
+) {
+  for key in state.structures.all().keys() {
+    if not different.has(key) and has_measurement(state, curator, key, fingerprint) {
+      fail refusals.with_message(
+        error.conflict(code: "already_measured"),
+        "target {key.1} in round {key.0} already has this measurement",
+      )
+    }
+  }
+}
+
+fn has_measurement(
+  state: State,
+  curator: Staff<Text>,
+  key: TargetKey,
+  fingerprint: Fingerprint,
+) -> Bool {
+  state.structures.read(key, stored => {
+    fingerprint.matches(stored.molecule, access.measurement_for_curator(curator, stored))
+  }) == true
 }
 
 pub data TargetList is Json { targets: List<Summary> }

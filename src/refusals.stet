@@ -1,0 +1,17 @@
+// Refusals with details that are only for the caller. An error's own message may be logged.
+import error
+import json { Json }
+import server/http { Request, Response }
+
+pub fn with_message(take refusal: error.Error, message: Str) -> error.Error {
+  error.with_sentence(refusal, `{message}`, [("message", message)])
+}
+
+data Refusal is Json { error: Text, message: Text }
+
+// Makes the response to each of the server's failures.
+pub fn respond(request: Request, failure: error.Error) -> Response {
+  some((_, [(_, message)])) = failure.sentence() else return http.coded_errors(request, failure)
+  refusal = Refusal { error: http.error_code(request, failure), message }
+  http.json(failure.status, json.encode(refusal))
+}
