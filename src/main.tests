@@ -13,7 +13,7 @@ import ./clients {
 }
 import ./contest { Contest }
 import ./model { Measured }
-import ./offers { ethanol, Offer }
+import ./offers { ethanol, isobutene, Offer }
 import ./samples { molecule_of, random_molecule }
 
 with scenarios
@@ -521,6 +521,41 @@ test "only a curator can find out that a target has a measurement" {
       (right, wrong) = (ethanol().send(outsider, round), ethanol(1.6).send(outsider, round))
       expect right.status() == status and wrong.status() == status and right.body == wrong.body
     }
+  })
+}
+
+test "isobutene needs its hydrogens, and then its CH2 isn't interchangeable with its methyls" {
+  with_server(() => {
+    (curator, ann) = (log_in("curator"), sign_up("ann"))
+    round = new_round(curator)
+    _ = isobutene([]).expect_refused(curator, round, 422, "no_hydrogens")
+
+    var offer = isobutene([2, 0, 3, 3])
+    target = offer.expect_added(curator, round)
+    offer.positions.swap(0, 2)
+    _ = ann.put("{target}/entry", json.object().put("guesses", [offer.lines()]).finish())
+
+    wait(hour + minute)
+    scored = ann.get("{target}/score")
+    expect scored.json_at("score") == "95.76"
+    expect scored.json_at("interchangeable") == `[["C3","C4"]]`
+  })
+}
+
+test "a molecule with no hydrogens is told how to say so" {
+  with_server(() => {
+    curator = log_in("curator")
+    round = new_round(curator)
+    var dioxide = Offer("O1-C1-O2", [], [[-1.16, 0.0, 0.0], [0.0, 0.0, 0.0], [1.16, 0.0, 0.0]])
+    expect dioxide.expect_refused(curator, round, 422, "no_hydrogens").contains(`"hydrogens": 0`)
+
+    dioxide.atoms[1].hydrogens = 0
+    for count in ["null", "-1", "10"] {
+      body = dioxide.body().replace(`"hydrogens":0`, `"hydrogens":` + count)
+      expect curator.post("{round}/targets", body).status() == 400
+    }
+
+    _ = dioxide.expect_added(curator, round)
   })
 }
 

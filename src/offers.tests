@@ -34,6 +34,17 @@ pub fn ethanol(c1: Angstroms = 1.512) -> Offer {
   Offer("C1-C2-O1", [3, 2, 1], [[c1, 0.0, 0.0], [0.0, 0.0, 0.0], [-0.437, 1.362, 0.0]])
 }
 
+pub fn isobutene(hydrogens: [Int]) -> Offer {
+  var offer = Offer("C1-C2-C3 C2-C4", hydrogens, [
+    [1.33, 0.0, 0.0],
+    [0.0, 0.0, 0.0],
+    [-0.8, 1.28, 0.0],
+    [-0.8, -1.28, 0.0],
+  ])
+  offer.bonds[0].order = :double
+  offer
+}
+
 // A chain of these atoms, with drawn counts of hydrogens.
 pub fn chain(edit rng: random.Rng, measured: Measured) -> Offer {
   labels = List.filled_by(measured.elements.size, at => "{measured.elements[at]}{at}")
@@ -60,16 +71,18 @@ fn random_vector(edit rng: random.Rng) -> Vec3<F64> {
   Vec3 { x: rng.normal(), y: rng.normal(), z: rng.normal() }
 }
 
-pub fn Offer.body(self) -> Text {
-  measurement = List.filled_by(@atoms.size, at => {
+pub fn Offer.lines(self) -> List<PlacedAtom> {
+  List.filled_by(@atoms.size, at => {
     PlacedAtom { label: @atoms[at].label, element: @atoms[at].element, position: @positions[at] }
   })
+}
 
+pub fn Offer.body(self) -> Text {
   json.object()
     .put("name", @name)
     .put("atoms", @atoms)
     .put("bonds", @bonds)
-    .put("measurement", measurement)
+    .put("measurement", @lines())
     .finish()
 }
 
