@@ -559,6 +559,29 @@ test "a molecule with no hydrogens is told how to say so" {
   })
 }
 
+test "a target is accepted just when it says something about its hydrogens" (seed: u32) {
+  with_server(() => {
+    var rng = random.new(seed)
+    (curator, size) = (log_in("curator"), rng.between(2, 5))
+    round = new_round(curator)
+    elements = List.filled_by(size, _ => Text(["C", "N", "O", "H", "He", "Hg"][rng.below(6)]))
+    positions = model.spaced(edit rng, size, gap: 0.5)
+    var offer = offers.chain(edit rng, Measured { elements, positions })
+    for edit atom in offer.atoms {
+      if rng.chance(0.8) { atom.hydrogens = none }
+    }
+
+    if elements.has("H") or offer.body().contains("hydrogens") {
+      shown = anonymous().get(offer.expect_added(curator, round))
+      for at, atom in offer.atoms {
+        expect shown.int_at("atoms.{at}.hydrogens") == (atom.hydrogens else 0)
+      }
+    } else {
+      _ = offer.expect_refused(curator, round, 422, "no_hydrogens")
+    }
+  })
+}
+
 // The next tests find each route by themselves, and copy the requests that are sent here.
 fn set_up_team(name: Str) -> Customer {
   (team, spare, curator) = (sign_up(name), log_in(name), log_in("curator"))
