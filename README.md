@@ -81,6 +81,9 @@ that are already stored still open and score, even those that would now be refus
   on) their distances, matched from the shortest up, each differ by at most 0.005 Å. So a mirror
   image is the same too. A copy with some atoms left out, or a fresh measurement of the same
   molecule, is still the curator's to notice.
+- **422 `no_hydrogens`,** if it lists no hydrogen atom and gives `hydrogens` on none of its atoms. A
+  molecule that has none says `"hydrogens": 0` on any atom. Otherwise a count that's left out is 0.
+  The counts aren't checked against valence.
 
 ## The score
 
@@ -165,4 +168,5 @@ Secrets:
 - The worst regions and overlaps in a report, on chains, rings, branches and cages.
 - That a target which would take too long to score is refused, so it can't block a ranking.
 - That a copy of a measurement is refused, against a plain version, and when two arrive together.
+- That a target which says nothing about its hydrogens is refused.
 - That entries are kept and scored through crashes, disk faults and races with the deadline.

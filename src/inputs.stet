@@ -1,16 +1,28 @@
 // Reads molecules and shapes from requests, and says what's wrong with a bad one.
 import error
+import json { Json }
 import server/http
+import ./elements { Element }
 import ./geometry { Shape }
-import ./molecule { Atom, Bond, max_atoms, Molecule, PlacedAtom }
+import ./molecule { Atom, Bond, HydrogenCount, Label, max_atoms, Molecule, PlacedAtom }
 
 pub type PageSize = Int where 1 <= it <= 200
 
 // The options of a route whose body has coordinates.
 pub const with_shapes = http.Options { max_body: 1 << 20 }
 
-pub fn read_molecule(atoms: [Atom], bonds: [Bond]) -> Molecule {
-  Molecule(atoms, bonds) catch problem {
+// An atom as a curator sends it, where a count that's left out isn't the same as 0.
+pub data SentAtom { label: Label, element: Element, hydrogens: HydrogenCount? }
+pub SentAtom is Json { null_is_none = false }
+
+pub fn read_molecule(sent: [SentAtom], bonds: [Bond]) -> Molecule {
+  atoms = sent.map(atom => Atom {
+    label: atom.label,
+    element: atom.element,
+    hydrogens: atom.hydrogens else 0,
+  })
+
+  molecule = Molecule(atoms, bonds) catch problem {
     fail match problem {
       :atom_count => bad_molecule("atoms", "a molecule has 2 to {max_atoms} atoms")
       :repeated_label(at) => bad_molecule("atoms[{at}]", "an earlier atom has this label")
@@ -19,6 +31,17 @@ pub fn read_molecule(atoms: [Atom], bonds: [Bond]) -> Molecule {
       :disconnected => bad_molecule("bonds", "the bonds must join all the atoms into one molecule")
     }
   }
+
+  // Bond orders are ignored, so only its hydrogens tell a CH2 from a methyl.
+  if sent.all(atom => atom.element != "H" and atom.hydrogens is none) {
+    fail error.new(
+      422,
+      "list the hydrogens as atoms, or count them in each atom's \"hydrogens\". If the molecule has none, put \"hydrogens\": 0 on any atom",
+      code: "no_hydrogens",
+    )
+  }
+
+  molecule
 }
 
 pub fn read_shape(molecule: Molecule, placed: [PlacedAtom], field: Str) -> Shape {

@@ -8,7 +8,7 @@ import server/verbs { Verbs }
 import ./access
 import ./closing
 import ./fingerprint { Fingerprint }
-import ./inputs
+import ./inputs { SentAtom }
 import ./molecule { Atom, Bond, PlacedAtom }
 import ./refusals
 import ./state { database, Disclosure, Name, State, Structure, Target, TargetKey }
@@ -31,7 +31,7 @@ fn summary(id: Str, target: Target) -> Summary {
 
 data NewTarget is Json {
   name: Name,
-  atoms: List<Atom>,
+  atoms: List<SentAtom>,
   bonds: List<Bond>,
   measurement: List<PlacedAtom>,
 }

@@ -9,7 +9,8 @@ import web
 data Login is Json { name: Text, password: Text = "a long password" }
 data Session is Json { token: Text }
 pub data Made is Json { id: Text }
-pub data Atom is Json { label: Text, element: Text = "C", position: [F64; 3]? = none }
+pub data Atom is Json { label: Text, element: Text = "C", hydrogens: Int = 0 }
+pub data PlacedAtom is Json { label: Text, element: Text = "C", position: [F64; 3] }
 pub data Bond is Json { from: Text, to: Text }
 pub data Standing is Json { rank: Int, team: Text, total: F64 }
 data Ranking is Json { ranking: List<Standing> }

@@ -4,7 +4,7 @@ import exec
 import json
 import random
 import web
-import ./built { announce, Atom, await_ranking, Bond, sign_in, start }
+import ./built { announce, Atom, await_ranking, Bond, PlacedAtom, sign_in, start }
 
 data Molecule { atoms: List<Atom> = [], bonds: List<Bond> = [] }
 
@@ -80,15 +80,21 @@ fn with_bonds(are_bonded: fn(Int, Int) -> Bool) -> Molecule {
 }
 
 fn offer(curator: web.Client, round: Str, molecule: Molecule) {
+  measurement = molecule.atoms.map(atom => {
+    PlacedAtom { label: atom.label, element: atom.element, position: [0.0, 0.0, 0.0] }
+  })
+
   body = json.object()
     .put("name", "hard")
     .put("atoms", molecule.atoms)
     .put("bonds", molecule.bonds)
-    .put("measurement", molecule.atoms.map(atom => Atom { ..atom, position: [0.0, 0.0, 0.0] }))
+    .put("measurement", measurement)
     .finish()
 
   sent = curator.send("/rounds/{round}/targets", web.Request { method: "POST", body: :json(body) })
-  if sent.status() is not (some(201) | some(422)) { panic("it wasn't accepted, or found too hard") }
+  :response(reply) = sent else panic("there was no reply")
+  is_too_hard = reply.status == 422 and reply.json().at("error").text() == "too_hard"
+  if reply.status != 201 and not is_too_hard { panic("it wasn't accepted, or found too hard") }
 }
 
 fn main() {

@@ -3,12 +3,15 @@ import exec
 import json
 import unix
 import web
-import ./built { announce, Atom, await_ranking, Bond, Made, sign_in, Standing, start }
+import ./built { PlacedAtom, announce, Atom, await_ranking, Bond, Made, sign_in, Standing, start }
 
 const atom_count = 256
 
-fn shape(spacing: F64) -> List<Atom> {
-  List.filled_by(atom_count, at => Atom { label: "C{at}", position: [spacing * F64(at), 0.0, 0.0] })
+fn shape(spacing: F64) -> List<PlacedAtom> {
+  List.filled_by(atom_count, at => PlacedAtom {
+    label: "C{at}",
+    position: [spacing * F64(at), 0.0, 0.0],
+  })
 }
 
 // A tree whose atoms have this many branches. The more they have, the more symmetries there are.
