@@ -5,7 +5,9 @@ import tasks
 import time
 import server/access_test { Customer }
 import server/request_search
-import server/scenarios { TestClient, anonymous, hour, kill, minute, move_clock, start, wait }
+import server/scenarios {
+  TestClient, anonymous, checkpoint, hour, kill, minute, move_clock, start, wait,
+}
 import server/two_worlds
 import ./clients {
   deadline, disclose, enter, entry_json, measured, ranking_of, stretched, log_in, new_round,
@@ -578,6 +580,30 @@ test "a target is accepted just when it says something about its hydrogens" (see
       }
     } else {
       _ = offer.expect_refused(curator, round, 422, "no_hydrogens")
+    }
+  })
+}
+
+test "an impossible measurement is refused, and only its curator is told which atoms are too close" {
+  with_server(() => {
+    (curator, since) = (log_in("curator"), checkpoint())
+    round = new_round(curator)
+    var in_nanometres = ethanol()
+    in_nanometres.positions = [[0.1512, 0.0, 0.0], [0.0, 0.0, 0.0], [-0.0437, 0.1362, 0.0]]
+    expect in_nanometres.expect_impossible(curator, round)
+      .starts_with("C1 and C2 are 0.1512 Å apart")
+    expect since.places_reached("0.1512").is_empty()
+
+    var collapsed = ethanol()
+    collapsed.positions[2] = collapsed.positions[0]
+    expect collapsed.expect_impossible(curator, round).starts_with("C1 and O1 are 0 Å apart")
+
+    var hydrogen = Offer("H1-H2", [], [[0.0, 0.0, 0.0], [0.5, 0.0, 0.0]])
+    _ = hydrogen.expect_added(curator, round)
+    for length in [0.499, 0.499999] {
+      hydrogen.positions[1][0] = length
+      expect hydrogen.expect_impossible(curator, round)
+        .starts_with("H1 and H2 are {length} Å apart")
     }
   })
 }

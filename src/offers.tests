@@ -110,6 +110,10 @@ pub fn Offer.expect_copy_of(self, curator: TestClient, round: Str, target: Str) 
   expect @expect_refused(curator, round, 409, "already_measured") == already_in(target)
 }
 
+pub fn Offer.expect_impossible(self, curator: TestClient, round: Str) -> Text {
+  @expect_refused(curator, round, 422, "impossible_shape")
+}
+
 // What a curator is told if the target at this path has their measurement.
 pub fn already_in(target: Text) -> Text {
   [_, _, round_id, _, target_id] = target.split('/').list() else panic("this is a target's path")
