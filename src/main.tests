@@ -608,6 +608,29 @@ test "an impossible measurement is refused, and only its curator is told which a
   })
 }
 
+test "a measurement is accepted just when all its atoms are at least 0.5 Å apart" (seed: u32) {
+  with_server(() => {
+    var rng = random.new(seed)
+    (curator, size) = (log_in("curator"), rng.between(2, 12))
+    round = new_round(curator)
+
+    // Two atoms, which may or may not be bonded, are about 0.5 Å apart.
+    var positions = model.scattered(edit rng, size - 1)
+    positions += model.shaken(edit rng, [positions[0]], 0.35)
+    rng.shuffle(edit positions)
+
+    offer = offers.chain(edit rng, Measured { elements: List.filled(size, Text("C")), positions })
+    var too_close = model.distances(positions)
+    too_close.retain((_, length) => length < 0.5)
+    if too_close.is_empty() {
+      _ = offer.expect_added(curator, round)
+    } else {
+      message = offer.expect_impossible(curator, round)
+      expect too_close.any(((a, b), length) => message.starts_with("C{a} and C{b} are {length} Å"))
+    }
+  })
+}
+
 // The next tests find each route by themselves, and copy the requests that are sent here.
 fn set_up_team(name: Str) -> Customer {
   (team, spare, curator) = (sign_up(name), log_in(name), log_in("curator"))
