@@ -84,6 +84,8 @@ that are already stored still open and score, even those that would now be refus
 - **422 `no_hydrogens`,** if it lists no hydrogen atom and gives `hydrogens` on none of its atoms. A
   molecule that has none says `"hydrogens": 0` on any atom. Otherwise a count that's left out is 0.
   The counts aren't checked against valence.
+- **422 `impossible_shape`,** if any two measured atoms, bonded or not, are less than 0.5 Å apart.
+  The message names such a pair, with their distance. Guesses are only penalized for overlaps.
 
 ## The score
 
@@ -168,5 +170,5 @@ Secrets:
 - The worst regions and overlaps in a report, on chains, rings, branches and cages.
 - That a target which would take too long to score is refused, so it can't block a ranking.
 - That a copy of a measurement is refused, against a plain version, and when two arrive together.
-- That a target which says nothing about its hydrogens is refused.
+- That a target which says nothing about its hydrogens, or has an impossible shape, is refused.
 - That entries are kept and scored through crashes, disk faults and races with the deadline.

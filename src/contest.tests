@@ -41,7 +41,8 @@ fn Contest.path(self, target: SentTarget) -> Text { "{@round}/targets/{target.id
 
 // Each target gets a measurement of its own.
 pub fn Contest.add_target(edit self, edit rng: random.Rng, molecule: Molecule) {
-  target = SentTarget { id: "", molecule, measured: model.scattered(edit rng, molecule.atoms.size) }
+  measured = model.spaced(edit rng, molecule.atoms.size, gap: 0.5)
+  target = SentTarget { id: "", molecule, measured }
   body = json.object()
     .put("name", "T1")
     .put("atoms", molecule.atoms)

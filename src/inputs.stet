@@ -3,10 +3,14 @@ import error
 import json { Json }
 import server/http
 import ./elements { Element }
-import ./geometry { Shape }
+import ./geometry { distance, Distance, Shape, units_per_angstrom }
 import ./molecule { Atom, Bond, HydrogenCount, Label, max_atoms, Molecule, PlacedAtom }
+import ./refusals
 
 pub type PageSize = Int where 1 <= it <= 200
+
+// No two atoms of a real molecule are closer than this.
+const min_distance = units_per_angstrom / 2
 
 // The options of a route whose body has coordinates.
 pub const with_shapes = http.Options { max_body: 1 << 20 }
@@ -53,6 +57,30 @@ pub fn read_shape(molecule: Molecule, placed: [PlacedAtom], field: Str) -> Shape
       :repeated(at) => wrong_atoms(field, "the target's atoms[{at}] is there more than once")
     }
   }
+}
+
+// Unlike a guess, a measurement has to be physically possible.
+pub fn read_measurement(molecule: Molecule, placed: [PlacedAtom]) -> Shape {
+  shape = read_shape(molecule, placed, field: "measurement")
+  for b in 0..shape.size {
+    for a in 0..b {
+      apart = distance(shape[a], shape[b])
+      if apart < min_distance {
+        fail impossible_shape(molecule.atoms[a], molecule.atoms[b], apart)
+      }
+    }
+  }
+
+  shape
+}
+
+// The distance stays out of the log, since one in the wrong unit would give away the real one.
+fn impossible_shape(a: Atom, b: Atom, apart: Distance) -> error.Error {
+  angstroms = F64(apart) / F64(units_per_angstrom)
+  refusals.with_message(
+    error.new(422, code: "impossible_shape"),
+    "{a.label} and {b.label} are {angstroms} Å apart, but atoms must be at least 0.5 Å apart",
+  )
 }
 
 fn bad_molecule(field: Str, reason: error.Sentence) -> error.Error {

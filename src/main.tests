@@ -85,7 +85,7 @@ test "a measurement stays withheld when its target is dropped, or an earlier rou
       owner: curator,
       outsiders: [ann, anonymous()],
       () => curator.post(path, target_json()),
-      () => curator.post(path, target_json([-0.4, 0.0, 1.3])),
+      () => curator.post(path, target_json([-0.5, 0.0, 1.3])),
     )
 
     target = "{path}/{created.text_at("id")}"

@@ -38,7 +38,7 @@ data NewTarget is Json {
 
 fn create(curator: Staff<Text>, request: Request, round_id: Str, new: NewTarget) -> Response {
   molecule = inputs.read_molecule(new.atoms, new.bonds)
-  measurement = inputs.read_shape(molecule, new.measurement, field: "measurement")
+  measurement = inputs.read_measurement(molecule, new.measurement)
   closing.check_can_be_scored(molecule, measurement)
 
   // A measurement never changes, so those stored so far can be compared without holding up other

@@ -79,9 +79,10 @@ fn with_bonds(are_bonded: fn(Int, Int) -> Bool) -> Molecule {
   molecule
 }
 
-fn offer(curator: web.Client, round: Str, molecule: Molecule) {
-  measurement = molecule.atoms.map(atom => {
-    PlacedAtom { label: atom.label, element: atom.element, position: [0.0, 0.0, 0.0] }
+fn offer(curator: web.Client, round: Str, molecule: Molecule, spacing: F64) {
+  measurement = List.filled_by(molecule.atoms.size, at => {
+    atom = molecule.atoms[at]
+    PlacedAtom { label: atom.label, element: atom.element, position: [spacing * F64(at), 0.0, 0.0] }
   })
 
   body = json.object()
@@ -111,9 +112,9 @@ fn main() {
   ]
 
   var rounds = List<Text>()
-  for molecule in molecules {
+  for at, molecule in molecules {
     round = announce(curator, 20s)
-    offer(curator, round, molecule)
+    offer(curator, round, molecule, spacing: 1.5 + 0.1 * F64(at))
     rounds.push(round)
   }
 
