@@ -129,6 +129,14 @@ The score:
 - The measured shape scores 100. Atoms that are 0.001 Å or more inside their limit cost a guess
   points, if it has any.
 
+A new target:
+- A copy of a measurement is recognized however it's renumbered, whatever its labels, bonds and
+  counts, if its distances are exactly the same. The 0.005 Å that covers a rotation's rounding is
+  only tested, and so is that different measurements aren't taken for copies.
+- The check for a copy passes just when no stored target's measurement matches. It skips only the
+  targets that it's given, and the search that lists those lists none that matches.
+- A measurement that passes its check has no two atoms less than 0.5 Å apart.
+
 From an entry to the ranking:
 - An entry's guesses pass their check just when each has exactly the target's atoms. They keep their
   ranks, and each atom gets the position that was sent for it.
@@ -170,5 +178,5 @@ Secrets:
 - The worst regions and overlaps in a report, on chains, rings, branches and cages.
 - That a target which would take too long to score is refused, so it can't block a ranking.
 - That a copy of a measurement is refused, against a plain version, and when two arrive together.
-- That a target which says nothing about its hydrogens, or has an impossible shape, is refused.
+- Which targets get `no_hydrogens`, that no possible shape is refused, and what the refusals say.
 - That entries are kept and scored through crashes, disk faults and races with the deadline.

@@ -2,7 +2,10 @@
 import ./elements { Element }
 import ./geometry { distance, Distance, Shape, units_per_angstrom }
 import ./molecule { max_atoms, Molecule }
-import ./symmetry { all_pairs }
+import ./scoring
+import ./symmetry { all_pairs, Pair }
+
+part proofs/copies
 
 const tolerance = 5 * units_per_angstrom / 1_000
 
@@ -23,21 +26,28 @@ pub fn Fingerprint.matches(self, molecule: Molecule, shape: Shape) -> Bool {
 }
 
 fn formula_of(molecule: Molecule) -> List<Element> {
+  claim result == elements_in(molecule).sorted()
+
   molecule.atoms.map(atom => atom.element).sorted()
 }
 
 // An atom's kind is where its element first comes in the formula.
-fn kinds_of(molecule: Molecule, formula: [Element]) -> List<Size> {
-  molecule.atoms.map(atom => formula.find(atom.element) else panic("it's in the formula"))
+fn kinds_of(molecule: Molecule, formula: [Element]) -> List<u8> {
+  claim result.size == molecule.atoms.size
+  claim every at, atom in molecule.atoms { formula.find(atom.element) == Int(result[at]) }
+
+  molecule.atoms.map(atom => u8(formula.find(atom.element) else panic("it's in the formula")))
 }
 
-fn sorted_keys(kinds: [Size], shape: Shape) -> List<Int> {
+fn sorted_keys(kinds: [u8], shape: Shape) -> List<Int> {
+  claim result == keys_in(all_pairs(kinds.size), kinds, shape).sorted()
+
   all_pairs(kinds.size)
     .map(((a, b)) => sort_key(kinds[a], kinds[b], distance(shape[a], shape[b])))
     .sorted()
 }
 
 // Orders pairs by their two kinds, and then by distance. One number sorts much faster than a tuple.
-fn sort_key(a: Size, b: Size, apart: Distance) -> Int {
+fn sort_key(a: u8, b: u8, apart: Distance) -> Int {
   (min(a, b) * max_atoms + max(a, b)) * 100_000_000_000 + apart
 }

@@ -61,6 +61,12 @@ pub fn read_shape(molecule: Molecule, placed: [PlacedAtom], field: Str) -> Shape
 
 // Unlike a guess, a measurement has to be physically possible.
 pub fn read_measurement(molecule: Molecule, placed: [PlacedAtom]) -> Shape {
+  claim if succeeds {
+    molecule.is_shape_of(placed, result) and every b in 0..result.size {
+      every a in 0..b { distance(result[a], result[b]) >= 500_000 }
+    }
+  }
+
   shape = read_shape(molecule, placed, field: "measurement")
   for b in 0..shape.size {
     for a in 0..b {

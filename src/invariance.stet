@@ -142,7 +142,7 @@ proof fn same_totals(classes: [PairClass], a: Shape, b: Shape) {
   if classes.size > 0 { same_totals(classes[..classes.size - 1], a, b) }
 }
 
-spec fn image_of(pair: Pair, images: [Size]) -> Pair {
+pub spec fn image_of(pair: Pair, images: [Size]) -> Pair {
   (a, b) = (images[pair.0], images[pair.1])
   if a < b { (a, b) } else { (b, a) }
 }

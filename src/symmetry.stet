@@ -16,7 +16,7 @@ pub type Pair = (Size, Size)
 pub data Classes { atoms: List<List<Size>>, pairs: List<List<Pair>> }
 
 // Whether each of `size` atoms is the image of just one.
-spec fn is_renumbering(images: [Int], size: Int) -> Bool {
+pub spec fn is_renumbering(images: [Int], size: Int) -> Bool {
   images.size == size
     and are_atoms(images, size)
     and has_no_repeats(images)

@@ -65,6 +65,10 @@ fn create(curator: Staff<Text>, request: Request, round_id: Str, new: NewTarget)
 }
 
 fn targets_unlike(state: State, curator: Staff<Text>, fingerprint: Fingerprint) -> Set<TargetKey> {
+  claim every key in result {
+    state.structures.row(key) is not none and not has_measurement(state, curator, key, fingerprint)
+  }
+
   Set.of(
     state.structures.all()
       .keys()
@@ -79,6 +83,10 @@ fn check_is_new(
   fingerprint: Fingerprint,
   different: Set<TargetKey>,
 ) {
+  claim succeeds == every key: TargetKey {
+    different.has(key) or not has_measurement(state, curator, key, fingerprint)
+  }
+
   for key in state.structures.all().keys() {
     if not different.has(key) and has_measurement(state, curator, key, fingerprint) {
       fail refusals.with_message(
@@ -95,6 +103,10 @@ fn has_measurement(
   key: TargetKey,
   fingerprint: Fingerprint,
 ) -> Bool {
+  claim result
+    == (state.structures.row(key) is some(stored)
+      and fingerprint.matches(stored.molecule, access.measurement_for_curator(curator, stored)))
+
   state.structures.read(key, stored => {
     fingerprint.matches(stored.molecule, access.measurement_for_curator(curator, stored))
   }) == true

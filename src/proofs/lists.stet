@@ -11,7 +11,7 @@ pub spec fn has_no_repeats<T: Exact>(items: [T]) -> Bool {
   }
 }
 
-proof fn same_members<T: Exact>(a: [T], b: [T]) {
+pub proof fn same_members<T: Exact>(a: [T], b: [T]) {
   require has_no_repeats(a) and has_no_repeats(b)
   require every x in a {
     any y in b { identical(x, y) }
