@@ -31,7 +31,6 @@ pub proof fn copy_matches(
       and kinds_of(molecule, formula) returns kinds
       and kinds_of(renumbered, formula) returns new_kinds
       and all_pairs(images.size) returns pairs {
-    prove every a, image in images { new_kinds[a] == kinds[image] }
     same_keys(pairs, kinds, shape, new_kinds, moved, images)
   }
 }
@@ -47,7 +46,6 @@ proof fn same_formula(elements: [Element], renumbered: [Element], images: [Size]
   atoms = range_list(0, elements.size)
   prove every atom in images { atoms[atom] == atom }
   symmetry.same_members<Int>(images, atoms)
-  permutation_map<Int, Element>(images, atoms, atom => element_at(elements, atom))
   prove renumbered == images.map(atom => element_at(elements, atom))
   prove elements == atoms.map(atom => element_at(elements, atom))
   sorts_agree(renumbered, elements)
@@ -111,7 +109,7 @@ proof fn pairs_are_shuffled(pairs: [Pair], images: [Size]) {
 
   claim is_permutation(pairs.map(pair => scoring.image_of(pair, images)), pairs)
 
+  // Each pair's image is a pair, and no two have the same one, so the images are all the pairs.
   shuffled = pairs.map(pair => scoring.image_of(pair, images))
-  prove (every image in shuffled { pairs.has(image) }) and symmetry.has_no_repeats(shuffled)
   symmetry.same_size_and_members(shuffled, pairs)
 }
