@@ -32,8 +32,8 @@ None.
   of CPU time. Ordinary molecules take about 0.1 s at most.
 - A request that repeats the `idempotency-key` of an accepted target gets its 201 again, and not
   `already_measured`.
-- Coordinates are within 10,000 Å of the origin, and are rounded to 0.000001 Å. A request that has
-  them may take 1 MiB. Scores are rounded to 0.01.
+- Coordinates are within 10,000 Å of the origin, and a request that has them may take 1 MiB. They
+  and their distances are rounded to 0.000001 Å before they're compared. Scores are rounded to 0.01.
 - A new entry replaces the team's whole earlier one. An entry can't be withdrawn, and one that
   arrives exactly at the deadline is late.
 - A disclosure can be reported after closing, and then changes the ranking at once. One that's dated

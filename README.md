@@ -55,7 +55,7 @@ Here `TARGET` stands for `/rounds/:round_id/targets/:target_id`.
 | `POST /logout` | signed in | Ends the session |
 | `POST /rounds` | curator | Announces a round, with a `name` and a `deadline` |
 | `GET /rounds?from=&limit=` | anyone | Lists rounds, newest first. Pass a page's `next` as `from` |
-| `POST /rounds/:round_id/targets` | curator | Adds a target to an open round |
+| `POST /rounds/:round_id/targets` | curator | Adds a target to an open round, unless it's refused (below) |
 | `GET /rounds/:round_id/targets` | anyone | Lists its targets, and says which are `dropped` |
 | `GET TARGET` | anyone | Shows the `atoms` and `bonds`, and after closing the `measurement` |
 | `GET TARGET/measurement` | curator | Shows the measurement at any time |
