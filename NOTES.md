@@ -20,6 +20,10 @@ None.
    or renumbered, even if both requests arrive together.
 9. A refused target changes nothing, and nobody but a curator learns anything about a measurement
    from a refusal.
+10. A record matches just when it's the target's molecule, and then scores exactly as the same shape
+    does in JSON, however its atoms and bonds are ordered.
+11. Until a round closes, its measurements make no difference to any download, or to the reply to
+    any entry.
 
 ## Other rules
 
@@ -48,3 +52,19 @@ None.
   out if its error rounds to 0.000 Å, or if its center is in a worse one that's shown.
 - Regions use the score's matching of distances. So where interchangeable pairs were measured at
   different lengths, part of a misplaced atom's error can show up on its equivalents.
+- `wrong_atoms` names a missing or repeated atom of a JSON request by its label. For a file, it names
+  the first record that doesn't match, and gives formulas in Hill order.
+- An upload is read as SDF whatever its content type. Its columns count bytes, and only a new
+  target's title has to be UTF-8. A byte order mark, and blank lines at the end, are ignored.
+- A file also gets `bad_file` if it has too many records or none, an unknown element (such as D), a
+  coordinate, charge or atom's number that's out of range, more bonds than it counts, no `M  END`,
+  or no `$$$$` between two records. The line of counts may leave out `V2000`.
+- A record that repeats a bond, bonds an atom to itself or is in several pieces gets `bad_molecule`
+  as a target, and `wrong_atoms` as a guess.
+- A new target's title is trimmed, and gets `bad_file` unless it then has 1 to 200 characters. In a
+  download's title, each line break or other control character becomes a space.
+- `counted` gets `bad_molecule` if an atom has over 9 hydrogens, or if it leaves just one atom, as of
+  methane. A charge on a counted hydrogen isn't kept. If a file gives an atom two charges, the last
+  is kept.
+- The 3 s for matching are for all of a file's records together.
+- Downloads are marked `3D`, have no date, and round coordinates to 0.0001 Å.
