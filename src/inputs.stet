@@ -53,8 +53,9 @@ pub fn read_shape(molecule: Molecule, placed: [PlacedAtom], field: Str) -> Shape
     fail match problem {
       :unknown(at) =>
         wrong_atoms("{field}[{at}]", "the target has no atom with this label and element")
-      :missing(at) => wrong_atoms(field, "the target's atoms[{at}] is missing")
-      :repeated(at) => wrong_atoms(field, "the target's atoms[{at}] is there more than once")
+      :missing(at) => wrong_atoms(field, "the target's atom {molecule.atoms[at].label} is missing")
+      :repeated(at) =>
+        wrong_atoms(field, "the target's atom {molecule.atoms[at].label} is there more than once")
     }
   }
 }
@@ -93,6 +94,7 @@ fn bad_molecule(field: Str, reason: error.Sentence) -> error.Error {
   error.with_field(error.bad_request(reason, code: "bad_molecule"), field)
 }
 
-fn wrong_atoms(field: Str, reason: error.Sentence) -> error.Error {
-  error.with_field(error.bad_request(reason, code: "wrong_atoms"), field)
+fn wrong_atoms(field: Str, reason: Str) -> error.Error {
+  refusal = error.with_field(error.new(400, code: "wrong_atoms"), field)
+  refusals.with_message(refusal, "{field}: {reason}")
 }

@@ -174,6 +174,19 @@ test "an entry needs a team, and one to five guesses that each have exactly the 
   })
 }
 
+test "a missing or repeated atom is named by its label" {
+  with_server(() => {
+    (target, ann, atoms) = (open_target(), sign_up("ann"), placed(measured))
+    for (wrong, reason) in [
+      (copy atoms[..2], "O2 is missing"),
+      (atoms + [atoms[1]], "C1 is there more than once"),
+    ] {
+      refusal = ann.put("{target}/entry", json.object().put("guesses", [wrong]).finish())
+      expect refusal.text_at("message") == "guesses[0]: the target's atom {reason}"
+    }
+  })
+}
+
 test "nobody else can tell that a team has entered, even a curator" {
   two_worlds.run(with_server, worlds => {
     (target, ann, bo) = (open_target(), sign_up("ann"), sign_up("bo"))

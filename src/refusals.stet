@@ -7,11 +7,17 @@ pub fn with_message(take refusal: error.Error, message: Str) -> error.Error {
   error.with_sentence(refusal, `{message}`, [("message", message)])
 }
 
-data Refusal is Json { error: Text, message: Text }
+data Refusal { error: Text, message: Text, field: Text = "" }
+Refusal is Json { omits_defaults = true }
 
 // Makes the response to each of the server's failures.
 pub fn respond(request: Request, failure: error.Error) -> Response {
   some((_, [(_, message)])) = failure.sentence() else return http.coded_errors(request, failure)
-  refusal = Refusal { error: http.error_code(request, failure), message }
+  refusal = Refusal {
+    error: http.error_code(request, failure),
+    message,
+    field: error.field_of(failure),
+  }
+
   http.json(failure.status, json.encode(refusal))
 }
