@@ -4,7 +4,7 @@ import json { Json }
 import server/http
 import ./elements { Element }
 import ./geometry { distance, Distance, Shape, units_per_angstrom }
-import ./molecule { Atom, Bond, HydrogenCount, Label, max_atoms, Molecule, PlacedAtom }
+import ./molecule { Atom, Bond, Charge, HydrogenCount, Label, max_atoms, Molecule, PlacedAtom }
 import ./refusals
 
 pub type PageSize = Int where 1 <= it <= 200
@@ -16,7 +16,7 @@ const min_distance = units_per_angstrom / 2
 pub const with_shapes = http.Options { max_body: 1 << 20 }
 
 // An atom as a curator sends it, where a count that's left out isn't the same as 0.
-pub data SentAtom { label: Label, element: Element, hydrogens: HydrogenCount? }
+pub data SentAtom { label: Label, element: Element, hydrogens: HydrogenCount?, charge: Charge = 0 }
 pub SentAtom is Json { null_is_none = false }
 
 pub fn read_molecule(sent: [SentAtom], bonds: [Bond]) -> Molecule {
@@ -24,6 +24,7 @@ pub fn read_molecule(sent: [SentAtom], bonds: [Bond]) -> Molecule {
     label: atom.label,
     element: atom.element,
     hydrogens: atom.hydrogens else 0,
+    charge: atom.charge,
   })
 
   molecule = Molecule(atoms, bonds) catch problem {

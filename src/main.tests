@@ -644,6 +644,34 @@ test "a measurement is accepted just when all its atoms are at least 0.5 Å apar
   })
 }
 
+test "a charge is published unless it's 0, and doesn't tell atoms apart" {
+  with_server(() => {
+    (curator, ann) = (log_in("curator"), sign_up("ann"))
+    round = new_round(curator)
+    var offer = Offer("O1-N1-O2", [0], [[-0.56, 1.07, 0.0], [0.0, 0.0, 0.0], [-0.58, -1.3, 0.0]])
+    for charge in [-16, 16] {
+      offer.atoms[0].charge = charge
+      _ = offer.expect_refused(curator, round, 400, "bad_request")
+    }
+
+    for at, charge in [0, 15, -15] { offer.atoms[at].charge = charge }
+    target = offer.expect_added(curator, round)
+    offer.positions.swap(0, 2)
+    _ = ann.put("{target}/entry", json.object().put("guesses", [offer.lines()]).finish())
+
+    kill()
+    start([])
+    shown = anonymous().get(target)
+    expect shown.json_at("atoms.0") == `{"label":"O1","element":"O","hydrogens":0}`
+    expect shown.int_at("atoms.1.charge") == 15 and shown.int_at("atoms.2.charge") == -15
+
+    wait(hour + minute)
+    scored = ann.get("{target}/score")
+    expect scored.json_at("score") == "100.00"
+    expect scored.json_at("interchangeable") == `[["O1","O2"]]`
+  })
+}
+
 // The next tests find each route by themselves, and copy the requests that are sent here.
 fn set_up_team(name: Str) -> Customer {
   (team, spare, curator) = (sign_up(name), log_in(name), log_in("curator"))

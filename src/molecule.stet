@@ -9,9 +9,15 @@ pub const max_atoms = 256
 
 pub type Label = Text where 1 <= it.char_count() <= 16
 pub type HydrogenCount = Int where 0 <= it <= 9
+pub type Charge = Int where -15 <= it <= 15
 
 // `hydrogens` counts those on this atom that aren't listed as atoms themselves.
-pub data Atom is Json { label: Label, element: Element, hydrogens: HydrogenCount = 0 }
+pub data Atom is Json {
+  label: Label,
+  element: Element,
+  hydrogens: HydrogenCount = 0,
+  charge: Charge = 0,
+}
 
 pub type BondOrder = single | double | triple | aromatic | other
 pub data Bond is Json { from: Label, to: Label, order: BondOrder = :single }

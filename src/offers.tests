@@ -9,7 +9,7 @@ import ./model { Measured, Positions }
 import ./molecule { Bond, PlacedAtom }
 import ./samples { molecule_of }
 
-pub data OfferedAtom is Json { label: Text, element: Text, hydrogens: Int? }
+pub data OfferedAtom is Json { label: Text, element: Text, hydrogens: Int?, charge: Int? = none }
 
 pub data Offer {
   name: Text = "T1",

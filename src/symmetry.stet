@@ -1,8 +1,8 @@
 // Works out which atoms are interchangeable.
 //
 // A symmetry is a renumbering that keeps each atom's element and count of hydrogens, and which
-// atoms are bonded. Bond orders are left out, since they'd tell apart the two sides of a benzene
-// ring, or the two oxygens of a nitro group, by how they happen to be drawn.
+// atoms are bonded. Bond orders and charges are left out, since they'd tell apart the two sides of
+// a benzene ring, or the two oxygens of a nitro group, by how they happen to be drawn.
 import graph { UnionFind }
 import ./molecule { Atom, has_bond, lists_bonds, max_atoms, Molecule }
 

@@ -9,7 +9,7 @@ import ./access
 import ./closing
 import ./fingerprint { Fingerprint }
 import ./inputs { SentAtom }
-import ./molecule { Atom, Bond, PlacedAtom }
+import ./molecule { Atom, Bond, Charge, PlacedAtom }
 import ./refusals
 import ./state { database, Disclosure, Name, State, Structure, Target, TargetKey }
 
@@ -125,9 +125,16 @@ pub fn target_list(state: State, round_id: Str) -> TargetList {
   }
 }
 
+pub data AtomView is Json { label: Text, element: Text, hydrogens: Int, charge: Charge? }
+
+fn atom_view(atom: Atom) -> AtomView {
+  Atom { label, element, hydrogens, charge } = atom
+  AtomView { label, element, hydrogens, charge: if charge == 0 { none } else { charge } }
+}
+
 pub data TargetView is Json {
   summary: format.Flat<Summary>,
-  atoms: List<Atom>,
+  atoms: List<AtomView>,
   bonds: List<Bond>,
   measurement: List<PlacedAtom>?,
 }
@@ -140,7 +147,7 @@ pub fn target_view(state: State, key: TargetKey) -> TargetView {
   (target, molecule) = (state.target(key), state.structure(key).molecule)
   TargetView {
     summary: format.Flat { value: summary(key.1, target) },
-    atoms: molecule.atoms,
+    atoms: molecule.atoms.map(atom_view),
     bonds: molecule.bonds,
     measurement: access.revealed_measurement(state, key).map(shape => molecule.placed_at(shape)),
   }
