@@ -76,3 +76,24 @@ pub fn disclose(client: TestClient, target: Str, public_at: Str) -> Reply {
     json.object().put("public_at", public_at).put("source", "a preprint").finish(),
   )
 }
+
+fn with_sdf(client: TestClient) -> TestClient {
+  client.with_header("content-type", "chemical/x-mdl-sdfile")
+}
+
+pub fn post_file(client: TestClient, round: Str, file: Str, hydrogens: Str = "counted") -> Reply {
+  with_sdf(client).post("{round}/targets.sdf?hydrogens={hydrogens}", file, :text)
+}
+
+// Returns the new target's path.
+pub fn add_file(curator: TestClient, round: Str, file: Str, hydrogens: Str = "counted") -> Text {
+  reply = post_file(curator, round, file, hydrogens)
+  expect reply.status() == 201
+  "{round}/targets/{reply.text_at("id")}"
+}
+
+// Also expects the message to have these words.
+pub fn expect_refusal(reply: Reply, status: Int, code: Str, words: Str = "") {
+  expect reply.status() == status and reply.text_at("error") == code
+  expect reply.text_at("message").contains(words)
+}

@@ -1,4 +1,5 @@
-// SDF files for tests.
+// SDF files for tests. They're written without the program's code.
+import ./geometry { Angstroms }
 
 pub const ethanol_file = """
   Ethanol
@@ -51,3 +52,45 @@ pub const nitromethane_file = """
   $$$$
 
   """
+
+pub data SketchAtom { element: Text, position: [Angstroms; 3] }
+
+// A whole molecule, with every hydrogen. Its atoms are numbered from 0.
+pub data Sketch { atoms: List<SketchAtom> = [], bonds: List<(Int, Int)> = [] }
+
+// The hydrogens come last. Atoms are placed along a zigzag, whatever their bonds.
+pub fn Sketch.new(elements: Str, bonds: [(Int, Int)], hydrogens: [Int]) -> Sketch {
+  var sketch = Sketch { bonds }
+  for element in elements.words() { sketch.add(element) }
+  for owner, count in hydrogens {
+    for _ in 0..count {
+      sketch.bonds.push((owner, sketch.atoms.size))
+      sketch.add("H")
+    }
+  }
+
+  sketch
+}
+
+fn Sketch.add(edit self, element: Str) {
+  (x, y) = (F64(127 * @atoms.size) / 100.0, 0.85 * F64(@atoms.size % 2))
+  @atoms.push(SketchAtom { element, position: [x, y, 0.0] })
+}
+
+pub fn path_of(size: Int) -> List<(Int, Int)> { List.filled_by(size - 1, at => (at, at + 1)) }
+
+pub fn alkane(size: Int) -> Sketch {
+  Sketch("C ".repeat(size), path_of(size), [3] + List.filled(size - 2, 2) + [3])
+}
+
+pub fn Sketch.file(self) -> Text {
+  var text = "Sketch\n\n\n{wide(@atoms.size)}{wide(@bonds.size)}{"  0".repeat(8)}999 V2000\n"
+  for atom in @atoms {
+    text.add("{atom.position.map(x => x.to_fixed(4).pad_start(10)).join("")} {atom.element}\n")
+  }
+
+  for (from, to) in @bonds { text.add("{wide(from + 1)}{wide(to + 1)}  1\n") }
+  text + "M  END\n$$$$\n"
+}
+
+fn wide(number: Int) -> Text { "{number}".pad_start(3) }

@@ -7,16 +7,23 @@ import server/private_rows { Private }
 import server/verbs { Verbs }
 import ./access
 import ./closing
+import ./files
 import ./fingerprint { Fingerprint }
+import ./geometry { Shape }
 import ./inputs { SentAtom }
-import ./molecule { Atom, Bond, Charge, PlacedAtom }
+import ./molecule { Atom, Bond, Charge, Molecule, PlacedAtom }
+import ./records { Hydrogens }
 import ./refusals
 import ./state { database, Disclosure, Name, State, Structure, Target, TargetKey }
 
 const max_targets_per_round = 100
 
 pub fn add_routes(edit router: http.Router<Text>) {
-  router.with(inputs.with_shapes, group => group.write("POST /rounds/:round_id/targets", create))
+  router.with(inputs.with_shapes, group => {
+    group.write("POST /rounds/:round_id/targets", create)
+    group.write("POST /rounds/:round_id/targets.sdf", create_from_file)
+  })
+
   router.read("GET /rounds/:round_id/targets", list)
   router.read("GET /rounds/:round_id/targets/:target_id", show)
   router.read("GET /rounds/:round_id/targets/:target_id/measurement", show_measurement)
@@ -39,6 +46,31 @@ data NewTarget is Json {
 fn create(curator: Staff<Text>, request: Request, round_id: Str, new: NewTarget) -> Response {
   molecule = inputs.read_molecule(new.atoms, new.bonds)
   measurement = inputs.read_measurement(molecule, new.measurement)
+  add_target(curator, request, round_id, new.name, molecule, measurement)
+}
+
+data FileOptions is http.Query { hydrogens: Hydrogens }
+
+fn create_from_file(
+  curator: Staff<Text>,
+  request: Request,
+  round_id: Str,
+  options: FileOptions,
+  file: http.Body,
+) -> Response {
+  (name, molecule, measurement) =
+    request.compute(() => files.read_target(file.bytes, options.hydrogens))
+  add_target(curator, request, round_id, name, molecule, measurement)
+}
+
+fn add_target(
+  curator: Staff<Text>,
+  request: Request,
+  round_id: Str,
+  name: Name,
+  molecule: Molecule,
+  measurement: Shape,
+) -> Response {
   closing.check_can_be_scored(molecule, measurement)
 
   // A measurement never changes, so those stored so far can be compared without holding up other
@@ -53,7 +85,7 @@ fn create(curator: Staff<Text>, request: Request, round_id: Str, new: NewTarget)
     }
 
     check_is_new(state, curator, fingerprint, different)
-    (id, target) = (tx.new_id(), Target { name: new.name })
+    (id, target) = (tx.new_id(), Target { name })
     state.targets.insert((round_id, id), target)
     state.structures.insert((round_id, id), Structure {
       molecule,
