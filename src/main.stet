@@ -12,6 +12,7 @@ import server/saved_state
 import ./access
 import ./accounts
 import ./closing
+import ./downloads
 import ./entries
 import ./privacy
 import ./refusals
@@ -34,6 +35,7 @@ fn add_routes(edit router: http.Router<Text>) {
   accounts.add_routes(edit router)
   rounds.add_routes(edit router)
   targets.add_routes(edit router)
+  downloads.add_routes(edit router)
   entries.add_routes(edit router)
   results.add_routes(edit router)
   closing.add_jobs(edit router)

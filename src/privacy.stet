@@ -3,6 +3,7 @@
 import error
 import server/http { SignedIn }
 import server/private_rows { Private }
+import ./downloads
 import ./entries { EntryView }
 import ./geometry { Shape }
 import ./results { ScoreView }
@@ -19,6 +20,8 @@ fn outcome<T>(reply: fn() -> T fails error.Error) -> Outcome<T> {
 data Replies {
   list: Outcome<TargetList>,
   target: Outcome<TargetView>,
+  molecule_file: Outcome<List<u8>>,
+  measurement_file: Outcome<List<u8>>,
   entry: Outcome<EntryView>,
   score: Outcome<ScoreView>,
 }
@@ -27,6 +30,8 @@ fn replies(state: State, viewer: SignedIn<Text>, asked: TargetKey) -> Replies {
   Replies {
     list: outcome(() => targets.target_list(state, asked.0)),
     target: outcome(() => targets.target_view(state, asked)),
+    molecule_file: outcome(() => downloads.molecule_file(state, asked)),
+    measurement_file: outcome(() => downloads.measurement_file(state, asked)),
     entry: outcome(() => entries.entry_view(state, viewer, asked)),
     score: outcome(() => results.score_view(state, viewer, asked)),
   }

@@ -1,5 +1,5 @@
 // Converts between molecules and the records of an SDF file.
-import ./geometry { Shape }
+import ./geometry { Point, Shape }
 import ./molecule { Atom, Bond, HydrogenCount, Molecule }
 import ./sdf { Record }
 
@@ -56,4 +56,42 @@ fn hydrogen_counts(record: Record) -> List<HydrogenCount> {
 // The positions of these atoms of the record.
 pub fn shape_of(record: Record, sources: [Size]) -> Shape {
   sources.map(source => record.atoms[source].position)
+}
+
+// The molecule's listed atoms and their bonds, in this shape.
+pub fn placed(name: Str, molecule: Molecule, shape: Shape) -> Record {
+  var atoms = List<sdf.Atom>(), places = Map<Text, Size>()
+  for at, atom in molecule.atoms {
+    atoms.push(sdf.Atom { element: atom.element, position: shape[at], charge: atom.charge })
+    places[atom.label] = at
+  }
+
+  bonds = molecule.bonds.map(bond => {
+    sdf.Bond { from: places[bond.from], to: places[bond.to], order: bond.order }
+  })
+
+  Record { title: on_one_line(name).into_bytes(), atoms, bonds }
+}
+
+// The whole molecule, for a team to fill in. Its counted hydrogens come last.
+pub fn template(name: Str, molecule: Molecule) -> Record {
+  origin = Point { x: 0, y: 0, z: 0 }
+  var record = placed(name, molecule, List.filled(molecule.atoms.size, origin))
+  for owner, atom in molecule.atoms {
+    for _ in 0..atom.hydrogens {
+      record.bonds.push(sdf.Bond { from: owner, to: record.atoms.size })
+      record.atoms.push(sdf.Atom { element: "H", position: origin })
+    }
+  }
+
+  record
+}
+
+fn on_one_line(name: Str) -> Text {
+  var line = ""
+  for char in name.replace("\r\n", "\n").chars {
+    line.push_char(if char.is_unsafe_to_print() { ' ' } else { char })
+  }
+
+  line
 }

@@ -1,9 +1,9 @@
 // SDF V2000, the format in which chemistry programs exchange molecules.
 import ./elements { Element }
-import ./geometry { Angstroms, Point }
+import ./geometry { Angstroms, Point, units_per_angstrom }
 import ./molecule { BondOrder, Charge }
 
-part sdf_reading
+part sdf_reading, sdf_writing
 
 pub data Atom { element: Element, position: Point, charge: Charge = 0 }
 

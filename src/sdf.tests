@@ -1,4 +1,6 @@
+import random
 import ./sample_files { ethanol_file, nitromethane_file }
+import ./samples { random_order }
 
 test "a record has a title, atoms, bonds and charges" {
   [record] = read(nitromethane_file, 1) else panic("there's one record")
@@ -99,4 +101,56 @@ test "a file that's cut short anywhere before its `M  END` is refused" {
   for size in 0..ethanol_file.size - "\n$$$$\n".size {
     expect read(ethanol_file[..size], 1) fails BadFile { .. }
   }
+}
+
+test "a file is written in the usual layout" {
+  expect write(read(ethanol_file, 1)[0]).utf8_lossy()
+    == ethanol_file.replace("example 0108271030", " ".repeat(18))
+}
+
+fn random_atom(edit rng: random.Rng) -> Atom {
+  at = List.filled_by(3, _ => 100 * rng.between(-99_999_999, 100_000_000))
+  Atom {
+    element: if rng.chance(0.5) { "C" } else { "Cl" },
+    position: Point { x: at[0], y: at[1], z: at[2] },
+    charge: rng.between(-15, 15),
+  }
+}
+
+test "a record reads back as it was written" (seed: u32) {
+  var rng = random.new(seed)
+  (atom_count, bond_count) = (rng.between(1, 999), rng.between(0, 999))
+  atoms = List.filled_by(atom_count, _ => random_atom(edit rng))
+  bonds = List.filled_by(bond_count, _ => {
+    Bond { from: rng.below(atom_count), to: rng.below(atom_count), order: random_order(edit rng) }
+  })
+
+  file = write(Record { atoms, bonds })
+  expect read(file, 1) == [Record { atoms, bonds }]
+  expect file.split('\n').all(line => line.size <= "M  CHG  8".size + 8 * 8)
+}
+
+fn lone_atom(x: Angstroms) -> Record {
+  Record {
+    atoms: [Atom { element: "C", position: Point.from_angstroms([x, 0.0, 0.0]) }],
+    bonds: [],
+  }
+}
+
+test "a record is written just when its numbers fit their columns" {
+  for (x, written) in [
+    (-9999.999949, "-9999.9999"),
+    (1e4, "10000.0000"),
+    (-0.00004, "    0.0000"),
+  ] {
+    expect write(lone_atom(x)).contains("V2000\n{written}    0.0000")
+  }
+
+  expect write(lone_atom(-9999.99995)) fails NotWritable {}
+
+  (atom, bond) = (lone_atom(0.0).atoms[0], Bond { from: 0, to: 1 })
+  full = Record { atoms: List.filled(999, atom), bonds: List.filled(999, bond) }
+  expect write(full).contains("\n999999  0")
+  expect write(Record { ..full, atoms: full.atoms + [atom] }) fails NotWritable {}
+  expect write(Record { ..full, bonds: full.bonds + [bond] }) fails NotWritable {}
 }
