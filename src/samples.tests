@@ -62,18 +62,22 @@ pub fn bond_table(molecule: Molecule) -> List<List<Bool>> {
   bonded
 }
 
-// Every renumbering that leaves the molecule as it was, found the slow and obvious way.
-pub fn all_symmetries(molecule: Molecule) -> List<List<Int>> {
-  (atoms, bonded) = (molecule.atoms, bond_table(molecule))
+pub fn all_symmetries(molecule: Molecule) -> List<List<Int>> { all_matches(molecule, molecule) }
+
+// Every renumbering that turns a molecule into another of its size, found the slow and obvious way.
+pub fn all_matches(molecule: Molecule, goal: Molecule) -> List<List<Int>> {
+  (atoms, bonded, bonded_in_goal) = (molecule.atoms, bond_table(molecule), bond_table(goal))
   var starts: List<List<Int>> = [[]]
   for next, atom in atoms {
     var longer = List<List<Int>>()
     for start in starts {
-      for image, other in atoms {
+      for image, other in goal.atoms {
         fits = not start.has(image)
           and other.element == atom.element
           and other.hydrogens == atom.hydrogens
-          and every earlier in 0..next { bonded[next][earlier] == bonded[image][start[earlier]] }
+          and every earlier in 0..next {
+            bonded[next][earlier] == bonded_in_goal[image][start[earlier]]
+          }
 
         if fits { longer.push(start + [image]) }
       }

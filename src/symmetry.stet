@@ -1,4 +1,4 @@
-// Works out which atoms are interchangeable.
+// Works out which atoms are interchangeable, and whether two molecules are the same.
 //
 // A symmetry is a renumbering that keeps each atom's element and count of hydrogens, and which
 // atoms are bonded. Bond orders and charges are left out, since they'd tell apart the two sides of
@@ -98,7 +98,7 @@ pub fn classes_of(molecule: Molecule) -> Classes {
 fn roots_of(molecule: Molecule) -> List<Size> {
   claim are_orbits(result, molecule)
 
-  (search, kinds) = (Search { neighbors: molecule.neighbors() }, first_colors(molecule))
+  (search, kinds) = (Search { neighbors: molecule.neighbors() }, first_colors(molecule.atoms))
   sets = search.orbits(search.refine(kinds))
   prove every from: Pair {
     every to: Pair {
@@ -157,11 +157,23 @@ fn grouped<T: Copy + Equal + Plain>(items: [T], key: fn(T) -> Size?) -> List<Lis
   groups.values()
 }
 
-// Atoms start out with the same color if they have the same element and count of hydrogens.
-fn first_colors(molecule: Molecule) -> List<Size> {
-  claim are_kinds(result, molecule.atoms)
+// For each atom, its position in `goal`, if the two are the same molecule. Atoms keep their places
+// if that fits.
+pub fn find_match(molecule: Molecule, goal: Molecule) -> List<Int>? {
+  size = molecule.atoms.size
+  if goal.atoms.size != size { return none }
 
-  kinds = molecule.atoms.map(atom => (atom.element, atom.hydrogens))
+  (search, goal_search) =
+    (Search { neighbors: molecule.neighbors() }, Search { neighbors: goal.neighbors() })
+  kinds = first_colors(molecule.atoms + goal.atoms)
+  search.match_kinds(goal_search, kinds[..size], kinds[size..])
+}
+
+// Atoms start out with the same color if they have the same element and count of hydrogens.
+fn first_colors(atoms: [Atom]) -> List<Size> {
+  claim are_kinds(result, atoms)
+
+  kinds = atoms.map(atom => (atom.element, atom.hydrogens))
   kinds.map(kind => kinds.find(kind) else panic("it's in the list"))
 }
 

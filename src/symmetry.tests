@@ -1,7 +1,7 @@
 import random
 import ./molecule { Atom, Bond }
 import ./planted
-import ./samples { all_symmetries, bond_table, molecule_of, random_molecule }
+import ./samples { all_matches, all_symmetries, bond_table, molecule_of, random_molecule }
 
 fn interchangeable(molecule: Molecule) -> List<Text> {
   classes_of(molecule).atoms
@@ -164,4 +164,50 @@ test "the classes of up to 40 atoms are those that a plain search gives" (seed: 
   expect classes.atoms.flat_map(class => class).sorted()
     == List.filled_by(atoms.size, at => Size(at))
   expect Set.of(classes.pairs.flat_map(class => class)).size == atoms.size * (atoms.size - 1) / 2
+}
+
+fn shuffled(edit rng: random.Rng, molecule: Molecule) -> Molecule {
+  var atoms = copy molecule.atoms, bonds = copy molecule.bonds
+  rng.shuffle(edit atoms)
+  rng.shuffle(edit bonds)
+  Molecule(atoms, bonds)
+}
+
+fn expect_matched_as_by_brute_force(molecule: Molecule, goal: Molecule) {
+  matches = all_matches(molecule, goal)
+  if find_match(molecule, goal) is some(images) {
+    expect matches.has(images)
+  } else {
+    expect matches.is_empty()
+  }
+}
+
+test "two molecules match just when trying every renumbering says so" (seed: u32) {
+  var rng = random.new(seed)
+  size = rng.between(2, 8)
+  (molecule, other) = (random_molecule(edit rng, size), random_molecule(edit rng, size))
+  expect_matched_as_by_brute_force(molecule, shuffled(edit rng, molecule))
+  expect_matched_as_by_brute_force(molecule, other)
+}
+
+test "rings match just when their sizes do, though all their atoms look alike" (seed: u32) {
+  var rng = random.new(seed)
+  rings: List<List<Int>> = [[6, 6], [5, 7], [7, 5], [3, 4, 5], [5, 3, 4], [3, 6, 3]]
+  molecule = molecule_of(sandwich(1, rings[rng.below(6)]))
+  goal = molecule_of(sandwich(1, rings[rng.below(6)]))
+  expect_matched_as_by_brute_force(molecule, goal)
+  expect_matched_as_by_brute_force(molecule, shuffled(edit rng, goal))
+}
+
+test "molecules with the same bonds don't match if their atoms differ" {
+  expect find_match(molecule_of("C1-O1"), molecule_of(each("C1-N1", "C1-O1-C2"))) is none
+}
+
+test "a large molecule matches in any order, and keeps an order that fits" (seed: u32) {
+  var rng = random.new(seed)
+  molecule = planted.draw(edit rng, 100).molecule
+  expect find_match(molecule, shuffled(edit rng, molecule)) is not none
+
+  redrawn = Molecule(molecule.atoms, shuffled(edit rng, molecule).bonds)
+  expect find_match(molecule, redrawn) == List.filled_by(molecule.atoms.size, atom => Int(atom))
 }

@@ -1,4 +1,5 @@
-// Searches for a molecule's symmetries. The lemmas that show it misses none are in proofs/.
+// Searches for a match between two molecules, and for one molecule's symmetries, which are its
+// matches with itself. The lemmas that show it misses none are in proofs/.
 //
 // Each methyl group multiplies the number of symmetries by six, so they're never listed. The search
 // finds a few that generate the rest, by the usual method of individualization and refinement.
@@ -118,7 +119,7 @@ fn Search.orbits(self, coloring: Coloring) -> UnionFind {
     invariant @adds_none(coloring.colors, sets) and only_merges(first_sets, sets)
     invariant every tried in 0..other {
       set_of(sets, tried, tried) == set_of(sets, atom, atom)
-        or @cannot_move(coloring.colors, coloring.colors, atom, tried)
+        or @cannot_move(self, coloring.colors, coloring.colors, atom, tried)
     }
 
     if color != coloring.colors[atom] { continue }
@@ -127,8 +128,8 @@ fn Search.orbits(self, coloring: Coloring) -> UnionFind {
     proof reading_adds_none(self, coloring.colors, unread, sets)
     if is_reached { continue }
 
-    proof image_is_ruled_out(self, coloring.colors, coloring.colors, atom, other)
-    found = @find_symmetry(pinned, @pin(coloring, other)) else continue
+    proof image_is_ruled_out(self, self, coloring.colors, coloring.colors, atom, other)
+    found = @find_match(self, pinned, @pin(coloring, other)) else continue
     if found[atom] != other { panic("the two pinned atoms have the same color") }
     check_colors(found, coloring, coloring)
     spec before = sets
@@ -159,69 +160,96 @@ fn join(edit sets: UnionFind, images: Renumbering) {
   }
 }
 
-// Returns a symmetry that turns one coloring into the other, if there is one.
-fn Search.find_symmetry(self, from: Coloring, to: Coloring) -> Renumbering? {
-  proved require @has_profile(from) and @has_profile(to)
-  claim @is_answer(result, from.colors, to.colors)
+// Returns a match that gives each atom an image of its own kind, if there is one.
+fn Search.match_kinds(self, goal: Search, from: [Size], to: [Size]) -> Renumbering? {
+  if from == to and @has_bonds_of(goal) and goal.has_bonds_of(self) {
+    return List.filled_by(from.size, atom => Int(atom))
+  }
+
+  images = try @find_match(goal, @refine(from), goal.refine(to))
+
+  // Refined colors keep only the order of the kinds, so C-O looks the same as C-N.
+  if every atom, image in images { to[image] == from[atom] } { images } else { none }
+}
+
+fn Search.has_bonds_of(self, other: Search) -> Bool {
+  every atom, bonded in other.neighbors { bonded.all(end => @neighbors[atom].has(end)) }
+}
+
+// Returns a match that turns this molecule's coloring into the goal's, if there is one.
+fn Search.find_match(self, goal: Search, from: Coloring, to: Coloring) -> Renumbering? {
+  proved require @has_profile(from) and goal.has_profile(to)
+  claim @is_answer(goal, result, from.colors, to.colors)
 
   prove every images: Renumbering {
-    if @is_symmetry(images) and turns(images, from.colors, to.colors) { from.profile == to.profile }
+    if @is_match(goal, images) and turns(images, from.colors, to.colors) {
+      from.profile == to.profile
+    }
   } by {
-    one_round_turns(self, images, from.colors, to.colors)
+    one_round_turns(self, goal, images, from.colors, to.colors)
   }
 
   if from.profile != to.profile { return none }
 
+  // Within one molecule, an atom that keeps its color can stay where it is.
+  is_same = @neighbors == goal.neighbors
   var images = Renumbering()
   for atom, color in from.colors {
-    if to.colors[atom] == color {
+    if is_same and to.colors[atom] == color {
       images.push(atom)
     } else if from.is_shared(color) {
       // allow(may-not-terminate): each level pins one more atom.
-      return @try_each_image(from, to, atom)
+      return @try_each_image(goal, from, to, atom)
     } else {
       images.push(to.colors.find(color) else panic("equal profiles have the same colors"))
     }
   }
 
-  @check_bonds(images)
+  @check_bonds(goal, images)
   check_colors(images, from, to)
   images
 }
 
-spec fn Search.is_answer(self, found: Renumbering?, from: [Int], to: [Int]) -> Bool {
+spec fn Search.is_answer(self, goal: Search, found: Renumbering?, from: [Int], to: [Int]) -> Bool {
   if found is some(images) {
-    @is_symmetry(images) and turns(images, from, to)
+    @is_match(goal, images) and turns(images, from, to)
   } else {
-    @cannot_turn(from, to)
+    @cannot_turn(goal, from, to)
   }
 }
 
-// Goes on with `find_symmetry` where an atom has to move, and has several places to go.
-fn Search.try_each_image(self, from: Coloring, to: Coloring, atom: Int) -> Renumbering? {
-  claim @is_answer(result, from.colors, to.colors)
+// Goes on with `find_match` where an atom has to move, and has several places to go.
+fn Search.try_each_image(
+  self,
+  goal: Search,
+  from: Coloring,
+  to: Coloring,
+  atom: Int,
+) -> Renumbering? {
+  claim @is_answer(goal, result, from.colors, to.colors)
 
   pinned = @pin(from, atom)
   var dead_ends = List<Coloring>()
   for image, color in to.colors {
     invariant every dead_end in dead_ends {
-      @has_profile(dead_end) and @cannot_turn(pinned.colors, dead_end.colors)
+      goal.has_profile(dead_end) and @cannot_turn(goal, pinned.colors, dead_end.colors)
     }
 
-    invariant every tried in 0..image { @cannot_move(from.colors, to.colors, atom, tried) }
+    invariant every tried in 0..image { @cannot_move(goal, from.colors, to.colors, atom, tried) }
 
     if color != from.colors[atom] { continue }
-    choice = @pin(to, image)
-    proof image_is_ruled_out(self, from.colors, to.colors, atom, image)
+    choice = goal.pin(to, image)
+    proof image_is_ruled_out(self, goal, from.colors, to.colors, atom, image)
     prove every dead_end in dead_ends {
-      @cannot_turn(pinned.colors, choice.colors) or @cannot_turn(choice.colors, dead_end.colors)
+      @cannot_turn(goal, pinned.colors, choice.colors)
+        or goal.cannot_turn(goal, choice.colors, dead_end.colors)
     } by {
-      dead_ends_spread(self, pinned.colors, choice.colors, dead_end.colors)
+      dead_ends_spread(self, goal, pinned.colors, choice.colors, dead_end.colors)
     }
 
     // Without this, a dead end would be explored again for each way to turn each methyl group.
-    if dead_ends.any(dead_end => @find_symmetry(choice, dead_end) is not none) { continue }
-    if @find_symmetry(pinned, choice) is some(found) {
+    if dead_ends.any(dead_end => goal.find_match(goal, choice, dead_end) is not none) { continue }
+    if @find_match(goal, pinned, choice) is some(found) {
       check_colors(found, from, to)
       return found
     }
@@ -229,31 +257,34 @@ fn Search.try_each_image(self, from: Coloring, to: Coloring, atom: Int) -> Renum
     dead_ends.push(choice)
   }
 
-  proof no_image_is_left(self, from.colors, to.colors, atom)
+  proof no_image_is_left(self, goal, from.colors, to.colors, atom)
   none
 }
 
 // Refinement ensures what these two check, but that isn't proved.
-fn Search.check_bonds(self, images: Renumbering) {
-  claim @is_symmetry(images)
+fn Search.check_bonds(self, goal: Search, images: Renumbering) {
+  claim @is_match(goal, images)
 
   size = @neighbors.size
   is_one_to_one = images.size == size
+    and goal.neighbors.size == size
     and (every atom, image in images { 0 <= image < size and not images[..atom].has(image) })
     and every atom in 0..size { images.has(atom) }
   if not is_one_to_one { panic("the search finds only renumberings") }
 
   for atom, bonded in @neighbors {
     invariant every a in 0..atom {
-      every b in 0..size { @neighbors[images[a]].has(images[b]) == @neighbors[a].has(b) }
+      every b in 0..size {
+        goal.neighbors[images[a]].has(images[b]) == @neighbors[a].has(b)
+      }
     }
 
-    if bonded.map(other => images[other]).sorted() != @neighbors[images[atom]].sorted() {
-      panic("the search finds only symmetries")
+    if bonded.map(other => images[other]).sorted() != goal.neighbors[images[atom]].sorted() {
+      panic("the search finds only matches")
     }
 
-    prove is_permutation(bonded.map(other => images[other]), @neighbors[images[atom]])
-    proof shuffle_has_images(images, bonded, @neighbors[images[atom]])
+    prove is_permutation(bonded.map(other => images[other]), goal.neighbors[images[atom]])
+    proof shuffle_has_images(images, bonded, goal.neighbors[images[atom]])
   }
 }
 

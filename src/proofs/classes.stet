@@ -43,7 +43,7 @@ proof fn sets_are_orbits(
     is_symmetry(molecule, images) == search.keeps_colors(images, colors)
   } by {
     if search.keeps_colors(images, kinds) {
-      refining_turns(search, images, kinds, kinds, max_rounds)
+      refining_turns(search, search, images, kinds, kinds, max_rounds)
     }
   }
 

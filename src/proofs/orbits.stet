@@ -13,7 +13,7 @@ spec fn keeps_sets(images: [Int], sets: UnionFind) -> Bool {
 }
 
 spec fn Search.keeps_colors(self, images: [Int], colors: [Int]) -> Bool {
-  @is_symmetry(images) and turns(images, colors, colors)
+  @is_match(self, images) and turns(images, colors, colors)
 }
 
 // A symmetry is known if the sets already account for it.
@@ -144,7 +144,7 @@ proof fn known_combine(
 
   claim search.is_known(combined(first, second), colors, sets)
 
-  symmetries_combine(search, first, second)
+  matches_combine(search, search, first, second)
 }
 
 spec fn undone(images: [Int]) -> [Int] {
@@ -234,7 +234,7 @@ proof fn unpinning_misses_none(
   require search.misses_none(search.pinned(colors, atom), before) and only_merges(before, sets)
   require every other in 0..colors.size {
     set_of(sets, other, other) == set_of(sets, atom, atom)
-      or search.cannot_move(colors, colors, atom, other)
+      or search.cannot_move(search, colors, colors, atom, other)
   }
 
   claim search.misses_none(colors, sets)
@@ -247,8 +247,8 @@ proof fn unpinning_misses_none(
     prove every back: Renumbering {
       if search.is_known(back, colors, sets) and back[other] == atom { keeps_sets(images, sets) }
     } by {
-      symmetries_combine(search, images, back)
-      pinning_turns(search, combined(images, back), colors, colors, atom)
+      matches_combine(search, search, images, back)
+      pinning_turns(search, search, combined(images, back), colors, colors, atom)
 
       // So the two together are one of the symmetries that the level below accounted for.
       prove search.keeps_colors(combined(images, back), search.pinned(colors, atom))

@@ -1,10 +1,14 @@
-// Proves that a symmetry which turns one coloring into another still does once both are refined.
+// Proves that a match which turns one coloring into another still does once both are refined.
 part of symmetry
 
-spec fn Search.is_symmetry(self, images: [Int]) -> Bool {
-  is_renumbering(images, @neighbors.size) and every a in 0..images.size {
-    every b in 0..images.size { @neighbors[images[a]].has(images[b]) == @neighbors[a].has(b) }
-  }
+spec fn Search.is_match(self, goal: Search, images: [Int]) -> Bool {
+  is_renumbering(images, @neighbors.size)
+    and goal.neighbors.size == images.size
+    and every a in 0..images.size {
+      every b in 0..images.size {
+        goal.neighbors[images[a]].has(images[b]) == @neighbors[a].has(b)
+      }
+    }
 }
 
 spec fn turns(images: [Int], from: [Int], to: [Int]) -> Bool {
@@ -46,12 +50,19 @@ proof fn stable_colors_stay(search: Search, colors: [Int], rounds: Int) {
   claim search.refined(colors, rounds) == colors
 }
 
-proof fn neighbors_are_turned(search: Search, images: [Int], from: [Int], to: [Int], atom: Int) {
-  require search.is_symmetry(images) and turns(images, from, to) and 0 <= atom < images.size
+proof fn neighbors_are_turned(
+  search: Search,
+  goal: Search,
+  images: [Int],
+  from: [Int],
+  to: [Int],
+  atom: Int,
+) {
+  require search.is_match(goal, images) and turns(images, from, to) and 0 <= atom < images.size
 
-  claim search.around(to)[images[atom]] == search.around(from)[atom]
+  claim goal.around(to)[images[atom]] == search.around(from)[atom]
 
-  (before, after) = (search.neighbors[atom], search.neighbors[images[atom]])
+  (before, after) = (search.neighbors[atom], goal.neighbors[images[atom]])
   moved = before.map(other => images[other])
   images_shuffle(images, before, after)
   permutation_map(moved, after, other => color_of(to, other))
@@ -62,15 +73,15 @@ proof fn neighbors_are_turned(search: Search, images: [Int], from: [Int], to: [I
   )
 }
 
-proof fn one_round_turns(search: Search, images: [Int], from: [Int], to: [Int]) {
-  require search.is_symmetry(images) and turns(images, from, to)
+proof fn one_round_turns(search: Search, goal: Search, images: [Int], from: [Int], to: [Int]) {
+  require search.is_match(goal, images) and turns(images, from, to)
 
-  claim search.profile(from) == search.profile(to)
-  claim turns(images, search.ranks(from), search.ranks(to))
+  claim search.profile(from) == goal.profile(to)
+  claim turns(images, search.ranks(from), goal.ranks(to))
 
-  (before, after, atoms) = (search.around(from), search.around(to), range_list(0, images.size))
+  (before, after, atoms) = (search.around(from), goal.around(to), range_list(0, images.size))
   prove every atom in 0..images.size { after[images[atom]] == before[atom] } by {
-    neighbors_are_turned(search, images, from, to, atom)
+    neighbors_are_turned(search, goal, images, from, to, atom)
   }
 
   same_members(images, atoms)
@@ -79,14 +90,21 @@ proof fn one_round_turns(search: Search, images: [Int], from: [Int], to: [Int]) 
   profiles_agree(before, after)
 }
 
-proof fn refining_turns(search: Search, images: [Int], from: [Int], to: [Int], rounds: Int) {
-  require search.is_symmetry(images) and turns(images, from, to)
+proof fn refining_turns(
+  search: Search,
+  goal: Search,
+  images: [Int],
+  from: [Int],
+  to: [Int],
+  rounds: Int,
+) {
+  require search.is_match(goal, images) and turns(images, from, to)
 
-  claim turns(images, search.refined(from, rounds), search.refined(to, rounds))
+  claim turns(images, search.refined(from, rounds), goal.refined(to, rounds))
 
   if rounds > 0 {
-    one_round_turns(search, images, from, to)
-    refining_turns(search, images, search.ranks(from), search.ranks(to), rounds - 1)
+    one_round_turns(search, goal, images, from, to)
+    refining_turns(search, goal, images, search.ranks(from), goal.ranks(to), rounds - 1)
   }
 }
 
@@ -98,12 +116,26 @@ spec fn Search.pinned(self, colors: [Int], atom: Int) -> [Int] {
   @refined(split_off(colors, atom), max_rounds)
 }
 
-proof fn pinning_turns(search: Search, images: [Int], from: [Int], to: [Int], atom: Int) {
-  require search.is_symmetry(images) and turns(images, from, to) and 0 <= atom < images.size
+proof fn pinning_turns(
+  search: Search,
+  goal: Search,
+  images: [Int],
+  from: [Int],
+  to: [Int],
+  atom: Int,
+) {
+  require search.is_match(goal, images) and turns(images, from, to) and 0 <= atom < images.size
 
-  claim turns(images, search.pinned(from, atom), search.pinned(to, images[atom]))
+  claim turns(images, search.pinned(from, atom), goal.pinned(to, images[atom]))
 
-  refining_turns(search, images, split_off(from, atom), split_off(to, images[atom]), max_rounds)
+  refining_turns(
+    search,
+    goal,
+    images,
+    split_off(from, atom),
+    split_off(to, images[atom]),
+    max_rounds,
+  )
 }
 
 // Whether atoms that had different colors still do.
