@@ -92,6 +92,10 @@ pub fn add_file(curator: TestClient, round: Str, file: Str, hydrogens: Str = "co
   "{round}/targets/{reply.text_at("id")}"
 }
 
+pub fn enter_file(team: TestClient, target: Str, file: Str) -> Reply {
+  with_sdf(team).put("{target}/entry.sdf", file, :text)
+}
+
 // Also expects the message to have these words.
 pub fn expect_refusal(reply: Reply, status: Int, code: Str, words: Str = "") {
   expect reply.status() == status and reply.text_at("error") == code

@@ -5,9 +5,10 @@ import server/http { Request, Response, SignedIn }
 import server/private_rows { Private }
 import server/verbs { Verbs }
 import ./access
+import ./files
 import ./geometry { Shape }
 import ./inputs
-import ./molecule { Molecule, PlacedAtom }
+import ./molecule { Label, Molecule, PlacedAtom }
 import ./scoring { max_guesses }
 import ./state { curator_role, database, Entry, State, TargetKey }
 
@@ -15,14 +16,16 @@ pub fn add_routes(edit router: http.Router<Text>) {
   router.read("GET /rounds/:round_id/targets/:target_id/entry", show)
   router.with(inputs.with_shapes, group => {
     group.write("PUT /rounds/:round_id/targets/:target_id/entry", submit)
+    group.write("PUT /rounds/:round_id/targets/:target_id/entry.sdf", submit_file)
   })
 }
 
 type Guesses = List<List<PlacedAtom>> where 1 <= it.size <= max_guesses
 data NewEntry is Json { guesses: Guesses }
-data Receipt is Json { submitted_at: Moment }
 
-// This replaces any earlier entry of the team's.
+// Only a file's receipt has `labels`.
+data Receipt is Json { submitted_at: Moment, labels: List<List<Label?>>? }
+
 fn submit(
   team: SignedIn<Text>,
   request: Request,
@@ -33,20 +36,48 @@ fn submit(
   // It opens no measurement, so a refusal can't say how close a guess was.
   claim never uses private_rows.read_as except [State.rules]
 
+  key: TargetKey = (round_id, target_id)
+  seal(team, request, key, read_guesses(molecule_to_guess(team, key), new.guesses), labels: none)
+}
+
+fn submit_file(
+  team: SignedIn<Text>,
+  request: Request,
+  round_id: Str,
+  target_id: Str,
+  file: http.Body,
+) -> Response {
+  // It opens no measurement, so neither a refusal nor the choice of a match can depend on one.
+  claim never uses private_rows.read_as except [State.rules]
+
+  key: TargetKey = (round_id, target_id)
+  guesses = files.read_guesses(request, molecule_to_guess(team, key), file.bytes)
+  seal(team, request, key, guesses.map(guess => guess.shape), guesses.map(guess => guess.labels))
+}
+
+// A molecule never changes, so guesses can be checked against it without holding up other writers.
+fn molecule_to_guess(team: SignedIn<Text>, key: TargetKey) -> Molecule {
   if team.role >= curator_role {
     fail error.forbidden("curators know the answers, so they can't enter", code: "curator")
   }
 
-  // A molecule never changes, so the guesses can be checked without holding up other writers.
-  molecule = database.state().structure((round_id, target_id)).molecule
-  guesses = read_guesses(molecule, new.guesses)
+  database.state().structure(key).molecule
+}
 
+// This replaces any earlier entry of the team's.
+fn seal(
+  team: SignedIn<Text>,
+  request: Request,
+  key: TargetKey,
+  guesses: List<Shape>,
+  labels: List<List<Label?>>?,
+) -> Response {
   database.write(request, team, (state, tx) => {
-    state.round(round_id).check_open(tx.now)
-    state.target((round_id, target_id)).check_not_dropped()
+    state.round(key.0).check_open(tx.now)
+    state.target(key).check_not_dropped()
     entry = Entry { guesses, submitted_at: tx.now }
-    state.entries.put((round_id, target_id, tx.user_id), Private(tx.user_id, entry))
-    http.json_of(200, Receipt { submitted_at: tx.now })
+    state.entries.put((key.0, key.1, tx.user_id), Private(tx.user_id, entry))
+    http.json_of(200, Receipt { submitted_at: tx.now, labels })
   })
 }
 

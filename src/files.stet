@@ -1,15 +1,22 @@
 // Reads SDF files from requests, and says what's wrong with a bad one.
 import error
+import tasks
 import unicode
+import server/http { Request }
 import ./geometry { Shape }
 import ./inputs
-import ./molecule { Malformed, max_atoms, Molecule }
+import ./matching
+import ./molecule { Label, Malformed, max_atoms, Molecule }
 import ./records { Extract, Hydrogens, Uncountable }
 import ./refusals
+import ./scoring { max_guesses }
 import ./sdf { Record }
 import ./state { Name }
 
-pub fn read_records(file: [u8], max_records: Int) -> List<Record> {
+// The search for a match can take exponential time.
+const matching_cpu = 3s
+
+fn read_records(file: [u8], max_records: Int) -> List<Record> {
   sdf.read(file, max_records) catch fault { fail bad_file(fault.line_number, fault.reason) }
 }
 
@@ -52,6 +59,55 @@ fn read_molecule(record: Record, hydrogens: Hydrogens) -> Extract {
   }
 
   extract
+}
+
+// `labels` has the target's label for each of the record's atoms, or none if it was set aside.
+pub data Guess { shape: Shape, labels: List<Label?> }
+
+pub fn read_guesses(request: Request, target: Molecule, file: [u8]) -> List<Guess> {
+  sent = request.compute(() => read_records(file, max_guesses))
+  limits = tasks.Limits { cpu: :total(matching_cpu) }
+  tasks.isolated(limits, () => {
+    request.compute(() => match_records(target, sent))
+  }) catch tasks.StopReport(stop) {
+    fail match stop.reason {
+      :cpu =>
+        error.new(422, "this file takes too long to match, so enter in JSON", code: "too_hard")
+      :memory | :canceled | :shutdown => error.unavailable("matching was interrupted")
+      :panic => error.new(500, "matching panicked")
+    }
+  }
+}
+
+fn match_records(target: Molecule, sent: [Record]) -> List<Guess> {
+  hydrogens = matching.hydrogens_of(target) else fail error.new(
+    422,
+    "the target lists some hydrogens and counts others, and a file can't say which are which, so enter in JSON",
+    code: "needs_labels",
+  )
+
+  var guesses = List<Guess>()
+  for rank, record in sent {
+    sources = matching.find_sources(target, record, hydrogens)
+      else fail wrong_atoms(target, record, number: rank + 1)
+    guesses.push(Guess {
+      shape: records.shape_of(record, sources),
+      labels: matching.labels(target, record, sources),
+    })
+  }
+
+  guesses
+}
+
+fn wrong_atoms(target: Molecule, record: Record, number: Int) -> error.Error {
+  (sent, wanted) = (matching.formula(record), matching.formula(records.template("", target)))
+  message = if sent == wanted {
+    "record {number}'s bonds differ from the target's"
+  } else {
+    "record {number} is {if sent.is_empty() { "empty" } else { sent }}, but the target is {wanted}"
+  }
+
+  refusals.with_message(error.new(400, code: "wrong_atoms"), message)
 }
 
 fn bad_file(line_number: Int, reason: Str) -> error.Error {

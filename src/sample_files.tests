@@ -1,4 +1,5 @@
 // SDF files for tests. They're written without the program's code.
+import random
 import ./geometry { Angstroms }
 
 pub const ethanol_file = """
@@ -81,6 +82,50 @@ pub fn path_of(size: Int) -> List<(Int, Int)> { List.filled_by(size - 1, at => (
 
 pub fn alkane(size: Int) -> Sketch {
   Sketch("C ".repeat(size), path_of(size), [3] + List.filled(size - 2, 2) + [3])
+}
+
+// The molecule in `ethanol_file`.
+pub fn ethanol_sketch() -> Sketch {
+  Sketch("C C O", path_of(3), [3, 2, 1]).placed_at([
+    [1.512, 0.0, 0.0],
+    [0.0, 0.0, 0.0],
+    [-0.437, 1.362, 0.0],
+    [1.885, -1.024, 0.0],
+    [1.885, 0.512, 0.887],
+    [1.885, 0.512, -0.887],
+    [-0.38, -0.52, 0.88],
+    [-0.38, -0.52, -0.88],
+    [-1.397, 1.372, 0.0],
+  ])
+}
+
+// These are the positions of the first atoms, and any others go at the origin.
+pub fn Sketch.placed_at(take self, positions: [[Angstroms; 3]]) -> Sketch {
+  for at, edit atom in @atoms { atom.position = positions.get(at) else [0.0, 0.0, 0.0] }
+  self
+}
+
+fn Sketch.in_order(self, order: [Int]) -> Sketch {
+  var places = List.filled(order.size, 0)
+  for place, atom in order { places[atom] = place }
+  Sketch {
+    atoms: order.map(at => @atoms[at]),
+    bonds: @bonds.map(((a, b)) => (places[a], places[b])),
+  }
+}
+
+pub fn Sketch.reversed(self) -> Sketch {
+  @in_order(List.filled_by(@atoms.size, at => @atoms.size - 1 - at))
+}
+
+// Reorders the atoms, the bonds and each bond's ends.
+pub fn Sketch.shuffled(self, edit rng: random.Rng) -> Sketch {
+  var order: List<Int> = List.filled_by(@atoms.size, at => at)
+  rng.shuffle(edit order)
+  var sketch = @in_order(order)
+  sketch.bonds = sketch.bonds.map(((a, b)) => if rng.chance(0.5) { (a, b) } else { (b, a) })
+  rng.shuffle(edit sketch.bonds)
+  sketch
 }
 
 pub fn Sketch.file(self) -> Text {
