@@ -16,8 +16,11 @@ import ./clients {
 }
 import ./contest { Contest }
 import ./model { Measured }
+import ./molecule { PlacedAtom }
 import ./offers { ethanol, isobutene, Offer }
-import ./sample_files { alkane, ethanol_file, ethanol_sketch, nitromethane_file, path_of, Sketch }
+import ./sample_files {
+  alkane, ethanol_file, ethanol_sketch, nitromethane_file, path_of, random_sketch, Sketch,
+}
 import ./samples { molecule_of, random_molecule }
 
 with scenarios
@@ -57,7 +60,16 @@ test "a target's atoms and bonds are public" {
   })
 }
 
+// two_worlds can't make up a file. This one is lopsided, so its two matches aren't equally close.
+fn try_files(outsider: TestClient, target: Str) {
+  lopsided =
+    Sketch("C O O", [(0, 1), (0, 2)], []).placed_at([[0.0; 3], [1.3, 0.0, 0.0], [-1.1, 0.0, 0.0]])
+  _ = enter_file(outsider, target, lopsided.file())
+  _ = post_file(outsider, target.cut_text("/targets/").0, ethanol_file)
+}
+
 test "nothing that a team can ask for depends on a withheld measurement" {
+  set_time_limit(5m)
   two_worlds.run(with_server, worlds => {
     (curator, ann) = (log_in("curator"), sign_up("ann"))
     path = "{new_round(curator)}/targets"
@@ -70,6 +82,7 @@ test "nothing that a team can ask for depends on a withheld measurement" {
 
     for outsider in [ann, anonymous()] {
       _ = enter(outsider, "{path}/{created.text_at("id")}", [measured])
+      try_files(outsider, "{path}/{created.text_at("id")}")
     }
   })
 }
@@ -99,6 +112,7 @@ test "a measurement stays withheld when its target is dropped, or an earlier rou
     wait(45 * minute)
     expect ranking_of("/rounds/{earlier}") == ["1 ann 90.00"]
     _ = enter(ann, target, [measured])
+    try_files(ann, target)
   })
 }
 
@@ -190,10 +204,12 @@ test "a missing or repeated atom is named by its label" {
 }
 
 test "nobody else can tell that a team has entered, even a curator" {
+  set_time_limit(5m)
   two_worlds.run(with_server, worlds => {
     (target, ann, bo) = (open_target(), sign_up("ann"), sign_up("bo"))
     outsiders = [bo, log_in("curator"), anonymous()]
     _ = worlds.secretly(owner: ann, outsiders, () => enter(ann, target, [measured]))
+    for outsider in outsiders { try_files(outsider, target) }
     _ = enter(bo, target, [stretched])
   })
 }
@@ -213,6 +229,7 @@ test "after closing, others learn a team's score and nothing else about its gues
       () => enter(ann, target, [[1.2, 0.0, 1.2], [0.0, 4.0, 9.0], measured]),
     )
 
+    for outsider in [bo, curator] { try_files(outsider, target) }
     _ = enter(bo, target, [stretched])
     wait(hour + minute)
     expect ranking_of(round) == ["1 ann 90.00", "1 bo 90.00"]
@@ -226,6 +243,7 @@ test "an entry for a dropped target leaves no trace after closing" {
     (target, curator, ann, bo) = (open_target(), log_in("curator"), sign_up("ann"), sign_up("bo"))
     outsiders = [bo, curator, anonymous()]
     _ = worlds.secretly(owner: ann, outsiders, () => enter(ann, target, [measured]))
+    for outsider in outsiders { try_files(outsider, target) }
     _ = enter(bo, target, [stretched])
     wait(delay)
     expect disclose(curator, target, "2027-02-01T00:00:00Z").status() == 200
@@ -936,6 +954,59 @@ test "a molecule.sdf that's sent back keeps its order, even if it has no hydroge
     reply = enter_file(ann, target, ann.get("{target}/molecule.sdf").body)
     expect reply.json_at("labels") == `[["O1","C1","O2"]]`
     expect not enter(ann, target, [measured]).contains("labels")
+  })
+}
+
+// A guess in JSON, which leaves out the atoms that have no label.
+fn labelled(sketch: Sketch, labels: [Text?]) -> List<PlacedAtom> {
+  var lines = List<PlacedAtom>()
+  for at, atom in sketch.atoms {
+    label = labels[at] else continue
+    lines.push(PlacedAtom { label, element: atom.element, position: atom.position })
+  }
+
+  lines
+}
+
+test "a record scores exactly as the same shape does in JSON, however it's ordered" (seed: u32) {
+  with_server(() => {
+    var rng = random.new(seed)
+    (curator, ann, bo) = (log_in("curator"), sign_up("ann"), sign_up("bo"))
+    (size, hydrogens) = (rng.between(2, 12), if rng.chance(0.5) { "listed" } else { "counted" })
+    in_order = random_sketch(edit rng, size)
+    var sketch = in_order.shuffled(edit rng), labels = List<Text?>()
+    target = add_file(curator, new_round(curator), sketch.file(), hydrogens)
+    for at, edit atom in sketch.atoms {
+      atom.position[rng.below(3)] = F64(rng.between(-20_000, 20_000)) / 1e4
+      is_listed = hydrogens == "listed" or atom.element != "H"
+      labels.push(if is_listed { "{atom.element}{at + 1}" } else { none })
+    }
+
+    _ = bo.put("{target}/entry", json.object().put("guesses", [labelled(sketch, labels)]).finish())
+    shuffled = sketch.shuffled(edit rng)
+    given = json.decode<List<Text?>>(enter_file(ann, target, shuffled.file()).json_at("labels.0"))
+    sealed = json.decode<List<PlacedAtom>>(ann.get("{target}/entry").json_at("guesses.0"))
+    expect sealed.sorted_by(line => line.label[..])
+      == labelled(shuffled, given).sorted_by(line => line.label[..])
+
+    wait(hour + minute)
+    expect ann.get("{target}/score").json_at("guesses.0.marks")
+      == bo.get("{target}/score").json_at("guesses.0.marks")
+  })
+}
+
+test "whatever fails while a team sends two files at once, its entry is all of one of them" {
+  with_server(() => {
+    (curator, ann) = (log_in("curator"), sign_up("ann"))
+    target = add_file(curator, new_round(curator), ethanol_file)
+    sent = [two_ethanols(), ethanol_file.repeat(3)]
+    alone = sent.map(file => {
+      _ = enter_file(ann, target, file)
+      ann.get("{target}/entry").json_at("guesses")
+    })
+
+    _ = simulate(() => tasks.map_index(2, at => enter_file(ann, target, sent[at])))
+    expect alone.has(ann.get("{target}/entry").json_at("guesses"))
   })
 }
 

@@ -128,6 +128,37 @@ pub fn Sketch.shuffled(self, edit rng: random.Rng) -> Sketch {
   sketch
 }
 
+// A tree with a few rings, and at least one hydrogen. `size` counts the other atoms.
+pub fn random_sketch(edit rng: random.Rng, size: Int) -> Sketch {
+  var bonds = List<(Int, Int)>()
+  for b in 1..size {
+    bonds.push((rng.below(b), b))
+    if rng.chance(0.3) { bonds.push_unique((rng.below(b), b)) }
+  }
+
+  elements = List.filled_by(size, _ => Text(if rng.chance(0.1) { "N" } else { "C" }))
+  var hydrogens: List<Int> = List.filled(size, rng.below(3))
+  hydrogens[rng.below(size)] = rng.between(1, 3)
+  Sketch(elements.join(" "), bonds, hydrogens)
+}
+
+// A plain version of matching. It tries each image of each atom, hydrogens and all.
+pub fn Sketch.is_same_as(self, other: Sketch, images: List<Int> = []) -> Bool {
+  next = images.size
+  if next == @atoms.size {
+    return other.atoms.size == next and other.bonds.size == @bonds.size
+  }
+
+  any image, atom in other.atoms {
+    not images.has(image)
+      and atom.element == @atoms[next].element
+      and (every earlier, place in images { @joins(earlier, next) == other.joins(place, image) })
+      and @is_same_as(other, images + [image])
+  }
+}
+
+fn Sketch.joins(self, a: Int, b: Int) -> Bool { @bonds.has((a, b)) or @bonds.has((b, a)) }
+
 pub fn Sketch.file(self) -> Text {
   var text = "Sketch\n\n\n{wide(@atoms.size)}{wide(@bonds.size)}{"  0".repeat(8)}999 V2000\n"
   for atom in @atoms {
