@@ -89,6 +89,35 @@ pub proof fn symmetry_changes_nothing(
   }
 }
 
+// A record gets the same marks whichever match is used, so also as if it were labelled by hand.
+pub proof fn choice_of_match_changes_nothing(
+  molecule: Molecule,
+  measurement: Shape,
+  sent: Molecule,
+  positions: Shape,
+  first: [Size],
+  second: [Size],
+) {
+  require symmetry.is_match(molecule, sent, first) and symmetry.is_match(molecule, sent, second)
+  require positions.size == sent.atoms.size
+
+  claim if symmetry.classes_of(molecule) returns classes
+      and Answer(molecule, classes.pairs, measurement) returns answer
+      and answer.marks(first.map(at => positions[at])) returns before
+      and answer.marks(second.map(at => positions[at])) returns after {
+    after == before
+  }
+
+  symmetry.matches_differ_by_symmetry(molecule, sent, first, second)
+  symmetry_changes_nothing(
+    molecule,
+    measurement,
+    first.map(at => positions[at]),
+    second.map(at => positions[at]),
+    symmetry.between(first, second),
+  )
+}
+
 spec fn is_shuffled(pairs: [Pair], images: [Size]) -> Bool {
   pairs.all(pair => pair.0 < images.size and pair.1 < images.size)
     and is_permutation(pairs.map(pair => image_of(pair, images)), pairs)

@@ -13,6 +13,15 @@ pub fn hydrogens_of(target: Molecule) -> Hydrogens? {
 
 // For each of the target's atoms, its position in the record, if that's the same molecule.
 pub fn find_sources(target: Molecule, record: Record, hydrogens: Hydrogens) -> List<Size>? {
+  // No atom is given the position of another element, and no position is used twice.
+  claim if result is some(sources) {
+    sources.size == target.atoms.size
+      and symmetry.has_no_repeats(sources)
+      and every at, source in sources {
+        record.atoms.get(source)?.element == target.atoms[at].element
+      }
+  }
+
   // The target is a sound molecule, so a record that isn't can't match it.
   extract = records.extract(record, hydrogens) catch _ { return none }
   images = try symmetry.find_match(target, extract.molecule)
@@ -32,8 +41,9 @@ pub fn formula(record: Record) -> Text {
   var counts = Map<Element, Int>()
   for atom in record.atoms { counts.increment(atom.element) }
 
+  has_carbon = counts.has(Element("C"))
   counts.keys()
-    .sorted_by(element => (element != "C", not (element == "H" and counts.has("C")), element[..]))
+    .sorted_by(element => (element != "C", not (element == "H" and has_carbon), element[..]))
     .map(element => if counts[element] == 1 { "{element}" } else { "{element}{counts[element]}" })
     .join("")
 }

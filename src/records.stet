@@ -2,6 +2,7 @@
 import ./geometry { Point, Shape }
 import ./molecule { Atom, Bond, HydrogenCount, Molecule }
 import ./sdf { Record }
+import ./symmetry
 
 // Whether a record's hydrogens stay atoms, or become counts on their owners.
 pub type Hydrogens = listed | counted
@@ -14,6 +15,14 @@ pub type Uncountable = unowned_hydrogen(Int) | too_many_hydrogens(Int)
 
 // Each atom is labelled by its element and its number in the record.
 pub fn extract(record: Record, hydrogens: Hydrogens) -> Extract {
+  claim if succeeds {
+    result.sources.size == result.molecule.atoms.size
+      and symmetry.has_no_repeats(result.sources)
+      and every at, source in result.sources {
+        record.atoms.get(source)?.element == result.molecule.atoms[at].element
+      }
+  }
+
   counts = match hydrogens {
     :listed => List.filled(record.atoms.size, HydrogenCount(0))
     :counted => hydrogen_counts(record)

@@ -27,15 +27,22 @@ spec fn are_alike(a: Atom, b: Atom) -> Bool {
   a.element == b.element and a.hydrogens == b.hydrogens
 }
 
-pub spec fn is_symmetry(molecule: Molecule, images: [Int]) -> Bool {
+// Whether the renumbering turns `molecule` into `goal`.
+pub spec fn is_match(molecule: Molecule, goal: Molecule, images: [Int]) -> Bool {
   (atoms, bonds) = (molecule.atoms, molecule.bonds)
   is_renumbering(images, atoms.size)
-    and (every a, image in images { are_alike(atoms[image], atoms[a]) })
+    and goal.atoms.size == atoms.size
+    and (every a, image in images { are_alike(goal.atoms[image], atoms[a]) })
     and every a in 0..atoms.size {
       every b in 0..atoms.size {
-        has_bond(bonds, atoms[images[a]], atoms[images[b]]) == has_bond(bonds, atoms[a], atoms[b])
+        has_bond(goal.bonds, goal.atoms[images[a]], goal.atoms[images[b]])
+          == has_bond(bonds, atoms[a], atoms[b])
       }
     }
+}
+
+pub spec fn is_symmetry(molecule: Molecule, images: [Int]) -> Bool {
+  is_match(molecule, molecule, images)
 }
 
 pub spec fn turns_pair(images: [Int], from: Pair, to: Pair) -> Bool {
@@ -160,13 +167,30 @@ fn grouped<T: Copy + Equal + Plain>(items: [T], key: fn(T) -> Size?) -> List<Lis
 // For each atom, its position in `goal`, if the two are the same molecule. Atoms keep their places
 // if that fits.
 pub fn find_match(molecule: Molecule, goal: Molecule) -> List<Int>? {
+  claim if result is some(images) { is_match(molecule, goal, images) }
+  claim if result is none {
+    every images: List<Int> { not is_match(molecule, goal, images) }
+  }
+
+  spec unmoved = range_list(0, molecule.atoms.size)
+  claim if is_match(molecule, goal, unmoved) { result is some(images) and images == unmoved }
+
   size = molecule.atoms.size
   if goal.atoms.size != size { return none }
 
   (search, goal_search) =
     (Search { neighbors: molecule.neighbors() }, Search { neighbors: goal.neighbors() })
   kinds = first_colors(molecule.atoms + goal.atoms)
-  search.match_kinds(goal_search, kinds[..size], kinds[size..])
+  (from, to) = (kinds[..size], kinds[size..])
+  prove every images: Renumbering {
+    is_match(molecule, goal, images)
+      == (search.is_match(goal_search, images) and turns(images, from, to))
+  } by {
+    matches_agree(molecule, goal, search, goal_search, kinds, images)
+  }
+
+  proof matches_agree(molecule, goal, search, goal_search, kinds, unmoved)
+  search.match_kinds(goal_search, from, to)
 }
 
 // Atoms start out with the same color if they have the same element and count of hydrogens.

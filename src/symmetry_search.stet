@@ -162,18 +162,36 @@ fn join(edit sets: UnionFind, images: Renumbering) {
 
 // Returns a match that gives each atom an image of its own kind, if there is one.
 fn Search.match_kinds(self, goal: Search, from: [Size], to: [Size]) -> Renumbering? {
-  if from == to and @has_bonds_of(goal) and goal.has_bonds_of(self) {
-    return List.filled_by(from.size, atom => Int(atom))
+  proved require from.size == @neighbors.size and to.size == goal.neighbors.size
+  claim @is_answer(goal, result, from, to)
+
+  spec unmoved = range_list(0, from.size)
+  claim if @is_match(goal, unmoved) and turns(unmoved, from, to) {
+    result is some(images) and images == unmoved
   }
 
-  images = try @find_match(goal, @refine(from), goal.refine(to))
+  if from == to and @has_same_bonds(goal) { return List.filled_by(from.size, atom => Int(atom)) }
+
+  (start, end) = (@refine(from), goal.refine(to))
+  prove every other: Renumbering {
+    if @is_match(goal, other) and turns(other, from, to) { turns(other, start.colors, end.colors) }
+  } by {
+    refining_turns(self, goal, other, from, to, max_rounds)
+  }
+
+  images = try @find_match(goal, start, end)
 
   // Refined colors keep only the order of the kinds, so C-O looks the same as C-N.
   if every atom, image in images { to[image] == from[atom] } { images } else { none }
 }
 
-fn Search.has_bonds_of(self, other: Search) -> Bool {
-  every atom, bonded in other.neighbors { bonded.all(end => @neighbors[atom].has(end)) }
+fn Search.has_same_bonds(self, goal: Search) -> Bool {
+  proved require goal.neighbors.size == @neighbors.size
+  claim result == @is_match(goal, range_list(0, @neighbors.size))
+
+  every a in 0..@neighbors.size {
+    every b in 0..@neighbors.size { goal.neighbors[a].has(b) == @neighbors[a].has(b) }
+  }
 }
 
 // Returns a match that turns this molecule's coloring into the goal's, if there is one.
