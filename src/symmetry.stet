@@ -181,16 +181,7 @@ pub fn find_match(molecule: Molecule, goal: Molecule) -> List<Int>? {
   (search, goal_search) =
     (Search { neighbors: molecule.neighbors() }, Search { neighbors: goal.neighbors() })
   kinds = first_colors(molecule.atoms + goal.atoms)
-  (from, to) = (kinds[..size], kinds[size..])
-  prove every images: Renumbering {
-    is_match(molecule, goal, images)
-      == (search.is_match(goal_search, images) and turns(images, from, to))
-  } by {
-    matches_agree(molecule, goal, search, goal_search, kinds, images)
-  }
-
-  proof matches_agree(molecule, goal, search, goal_search, kinds, unmoved)
-  search.match_kinds(goal_search, from, to)
+  search.match_kinds(goal_search, kinds[..size], kinds[size..])
 }
 
 // Atoms start out with the same color if they have the same element and count of hydrogens.

@@ -98,7 +98,6 @@ fn Search.pin(self, coloring: Coloring, atom: Int) -> Coloring {
 
   var colors: List<Size> = coloring.colors.map(color => 2 * color)
   colors[atom] += 1
-  prove colors == split_off(coloring.colors, atom)
   @refine(colors)
 }
 
@@ -116,6 +115,7 @@ fn Search.orbits(self, coloring: Coloring) -> UnionFind {
   spec first_sets = sets
   proof unpinning_adds_none(self, pinned.colors, coloring.colors, sets)
   for other, color in coloring.colors {
+    // The sets grow only by real symmetries, and each place so far is reached or can't be.
     invariant @adds_none(coloring.colors, sets) and only_merges(first_sets, sets)
     invariant every tried in 0..other {
       set_of(sets, tried, tried) == set_of(sets, atom, atom)
@@ -253,6 +253,7 @@ fn Search.try_each_image(
       goal.has_profile(dead_end) and @cannot_turn(goal, pinned.colors, dead_end.colors)
     }
 
+    // Every earlier image has been ruled out, so if the loop ends there's no match.
     invariant every tried in 0..image { @cannot_move(goal, from.colors, to.colors, atom, tried) }
 
     if color != from.colors[atom] { continue }

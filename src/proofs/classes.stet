@@ -20,30 +20,6 @@ spec fn are_kinds(colors: [Int], atoms: [Atom]) -> Bool {
   }
 }
 
-proof fn matches_agree(
-  molecule: Molecule,
-  goal: Molecule,
-  search: Search,
-  goal_search: Search,
-  kinds: [Int],
-  images: [Int],
-) {
-  require lists_bonds(search.neighbors, molecule.atoms, molecule.bonds)
-  require lists_bonds(goal_search.neighbors, goal.atoms, goal.bonds)
-  require goal.atoms.size == molecule.atoms.size and are_kinds(kinds, molecule.atoms + goal.atoms)
-
-  claim is_match(molecule, goal, images)
-    == (search.is_match(goal_search, images)
-      and turns(images, kinds[..goal.atoms.size], kinds[goal.atoms.size..]))
-
-  size = goal.atoms.size
-  prove every a in 0..size {
-    every b in 0..size {
-      (kinds[size..][b] == kinds[..size][a]) == are_alike(goal.atoms[b], molecule.atoms[a])
-    }
-  }
-}
-
 // Goes by `second`, and comes back by `first`.
 pub spec fn between(first: [Int], second: [Int]) -> [Int] {
   second.map(image => source_of(first, image))
@@ -61,14 +37,8 @@ pub proof fn matches_differ_by_symmetry(
   claim every atom, image in between(first, second) { first[image] == second[atom] }
 
   both = between(first, second)
-  prove every atom, image in both { 0 <= image < first.size and first[image] == second[atom] } by {
-    prove first.has(second[atom])
-  }
 
-  prove every atom in 0..first.size { both.has(atom) } by {
-    prove second.has(first[atom])
-    prove both[source_of(second, first[atom])] == atom
-  }
+  prove every atom in 0..first.size { both.has(atom) } by { prove second.has(first[atom]) }
 }
 
 proof fn sets_are_orbits(

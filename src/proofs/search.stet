@@ -12,11 +12,7 @@ proof fn matches_combine(search: Search, goal: Search, first: [Int], second: [In
   claim every atom, image in first { combined(first, second)[atom] == second[image] }
 
   both = combined(first, second)
-  prove every atom in 0..first.size { both.has(atom) } by {
-    middle = source_of(second, atom)
-    prove second.has(atom) and first.has(middle)
-    prove both[source_of(first, middle)] == atom
-  }
+  prove every atom in 0..first.size { both.has(atom) }
 }
 
 spec fn Search.cannot_turn(self, goal: Search, from: [Int], to: [Int]) -> Bool {
