@@ -45,6 +45,41 @@ curl -s $target/score --oauth2-bearer "$team"
 curl -s $round/ranking
 ```
 
+## A round with files
+
+This goes on from the round above. The team's program would usually make its own file from
+molecule.sdf, with the atoms in any order.
+
+```sh
+cat > water.sdf <<'END'
+Water
+                    3D
+
+  3  2  0  0  0  0  0  0  0  0999 V2000
+    0.0000    0.0000    0.0000 O
+    0.9580    0.0000    0.0000 H
+   -0.2400    0.9270    0.0000 H
+  1  2  1
+  1  3  1
+M  END
+$$$$
+END
+
+sdf='content-type: chemical/x-mdl-sdfile'
+round=$api/rounds/$(curl -s $api/rounds --oauth2-bearer "$curator" \
+  --json '{"name":"Summer","deadline":"'$(date -u -d '+10 sec' +%FT%TZ)'"}' | field id)
+target=$round/targets/$(curl -s "$round/targets.sdf?hydrogens=listed" --oauth2-bearer "$curator" \
+  -H "$sdf" --data-binary @water.sdf | field id)
+
+curl -s $target/molecule.sdf
+sed 's/0.9580/1.0100/' water.sdf > guess.sdf
+curl -s -X PUT $target/entry.sdf --oauth2-bearer "$team" -H "$sdf" --data-binary @guess.sdf
+
+sleep 12
+curl -s $target/score --oauth2-bearer "$team"
+curl -s $target/measurement.sdf
+```
+
 ## The API
 
 Here `TARGET` stands for `/rounds/:round_id/targets/:target_id`.
@@ -56,11 +91,15 @@ Here `TARGET` stands for `/rounds/:round_id/targets/:target_id`.
 | `POST /rounds` | curator | Announces a round, with a `name` and a `deadline` |
 | `GET /rounds?from=&limit=` | anyone | Lists rounds, newest first. Pass a page's `next` as `from` |
 | `POST /rounds/:round_id/targets` | curator | Adds a target to an open round, unless it's refused (below) |
+| `POST /rounds/:round_id/targets.sdf?hydrogens=` | curator | The same, from a file |
 | `GET /rounds/:round_id/targets` | anyone | Lists its targets, and says which are `dropped` |
 | `GET TARGET` | anyone | Shows the `atoms` and `bonds`, and after closing the `measurement` |
+| `GET TARGET/molecule.sdf` | anyone | Gives the whole molecule as a file, with every coordinate 0 |
+| `GET TARGET/measurement.sdf` | anyone | Gives the measurement as a file, after closing |
 | `GET TARGET/measurement` | curator | Shows the measurement at any time |
 | `POST TARGET/disclosure` | curator | Drops the target, given when (`public_at`) and where (`source`) its shape became public |
 | `PUT TARGET/entry`, `GET TARGET/entry` | team | Seals or shows its own `guesses`, best first |
+| `PUT TARGET/entry.sdf` | team | Seals a file's records as its guesses, and returns their `labels` |
 | `GET TARGET/score` | team | Shows its score, the interchangeable atoms, and each guess's marks, worst regions and overlaps |
 | `GET /rounds/:round_id/ranking?skip=&limit=` | anyone | Shows each team's rank, total and scores |
 | `GET /healthz` | anyone | Says that the server is up |
@@ -69,6 +108,42 @@ A target's hydrogens should each be either listed as an atom, and then they're s
 in their atom's `hydrogens`. A bond's `order` is `single` (the default), `double`, `triple`,
 `aromatic` or `other`. A guess has each of the target's atoms once, in any order, with its position
 in Å. A refusal has an `error` code and a `message`, and often the `field` at fault.
+
+A target's atom may have a `charge`, from -15 to 15, which in a file is on an `M  CHG` line. It's
+published in both forms unless it's 0, and plays no part in symmetries, matching or scores.
+
+## Files
+
+Files are SDF V2000, of type `chemical/x-mdl-sdfile`, and up to 1 MiB. Columns are fixed, so numbers
+may touch. Bond types 1 to 4 are single, double, triple and aromatic, and any other is `other`, which
+is written as 8. CRLF, shortened lines and a missing final `$$$$` are accepted. Other columns, other
+property lines and data items are ignored. A file that can't be read, or is marked `2D`, gets 400
+`bad_file`, with the line's number and what's wrong.
+
+**A target's file** has exactly one record, and gets all the checks that JSON does. Its title is the
+target's name, and can't be blank. Each label is the atom's element and its number in the file.
+- `hydrogens=listed` or `hydrogens=counted` is required. `counted` turns them into counts, and gets
+  400 `bad_molecule` unless each has exactly one bond, to another element. Either way, 2 to 256 atoms
+  have to be left.
+- A file without hydrogens gets 422 `no_hydrogens`, so add a molecule that has none in JSON.
+
+**An entry's file** has one to five records, best first. Each lists the whole molecule, with every
+hydrogen, in any order. Any refusal leaves the earlier entry standing.
+- Atoms are matched to the target's by their elements and by which are bonded, ignoring bond orders.
+  Hydrogens that the target only counts have to match in number on each atom, and are then set aside.
+  If a record's order fits that of molecule.sdf, that match is used. Every match scores the same.
+- The reply's `labels` has, for each record, the target's label for each atom in the file's order, or
+  null if it was set aside. The entry and its report use those labels.
+- A record that doesn't match gets 400 `wrong_atoms`, with its number, from 1, and either both
+  formulas or that the bonds differ.
+- A target that both lists hydrogens and counts some gets 422 `needs_labels`, and matching that takes
+  over 3 s of CPU time gets 422 `too_hard`. Enter those in JSON. Five records of the largest ordinary
+  molecules take about 0.2 s.
+
+**molecule.sdf** has the target's atoms in order, then its counted hydrogens in their owners' order,
+and all the bonds. **measurement.sdf** has just the listed atoms and their bonds, and until closing
+everyone gets 409 `not_closed`. Either gets 422 `not_writable` if it would have over 999 atoms or
+bonds, or a coordinate that rounds to -10000.0000, since those don't fit the columns.
 
 ## Targets that are refused
 
@@ -137,8 +212,15 @@ A new target:
   targets that it's given, and the search that lists those lists none that matches.
 - A measurement that passes its check has no two atoms less than 0.5 Å apart.
 
+Matching a record, once it has been read as a molecule with its hydrogens listed or counted:
+- A match is found just when some renumbering keeps the elements, the counts of hydrogens and which
+  atoms are bonded. If the atoms already fit in their order, that's the match. As for symmetries, each
+  match that the search finds is checked on every call, and that the check passes is only tested.
+- Each of the target's atoms is matched to a different atom of the record, of its own element.
+- Any two matches give the record the same marks.
+
 From an entry to the ranking:
-- An entry's guesses pass their check just when each has exactly the target's atoms. They keep their
+- Guesses in JSON pass their check just when each has exactly the target's atoms. They keep their
   ranks, and each atom gets the position that was sent for it.
 - The scorer reads a target's own molecule, measurement and entries. It scores each team's guesses
   against that measurement, and stores the result under that team and target. That its batches reach
@@ -159,12 +241,13 @@ Every change to the saved data:
 Secrets:
 - A stored measurement is opened only for a curator, or after closing. Stored guesses are opened
   only for their team, or after closing for the scorer. The check at every save opens both too.
-- Until its round closes, a measurement makes no difference to the list of targets, or to the GET of
-  a target, an entry or a score, even if its target was dropped. Another team's entry and reports
-  never make a difference to those. That includes refusals, but not how long a reply takes.
-- The routes for the ranking and for sealing an entry open no measurement or guess, apart from that
-  check. That they and the remaining routes give nothing away is only tested: before and after
-  closing, and with a target dropped.
+- Until its round closes, a measurement makes no difference to the list of targets, to either
+  download, or to the GET of a target, an entry or a score, even if its target was dropped. Another
+  team's entry and reports never make a difference to those. That includes refusals, but not how long
+  a reply takes.
+- The routes for the ranking and for sealing an entry, in JSON or from a file, open no measurement or
+  guess, apart from that check. That they and the remaining routes give nothing away is only tested:
+  before and after closing, and with a target dropped.
 
 ### Checked at every save
 
@@ -179,4 +262,8 @@ Secrets:
 - That a target which would take too long to score is refused, so it can't block a ranking.
 - That a copy of a measurement is refused, against a plain version, and when two arrive together.
 - Which targets get `no_hydrogens`, that no possible shape is refused, and what the refusals say.
+- Reading and writing files, and turning a record into a molecule, which includes counting its
+  hydrogens. Whole records are matched against a plain version.
+- That a record is sealed with the positions and labels of its match, and so scores as in JSON.
+- That ordinary molecules are matched in time, and that a hard one gets `too_hard`.
 - That entries are kept and scored through crashes, disk faults and races with the deadline.
