@@ -2,7 +2,11 @@
 
 ## Open questions for the owner
 
-None.
+- Is it all right that a warning of overlaps can overstate? The ticket asks for the pairs that are
+  "too close", and the score lowers that limit to the measured distance where the measurement is
+  closer still. A warning that did so would give that distance away before closing, against rules 1
+  and 11. So warnings use only the limit from covalent radii, even after closing. For a strained
+  molecule, one can name a pair that costs nothing, or give a greater depth than the report does.
 
 ## Rules that must always hold
 
@@ -24,6 +28,9 @@ None.
     does in JSON, however its atoms and bonds are ordered.
 11. Until a round closes, its measurements make no difference to any download, or to the reply to
     any entry.
+12. Every overlap that will cost a guess points is warned of, unless its depth rounds to 0.000 Å or
+    the list is full of ones at least as deep.
+13. A warning never changes what's sealed, or what it scores.
 
 ## Other rules
 
@@ -48,6 +55,8 @@ None.
 - A region is an atom and those bonded to it. Each guess's report has up to three, by the mean error
   of their atoms' distances, and up to ten overlaps. It names atoms as that guess did. An overlap
   is left out if its depth rounds to 0.000 Å.
+- A warning is ordered by its depths before they're rounded to 0.001 Å, so two that look equal
+  needn't be in the target's order. A depth of exactly 0.0005 Å rounds up, and is shown.
 - An atom with one bond isn't a region's center, unless there are only two atoms. A region is left
   out if its error rounds to 0.000 Å, or if its center is in a worse one that's shown.
 - Regions use the score's matching of distances. So where interchangeable pairs were measured at
