@@ -86,8 +86,13 @@ fn worst_overlaps(molecule: Molecule, answer: Answer, guess: Shape) -> List<Over
     }
   }
 
-  found.sort_by(((depth, _, _)) => -depth)
-  deepest = found.first_items(overlaps_shown).map(((depth, a, b)) => {
+  deepest(molecule, found)
+}
+
+// Each of `found` is a depth and two atoms. Those of equal depth keep their order.
+pub fn deepest(molecule: Molecule, take found: List<(Int, Size, Size)>) -> List<Overlap> {
+  found.sort_by_int(((depth, _, _)) => -depth)
+  shown = found.first_items(overlaps_shown).map(((depth, a, b)) => {
     Overlap {
       atoms: (molecule.atoms[a].label, molecule.atoms[b].label),
       depth: mean_length(depth, 1),
@@ -95,7 +100,7 @@ fn worst_overlaps(molecule: Molecule, answer: Answer, guess: Shape) -> List<Over
   })
 
   // Where the limit is the measured distance, rounding alone can put a pair just inside it.
-  deepest.filter(overlap => overlap.depth > 0)
+  shown.filter(overlap => overlap.depth > 0)
 }
 
 fn mean_length(total_units: Int, count: Int) -> Length {

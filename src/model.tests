@@ -1,6 +1,6 @@
-// A slow, plain version of the score, the report and the rules for measurements, written from
-// README.md and NOTES.md. It works in Å, rounds only distances, and shares no code with the
-// program's.
+// A slow, plain version of the score, the report, the warning and the rules for measurements,
+// written from README.md and NOTES.md. It works in Å, rounds only distances, and shares no code
+// with the program's.
 import random
 import ./feedback { GuessReport }
 import ./geometry { Angstroms }
@@ -81,14 +81,38 @@ pub fn judge(molecule: Molecule, measured: Positions, guess: Positions) -> Verdi
         / F64(atoms.size * (atoms.size - 1) / 2)
       for atom in [a, b] { verdict.mean_errors[atom] += error / F64(atoms.size - 1) }
 
-      radii = radius(atoms[a].element) + radius(atoms[b].element)
-      limit = min(if bonded[a][b] { 0.6 * radii } else { radii + 0.6 }, truths[0])
+      limit = min(usual_limit(atoms[a].element, atoms[b].element, bonded[a][b]), truths[0])
       depth = limit - apart(guess, (a, b))
       if depth > 0.0 { verdict.overlaps[(atoms[a].label, atoms[b].label)] = depth }
     }
   }
 
   verdict
+}
+
+fn usual_limit(first: Str, second: Str, are_bonded: Bool) -> F64 {
+  radii = radius(first) + radius(second)
+  if are_bonded { 0.6 * radii } else { radii + 0.6 }
+}
+
+// Depths are counted in whole millionths of an Å, so that ties are exact.
+pub fn warning(molecule: Molecule, guess: Positions) -> List<feedback.Overlap> {
+  (atoms, bonded) = (molecule.atoms, bond_table(molecule))
+  depths = distances(guess).map(((a, b), length) => {
+    depth = usual_limit(atoms[a].element, atoms[b].element, bonded[a][b]) - length
+    ((depth * 1e6).round().to_int() else panic("it's finite"), a, b)
+  })
+
+  var shown = List<feedback.Overlap>()
+  for (depth, a, b) in depths.sorted_by(((depth, a, b)) => (-depth, a, b)) {
+    if depth < 500 or shown.size == 10 { break }
+    shown.push(feedback.Overlap {
+      atoms: (atoms[a].label, atoms[b].label),
+      depth: feedback.Length(0.001) * ((depth + 500) / 1_000),
+    })
+  }
+
+  shown
 }
 
 pub fn interchangeable(molecule: Molecule) -> List<List<Label>> {
@@ -150,6 +174,14 @@ pub fn Verdict.expect_agrees(self, report: GuessReport) {
   expect marks.score == max(marks.accuracy - marks.overlap_penalty, 0)
   @expect_overlaps(report.worst_overlaps)
   @expect_regions(report.worst_regions)
+}
+
+// Each overlap that costs points is in the warning, or is no deeper than the ten that are.
+pub fn Verdict.expect_warned(self, warned: [feedback.Overlap]) {
+  for atoms, depth in @overlaps {
+    as_deep = warned.filter(overlap => F64(overlap.depth) + length_rounding >= depth)
+    expect depth < 0.0004995 or as_deep.size == 10 or as_deep.any(overlap => overlap.atoms == atoms)
+  }
 }
 
 // Ties may come in either order, so each overlap has to be as deep as any that's left.

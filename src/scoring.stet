@@ -8,7 +8,7 @@
 import json { Json }
 import ./elements { covalent_radius }
 import ./geometry { distance, Distance, Shape, units_per_angstrom }
-import ./molecule { Molecule }
+import ./molecule { Atom, Molecule }
 import ./symmetry { Pair }
 
 part invariance
@@ -61,15 +61,17 @@ fn measure(molecule: Molecule, pairs: [Pair], measurement: Shape) -> PairClass {
   claim result.is_from(pairs, measurement)
 
   measured = sorted_distances(pairs, measurement)
+  (a, b) = (molecule.atoms[pairs[0].0], molecule.atoms[pairs[0].1])
+  usual = usual_closest(a, b, molecule.are_bonded(a, b))
 
   // A strained cage really does bring atoms too close, and the truth mustn't be penalized.
-  PairClass { pairs, measured, closest: min(usual_closest(molecule, pairs[0]), measured[0]) }
+  PairClass { pairs, measured, closest: min(usual, measured[0]) }
 }
 
-fn usual_closest(molecule: Molecule, pair: Pair) -> Distance {
-  (a, b) = (molecule.atoms[pair.0], molecule.atoms[pair.1])
+// The distance below which two atoms overlap, unless they were measured closer still.
+pub fn usual_closest(a: Atom, b: Atom, are_bonded: Bool) -> Distance {
   radii = covalent_radius(a.element) + covalent_radius(b.element)
-  if molecule.are_bonded(a, b) { radii * bonded_percent / 100 } else { radii + unbonded_gap }
+  if are_bonded { radii * bonded_percent / 100 } else { radii + unbonded_gap }
 }
 
 fn sorted_distances(pairs: [Pair], shape: Shape) -> List<Distance> {
