@@ -98,8 +98,8 @@ Here `TARGET` stands for `/rounds/:round_id/targets/:target_id`.
 | `GET TARGET/measurement.sdf` | anyone | Gives the measurement as a file, after closing |
 | `GET TARGET/measurement` | curator | Shows the measurement at any time |
 | `POST TARGET/disclosure` | curator | Drops the target, given when (`public_at`) and where (`source`) its shape became public |
-| `PUT TARGET/entry`, `GET TARGET/entry` | team | Seals or shows its own `guesses`, best first |
-| `PUT TARGET/entry.sdf` | team | Seals a file's records as its guesses, and returns their `labels` |
+| `PUT TARGET/entry`, `GET TARGET/entry` | team | Seals or shows its own `guesses`, best first, and warns of their `overlaps` |
+| `PUT TARGET/entry.sdf` | team | Seals a file's records as its guesses, and returns their `labels` and `overlaps` |
 | `GET TARGET/score` | team | Shows its score, the interchangeable atoms, and each guess's marks, worst regions and overlaps |
 | `GET /rounds/:round_id/ranking?skip=&limit=` | anyone | Shows each team's rank, total and scores |
 | `GET /healthz` | anyone | Says that the server is up |
@@ -111,6 +111,29 @@ in Å. A refusal has an `error` code and a `message`, and often the `field` at f
 
 A target's atom may have a `charge`, from -15 to 15, which in a file is on an `M  CHG` line. It's
 published in both forms unless it's 0, and plays no part in symmetries, matching or scores.
+
+## Warnings of overlaps
+
+The reply to an accepted entry, in JSON or from a file, has `overlaps`: for each guess, in order, a
+list of the pairs of atoms that are too close. `GET TARGET/entry` shows the same lists, before and
+after closing. It's only a warning, so the entry is sealed and scored all the same. Had the first
+round's guess put every atom at the origin, its reply would have been:
+
+```json
+{"submitted_at": "2027-01-08T12:00:00.000Z",
+ "overlaps": [[{"atoms": ["C1", "O1"], "depth": 2.020},
+               {"atoms": ["C1", "C2"], "depth": 0.912},
+               {"atoms": ["C2", "O1"], "depth": 0.852}]]}
+```
+
+- A pair has the target's labels, as that guess used them, in the target's order. Hydrogens that were
+  set aside are in no pair.
+- `depth` is how much too close they are, to 0.001 Å. A pair is left out if that rounds to 0.000.
+- A list has up to ten pairs, deepest first. Those of exactly equal depth go in the target's order, by
+  their first atom and then their second.
+- **A warning never uses the measurement,** since it would give it away. Its limits are those from
+  covalent radii (see "The score"). So if the measurement itself has atoms closer than that, as a
+  strained cage does, a warning can overstate a depth, or name a pair that will cost nothing.
 
 ## Files
 

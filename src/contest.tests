@@ -31,6 +31,10 @@ fn SentTarget.shuffled_lines(self, edit rng: random.Rng, positions: Positions) -
   lines
 }
 
+fn SentTarget.warnings(self, guesses: [Positions]) -> Text {
+  json.encode(guesses.map(guess => model.warning(@molecule, guess)))
+}
+
 pub type Contest { round: Text, curator: TestClient, targets: List<SentTarget> = [] }
 
 pub fn Contest.new(curator: TestClient) -> Contest {
@@ -65,9 +69,12 @@ pub fn Contest.enter(
   count = rng.between(1, 5)
   guesses = List.filled_by(count, _ => model.shaken(edit rng, target.measured, 0.4))
   lines = guesses.map(guess => target.shuffled_lines(edit rng, guess))
-  status = team.put("{path}/entry", json.object().put("guesses", lines).finish()).status()
-  expect status == if is_late or target.is_dropped { 409 } else { 200 }
-  if status == 200 { target.entries[team.name] = guesses }
+  reply = team.put("{path}/entry", json.object().put("guesses", lines).finish())
+  expect reply.status() == if is_late or target.is_dropped { 409 } else { 200 }
+  if reply.status() == 200 {
+    expect reply.json_at("overlaps") == target.warnings(guesses)
+    target.entries[team.name] = guesses
+  }
 }
 
 pub fn Contest.disclose(edit self, at: Int) {
@@ -110,6 +117,7 @@ fn Contest.checked_score(self, team: TestClient, target: SentTarget) -> TargetSc
   }
 
   expect entry.json_at("guesses") == json.encode(guesses.map(guess => target.lines(guess)))
+  expect entry.json_at("overlaps") == target.warnings(guesses)
   if target.is_dropped { return none }
 
   verdicts = guesses.map(guess => model.judge(target.molecule, target.measured, guess))

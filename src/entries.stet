@@ -5,12 +5,14 @@ import server/http { Request, Response, SignedIn }
 import server/private_rows { Private }
 import server/verbs { Verbs }
 import ./access
+import ./feedback { Overlap }
 import ./files
 import ./geometry { Shape }
 import ./inputs
 import ./molecule { Label, Molecule, PlacedAtom }
 import ./scoring { max_guesses }
 import ./state { curator_role, database, Entry, State, TargetKey }
+import ./warnings
 
 pub fn add_routes(edit router: http.Router<Text>) {
   router.read("GET /rounds/:round_id/targets/:target_id/entry", show)
@@ -24,7 +26,11 @@ type Guesses = List<List<PlacedAtom>> where 1 <= it.size <= max_guesses
 data NewEntry is Json { guesses: Guesses }
 
 // Only a file's receipt has `labels`.
-data Receipt is Json { submitted_at: Moment, labels: List<List<Label?>>? }
+data Receipt is Json {
+  submitted_at: Moment,
+  labels: List<List<Label?>>?,
+  overlaps: List<List<Overlap>>,
+}
 
 fn submit(
   team: SignedIn<Text>,
@@ -37,7 +43,8 @@ fn submit(
   claim never uses private_rows.read_as except [State.rules]
 
   key: TargetKey = (round_id, target_id)
-  seal(team, request, key, read_guesses(molecule_to_guess(team, key), new.guesses), labels: none)
+  molecule = molecule_to_guess(team, key)
+  seal(team, request, key, molecule, read_guesses(molecule, new.guesses), labels: none)
 }
 
 fn submit_file(
@@ -51,8 +58,10 @@ fn submit_file(
   claim never uses private_rows.read_as except [State.rules]
 
   key: TargetKey = (round_id, target_id)
-  guesses = files.read_guesses(request, molecule_to_guess(team, key), file.bytes)
-  seal(team, request, key, guesses.map(guess => guess.shape), guesses.map(guess => guess.labels))
+  molecule = molecule_to_guess(team, key)
+  guesses = files.read_guesses(request, molecule, file.bytes)
+  labels = guesses.map(guess => guess.labels)
+  seal(team, request, key, molecule, guesses.map(guess => guess.shape), labels)
 }
 
 // A molecule never changes, so guesses can be checked against it without holding up other writers.
@@ -69,15 +78,19 @@ fn seal(
   team: SignedIn<Text>,
   request: Request,
   key: TargetKey,
+  molecule: Molecule,
   guesses: List<Shape>,
   labels: List<List<Label?>>?,
 ) -> Response {
+  // This takes milliseconds. In `request.compute`, it could wait behind other work until the entry
+  // was late, or be refused.
+  overlaps = warnings.overlaps(molecule, guesses)
   database.write(request, team, (state, tx) => {
     state.round(key.0).check_open(tx.now)
     state.target(key).check_not_dropped()
     entry = Entry { guesses, submitted_at: tx.now }
     state.entries.put((key.0, key.1, tx.user_id), Private(tx.user_id, entry))
-    http.json_of(200, Receipt { submitted_at: tx.now, labels })
+    http.json_of(200, Receipt { submitted_at: tx.now, labels, overlaps })
   })
 }
 
@@ -98,7 +111,11 @@ fn read_guesses(molecule: Molecule, sent: Guesses) -> List<Shape> {
   guesses
 }
 
-pub data EntryView is Json { submitted_at: Moment, guesses: List<List<PlacedAtom>> }
+pub data EntryView is Json {
+  submitted_at: Moment,
+  guesses: List<List<PlacedAtom>>,
+  overlaps: List<List<Overlap>>,
+}
 
 fn show(team: SignedIn<Text>, request: Request, round_id: Str, target_id: Str) -> EntryView {
   database.read(request, state => entry_view(state, team, (round_id, target_id)))
@@ -110,5 +127,6 @@ pub fn entry_view(state: State, team: SignedIn<Text>, key: TargetKey) -> EntryVi
   EntryView {
     submitted_at: entry.submitted_at,
     guesses: entry.guesses.map(guess => molecule.placed_at(guess)),
+    overlaps: warnings.overlaps(molecule, entry.guesses),
   }
 }
