@@ -242,6 +242,13 @@ Matching a record, once it has been read as a molecule with its hydrogens listed
 - Each of the target's atoms is matched to a different atom of the record, of its own element.
 - Any two matches give the record the same marks.
 
+A warning:
+- Whatever was measured, every overlap that the score counts is in its guess's list, with at least
+  that depth, unless the depth rounds to 0.000 Å or the list has ten that are at least as deep. Depths
+  are compared as they're rounded.
+- Each pair in a list is inside its limit from covalent radii, by the depth that's shown. The table of
+  radii is shared with the score, and isn't proved right.
+
 From an entry to the ranking:
 - Guesses in JSON pass their check just when each has exactly the target's atoms. They keep their
   ranks, and each atom gets the position that was sent for it.
@@ -282,6 +289,9 @@ Secrets:
 ### Only tested
 
 - The worst regions and overlaps in a report, on chains, rings, branches and cages.
+- A warning's order, and that it has at most ten pairs and none twice, against a plain version.
+- That an entry with a warning is sealed and scored all the same, and that the largest gets its reply
+  within a second.
 - That a target which would take too long to score is refused, so it can't block a ranking.
 - That a copy of a measurement is refused, against a plain version, and when two arrive together.
 - Which targets get `no_hydrogens`, that no possible shape is refused, and what the refusals say.

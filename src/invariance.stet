@@ -1,7 +1,7 @@
 // Proofs that a guess's marks don't depend on where it is, or on how it's numbered.
 part of scoring
 
-spec fn span(shape: Shape, pair: Pair) -> Distance {
+pub spec fn span(shape: Shape, pair: Pair) -> Distance {
   if pair.0 < shape.size and pair.1 < shape.size {
     distance(shape[pair.0], shape[pair.1])
   } else {

@@ -8,7 +8,7 @@
 import json { Json }
 import ./elements { covalent_radius }
 import ./geometry { distance, Distance, Shape, units_per_angstrom }
-import ./molecule { Atom, Molecule }
+import ./molecule { Atom, has_bond, Molecule }
 import ./symmetry { Pair }
 
 part invariance
@@ -34,6 +34,10 @@ spec fn PairClass.is_from(self, pairs: [Pair], measurement: Shape) -> Bool {
   @pairs == pairs and @measured == distances_in(pairs, measurement)
 }
 
+spec fn PairClass.is_within_usual(self, molecule: Molecule) -> Bool {
+  @pairs.first() is some(pair) and @closest <= usual_limit(molecule, pair)
+}
+
 // A measurement, in the form that guesses are compared with.
 pub type Answer { pub readonly classes: List<PairClass>, pair_count: Size } where pair_count > 0
 
@@ -43,6 +47,7 @@ pub fn Answer.new(molecule: Molecule, classes: [List<Pair>], measurement: Shape)
   claim result.classes.size == classes.size
     and every at, class in result.classes { class.is_from(classes[at], measurement) }
   claim result.pair_count == classes.sum(pairs => pairs.size)
+  claim every class in result.classes { class.is_within_usual(molecule) }
 
   var measured = List<PairClass>()
   for done, pairs in classes {
@@ -58,7 +63,7 @@ pub fn Answer.new(molecule: Molecule, classes: [List<Pair>], measurement: Shape)
 
 fn measure(molecule: Molecule, pairs: [Pair], measurement: Shape) -> PairClass {
   claim error_in(result, measurement) == 0 and overlap_in(result, measurement) == 0
-  claim result.is_from(pairs, measurement)
+  claim result.is_from(pairs, measurement) and result.is_within_usual(molecule)
 
   measured = sorted_distances(pairs, measurement)
   (a, b) = (molecule.atoms[pairs[0].0], molecule.atoms[pairs[0].1])
@@ -68,10 +73,46 @@ fn measure(molecule: Molecule, pairs: [Pair], measurement: Shape) -> PairClass {
   PairClass { pairs, measured, closest: min(usual, measured[0]) }
 }
 
+pub spec fn usual_limit(molecule: Molecule, pair: Pair) -> Int {
+  a = molecule.atoms.get(pair.0) else return 0
+  b = molecule.atoms.get(pair.1) else return 0
+  radii = covalent_radius(a.element) + covalent_radius(b.element)
+  if has_bond(molecule.bonds, a, b) { radii * 60 / 100 } else { radii + 600_000 }
+}
+
 // The distance below which two atoms overlap, unless they were measured closer still.
 pub fn usual_closest(a: Atom, b: Atom, are_bonded: Bool) -> Distance {
   radii = covalent_radius(a.element) + covalent_radius(b.element)
   if are_bonded { radii * bonded_percent / 100 } else { radii + unbonded_gap }
+}
+
+// Whatever was measured, no pair's limit is above its usual one.
+pub proof fn limits_are_at_most_usual(molecule: Molecule, measurement: Shape) {
+  claim if symmetry.classes_of(molecule) returns classes
+      and Answer(molecule, classes.pairs, measurement) returns answer {
+    every class in answer.classes {
+      every pair in class.pairs {
+        pair.0 < pair.1 < molecule.atoms.size and class.closest <= usual_limit(molecule, pair)
+      }
+    }
+  }
+
+  if symmetry.classes_of(molecule) returns found
+      and Answer(molecule, found.pairs, measurement) returns truth {
+    prove every at, class in truth.classes {
+      every pair in class.pairs {
+        pair.0 < pair.1 < molecule.atoms.size and class.closest <= usual_limit(molecule, pair)
+      }
+    } by {
+      class_has_one_limit(molecule, found.pairs[at], class.pairs[0], pair)
+    }
+  }
+}
+
+proof fn class_has_one_limit(molecule: Molecule, class: [Pair], from: Pair, to: Pair) {
+  require symmetry.is_pair_class(molecule, class) and class.has(from) and class.has(to)
+
+  claim usual_limit(molecule, from) == usual_limit(molecule, to)
 }
 
 fn sorted_distances(pairs: [Pair], shape: Shape) -> List<Distance> {
