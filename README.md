@@ -133,7 +133,8 @@ round's guess put every atom at the origin, its reply would have been:
   their first atom and then their second.
 - **A warning never uses the measurement,** since it would give it away. Its limits are those from
   covalent radii (see "The score"). So if the measurement itself has atoms closer than that, as a
-  strained cage does, a warning can overstate a depth, or name a pair that will cost nothing.
+  strained cage or a metal cluster does, a warning can overstate a depth, or name a pair that will
+  cost nothing. Ten such pairs can fill a list, and hide an overlap that will cost points.
 
 ## Files
 
@@ -207,18 +208,23 @@ that are already stored still open and score, even those that would now be refus
 
 ## What's proved, and what's only tested
 
-The proofs are about calls that return, and trust the libraries for sign-in and storage. They're
-about the functions that the routes and the scoring job call. That those pass on the right caller,
-inputs and results is only tested, with whole rounds that are compared with a plain version of the
-score (src/model.tests).
+All the proofs have these limits:
+- They cover the steps one at a time, such as checking a guess or scoring it. That each step is given
+  the right caller and inputs, and that its result is passed on unchanged, is only tested. The tests
+  play whole rounds, and compare them with a *plain version*, which works out the same answers in a
+  slow and simple way (src/model.tests).
+- They say that an answer is right, and not that one always comes, or comes in good time.
+- Each symmetry or match that a search finds is checked on every call, and the proofs rest on that
+  check. That it always passes is only tested.
+- They trust the libraries for sign-in and storage, and the table of covalent radii.
 
 ### Proved
 
 The score:
 - Two atoms, or two pairs, are in one class just when a symmetry turns one into the other, and each
-  is in just one class. This rests on a check, on every call, that each renumbering the search finds
-  is a symmetry. That the check passes, and that the search ends in good time, is only tested.
-- Renumbering a guess by any symmetry of its molecule leaves its marks exactly as they were.
+  is in just one class.
+- Renumbering a guess by any symmetry of its molecule leaves its *marks* (its accuracy, penalty and
+  score) exactly as they were.
 - Two guesses with the same distances get the same marks, and moving a stored guess changes nothing.
   That the rounding after a rotation barely changes the marks is only tested.
 - Distances are straight lines in three dimensions. The accuracy, the penalty, a guess's score and
@@ -231,32 +237,28 @@ A new target:
 - A copy of a measurement is recognized however it's renumbered, whatever its labels, bonds and
   counts, if its distances are exactly the same. The 0.005 Å that covers a rotation's rounding is
   only tested, and so is that different measurements aren't taken for copies.
-- The check for a copy passes just when no stored target's measurement matches. It skips only the
-  targets that it's given, and the search that lists those lists none that matches.
-- A measurement that passes its check has no two atoms less than 0.5 Å apart.
+- The search for a copy overlooks no stored target, in any round.
+- A measurement that's accepted has no two atoms less than 0.5 Å apart.
 
 Matching a record, once it has been read as a molecule with its hydrogens listed or counted:
 - A match is found just when some renumbering keeps the elements, the counts of hydrogens and which
-  atoms are bonded. If the atoms already fit in their order, that's the match. As for symmetries, each
-  match that the search finds is checked on every call, and that the check passes is only tested.
+  atoms are bonded. If the atoms already fit in their order, that's the match.
 - Each of the target's atoms is matched to a different atom of the record, of its own element.
 - Any two matches give the record the same marks.
 
 A warning:
-- Whatever was measured, every overlap that the score counts is in its guess's list, with at least
-  that depth, unless the depth rounds to 0.000 Å or the list has ten that are at least as deep. Depths
-  are compared as they're rounded.
-- Each pair in a list is inside its limit from covalent radii, by the depth that's shown. The table of
-  radii is shared with the score, and isn't proved right.
+- Every overlap that will cost a guess points is in its list, with at least that depth, unless the
+  depth rounds to 0.000 Å or the list is full of pairs shown as at least as deep. Those ten may be
+  pairs that cost nothing, so a full list can hide the only overlap that does.
+- Each pair in a list is inside its limit from covalent radii, by the depth that's shown.
 
 From an entry to the ranking:
 - Guesses in JSON pass their check just when each has exactly the target's atoms. They keep their
   ranks, and each atom gets the position that was sent for it.
-- The scorer reads a target's own molecule, measurement and entries. It scores each team's guesses
-  against that measurement, and stores the result under that team and target. That its batches reach
-  every entry isn't proved, but is checked at every save.
-- The scores gathered for a ranking are each team's stored ones, once each, for just the targets
-  that weren't dropped. They're gathered just when the round has closed and those are all scored.
+- An entry's score comes from that team's stored guesses and that target's measurement, and is stored
+  under that team and target. That no entry is missed is checked at every save.
+- A ranking counts each of a team's stored scores once, for just the targets that weren't dropped.
+  There's a ranking just when the round has closed and those targets are all scored.
 - A team's total is the sum of its scores, and its rank is 1 plus the number of teams with more. The
   best comes first. The pages and the teams' names are only tested.
 - A disclosure drops its target just when it's dated before the deadline. That one dated in the
@@ -266,18 +268,21 @@ Every change to the saved data:
 - Only its team can change an entry, only before the deadline, and not if the target was dropped.
 - A deadline and a measurement never change, and a round neither closes early nor reopens.
 - Only a curator adds or drops a target. None is removed, and a drop is never undone.
-- An entry and its reports are sealed for their own team.
+- An entry and its reports are stored as private to their own team.
 
 Secrets:
 - A stored measurement is opened only for a curator, or after closing. Stored guesses are opened
-  only for their team, or after closing for the scorer. The check at every save opens both too.
+  only for their team, or after closing for the scorer. Both are also opened as they're saved, to
+  count their atoms.
 - Until its round closes, a measurement makes no difference to the list of targets, to either
   download, or to the GET of a target, an entry or a score, even if its target was dropped. Another
   team's entry and reports never make a difference to those. That includes refusals, but not how long
   a reply takes.
-- The routes for the ranking and for sealing an entry, in JSON or from a file, open no measurement or
-  guess, apart from that check. That they and the remaining routes give nothing away is only tested:
+- Showing a ranking, or sealing an entry in JSON or from a file, opens no stored measurement or
+  guess, apart from that count. That these and the remaining routes give nothing away is only tested:
   before and after closing, and with a target dropped.
+- Each target is kept secret by itself. If one file is added `counted` to one round and `listed` to
+  another, the first to close reveals atoms of both.
 
 ### Checked at every save
 
@@ -288,6 +293,7 @@ Secrets:
 
 ### Only tested
 
+- That a report shows each guess's own marks, and names the interchangeable atoms.
 - The worst regions and overlaps in a report, on chains, rings, branches and cages.
 - A warning's order, and that it has at most ten pairs and none twice, against a plain version.
 - That an entry with a warning is sealed and scored all the same, and that the largest gets its reply
