@@ -1,5 +1,69 @@
 # Reviews
 
+## 2027-01-08, a second review, of commit 96d9e4d
+
+This looked where the review below didn't. It found one bug, which is rare but can cost a team its
+whole score for a target. No wrong arithmetic, leak or panic was found. The code hasn't changed since
+that review, so its two bugs and four gaps are still open.
+
+### Bug
+
+**A file that a team has abandoned can replace the entry that it sent afterwards.**
+- Input: the target is the zigzag chain C256H514, added `counted`. One team does this:
+  1. It sends `PUT TARGET/entry.sdf` a wrong file: five records of the chain at half its size, each
+     with its atoms shuffled.
+  2. It closes that connection 30 ms after the last byte, without waiting for the reply.
+  3. It sends `PUT TARGET/entry` the measured shape, in JSON, and gets 200.
+- Right answer: the JSON entry stands, and scores 100. NOTES.md says that a new entry replaces the
+  earlier one. The JSON was sent last, and is the only one that the team was told was sealed.
+- It gave: `GET TARGET/entry` at first showed the JSON's one guess, and half a second later the
+  file's five. The entry scored 0. An idle server did this 10 times in 10.
+- On a busy server it can happen at a person's speed. With 228 such files from other teams just
+  ahead of it, the team hung up after 1 s and sent its JSON 0.5 s later. In one try of three, the
+  file replaced that 1.3 s after its 200.
+- The store allows overlapping writes in either order (`stet doc STORE`), but README.md doesn't warn
+  a team of that, and one that has hung up has no reply to wait for.
+
+### Gaps, for the owner to decide
+
+- **Should a slightly small guess at a cluster lose so much?** Where the measured distance is the
+  limit for an overlap, it has no slack, and every such pair adds to the penalty. Take Mg32O32, as a
+  4 × 4 × 4 grid of alternating atoms, bonded 2.1 Å apart. Its exact shape scores 97.27 if it's made
+  1% larger, but 65.20 if 1% smaller. At 3% smaller it scores 0, while 10% larger scores 72.66. The
+  Mo6O19 below scores 94.02 at 3% larger, and 82.21 at 3% smaller. Rounding adds up in the same way:
+  the exact 6 × 6 × 6 grid, turned and written to 0.001 Å, scored 99.10 to 99.21. All of this follows
+  README.md.
+- **How is a curator removed, or a password changed?** Neither can be. After a restart with a new
+  `CURATOR_PASSWORD`, the old one still worked and the new one didn't, with no warning in the log.
+  After a restart with another `CURATOR_NAME`, the first curator could still log in and read a new
+  withheld measurement. So whoever learns that password can read every future round's answers.
+- **Should a measurement that's far too large be refused?** Ethanol in nanometres is, but in bohrs or
+  in picometres it got 201, with bonds of up to 151 Å. The right shape then scored 23.04 and 0. Such
+  a target can only be taken out of the ranking by reporting a disclosure that never happened.
+- **Should a symbol that runs past its columns be refused?** In a file whose symbols start in column
+  34, and not 32, `Cl` is read as `C`. Chloromethane got 201, and was published for good as C2H3. The
+  right file then got `wrong_atoms`.
+- **Should room be kept for scoring?** Entries can fill memory, and anyone can sign up. With
+  `STET_MEMORY=200M`, about 4,000 of the largest entries did, and later ones were refused, mostly
+  with 507. The round closed, but scoring kept running out of memory, and there was no ranking after
+  150 s. A restart with more memory gave one. README.md doesn't say how much memory a round needs.
+
+### Tried, and found sound
+
+- The worst regions, worst overlaps and interchangeable atoms of 3,179 random guesses, against a
+  version written from NOTES.md. The ranking's totals, with five targets dropped as the round closed.
+- A round of 590 teams and 100 targets, its ranking read in pages of seven with ties, and 200 callers
+  reading it at once. The largest JSON entry from 200 teams at once. Adding a target when 800 of the
+  largest, all of one formula, are already stored.
+- Data written by commit 484dc6c, from before charges, files and warnings, and then killed in
+  mid-round. Its sessions, entries, scores and repeated keys all carried over.
+- 16 symmetric molecules, with the target's own atoms in five orders. Five were also sent a different
+  molecule with the same surroundings for every atom, which got `wrong_atoms` within 1.5 s.
+- About 70 odd bodies, queries, numbers and joined files. No coordinate that I looked for was in the
+  log. The first review's bug 2 also happens with no data item, if the second title begins with `>`.
+- Odd team names, a `role` sent to `/join`, a target under another round's id, and the caching of
+  private replies.
+
 ## 2027-01-08, of commit 68f6404
 
 Two bugs, both small. No wrong score, leak or panic was found.
