@@ -1,13 +1,5 @@
 # Notes
 
-## Open questions for the owner
-
-- Is it all right that a warning of overlaps can overstate? The ticket asks for the pairs that are
-  "too close", and the score lowers that limit to the measured distance where the measurement is
-  closer still. A warning that did so would give that distance away before closing, against rules 1
-  and 11. So warnings use only the limit from covalent radii, even after closing. For a strained
-  molecule, one can name a pair that costs nothing, or give a greater depth than the report does.
-
 ## Rules that must always hold
 
 1. Nobody outside the archive is shown a measured shape before its round closes, and nobody but us

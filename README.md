@@ -131,10 +131,11 @@ round's guess put every atom at the origin, its reply would have been:
 - `depth` is how much too close they are, to 0.001 Å. A pair is left out if that rounds to 0.000.
 - A list has up to ten pairs, deepest first. Those of exactly equal depth go in the target's order, by
   their first atom and then their second.
-- **A warning never uses the measurement,** since it would give it away. Its limits are those from
-  covalent radii (see "The score"). So if the measurement itself has atoms closer than that, as a
-  strained cage or a metal cluster does, a warning can overstate a depth, or name a pair that will
-  cost nothing. Ten such pairs can fill a list, and hide an overlap that will cost points.
+- **A warning never uses the measurement,** since it would give it away. Before and after closing,
+  its limits are those from covalent radii (see "The score"). So if the measurement itself has atoms
+  closer than that, as a strained cage or a metal cluster does, a warning can overstate a depth, or
+  name a pair that will cost nothing. Ten such pairs can fill a list, and hide an overlap that will
+  cost points.
 
 ## Files
 
