@@ -9,6 +9,10 @@ pub fn sign_up(name: Str) -> TestClient {
   as_user(name).with_login(anonymous().post("/join", "name={name}&password={name}+password", :form))
 }
 
+pub fn join_with(password: Str) -> Reply {
+  anonymous().post("/join", json.object().put("name", "ann").put("password", password).finish())
+}
+
 pub fn log_in(name: Str) -> TestClient {
   as_user(name)
     .with_login(anonymous().post("/login", "name={name}&password={name}+password", :form))

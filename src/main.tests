@@ -13,7 +13,7 @@ import server/two_worlds
 import ./clients {
   deadline, disclose, enter, entry_json, measured, ranking_of, stretched, log_in, new_round,
   new_target, off_center, placed, post_round, sign_up, target_json, add_file, enter_file,
-  expect_refusal, post_file,
+  expect_refusal, post_file, join_with,
 }
 import ./contest { Contest }
 import ./feedback { Overlap }
@@ -33,6 +33,13 @@ fn with_server(scene: fn()) {
     settings: ["CURATOR_NAME=curator", "CURATOR_PASSWORD=curator password"],
     scene,
   )
+}
+
+test "a password that's too short or too long is told the limit" {
+  with_server(() => {
+    expect_refusal(join_with("1234567"), 400, "bad_password", "at least 8 characters")
+    expect_refusal(join_with("x".repeat(5_000)), 400, "bad_password", "at most 4096 characters")
+  })
 }
 
 test "a curator announces a round, which anyone can list and which survives a crash" {
