@@ -42,6 +42,23 @@ test "a password that's too short or too long is told the limit" {
   })
 }
 
+test "a password is accepted just within its limits, and is otherwise told the one that it broke" {
+  (letter, count) = (each("x", "é", "𝄞"), each(0, 7, 8, 1_024, 1_025, 2_048, 2_049, 4_096, 4_097))
+  password = letter.repeat(count).replace("xx", "xq")  // A run of one ASCII letter is too common.
+  with_server(() => {
+    reply = join_with(password)
+    if count < 8 {
+      expect_refusal(reply, 400, "bad_password", "at least 8 characters")
+    } else if count > 4_096 {
+      expect_refusal(reply, 400, "bad_password", "at most 4096 characters")
+    } else if password.size > 4_096 {
+      expect_refusal(reply, 400, "bad_password", "at most 4096 bytes")
+    } else {
+      expect reply.status() == 200
+    }
+  })
+}
+
 test "a curator announces a round, which anyone can list and which survives a crash" {
   with_server(() => {
     curator = log_in("curator")
