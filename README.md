@@ -104,6 +104,9 @@ Here `TARGET` stands for `/rounds/:round_id/targets/:target_id`.
 | `GET /rounds/:round_id/ranking?skip=&limit=` | anyone | Shows each team's rank, total and scores |
 | `GET /healthz` | anyone | Says that the server is up |
 
+A password has 8 to 4096 characters, and at most 4096 bytes in UTF-8. It can't be a common one, or
+the team's name.
+
 A target's hydrogens should each be either listed as an atom, and then they're scored, or counted
 in their atom's `hydrogens`. A bond's `order` is `single` (the default), `double`, `triple`,
 `aromatic` or `other`. A guess has each of the target's atoms once, in any order, with its position

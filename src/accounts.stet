@@ -1,7 +1,9 @@
 // Signing up and logging in. A team is one account, whose name appears in rankings.
+import error
 import server/http { Anyone, NoLimit, Request, Response, SignedIn }
 import server/members
 import server/verbs { Verbs }
+import ./refusals
 import ./state { database }
 
 pub fn add_routes(edit router: http.Router<Text>) {
@@ -16,7 +18,20 @@ pub fn add_routes(edit router: http.Router<Text>) {
 
 // server/members limits the rate of sign-ups and logins itself.
 fn join(_: Anyone<NoLimit>, request: Request) -> Response {
-  members.sign_up_by_name(request, database)
+  members.sign_up_by_name(request, database) catch refusal { fail in_characters(refusal) }
+}
+
+// The library has one number for the most characters and the most bytes, and only mentions bytes.
+fn in_characters(take refusal: error.Error) -> error.Error {
+  some((sentence, [(_, most)])) = refusal.sentence() else return refusal
+  if refusal.server_kind() is not :weak_password or not sentence.contains("too long") {
+    return refusal
+  }
+
+  refusals.with_message(
+    refusal,
+    "the password is too long. It can have at most {most} characters, and at most {most} bytes in UTF-8",
+  )
 }
 
 fn log_in(_: Anyone<NoLimit>, request: Request) -> Response {

@@ -7,12 +7,18 @@ pub fn with_message(take refusal: error.Error, message: Str) -> error.Error {
   error.with_sentence(refusal, `{message}`, [("message", message)])
 }
 
+// Returns what `with_message` set. The libraries' errors can have sentences and values too.
+fn message_of(failure: error.Error) -> Text? {
+  (sentence, values) = try failure.sentence()
+  if sentence == `{message}` { values[0].1 } else { none }
+}
+
 data Refusal { error: Text, message: Text, field: Text = "" }
 Refusal is Json { omits_defaults = true }
 
 // Makes the response to each of the server's failures.
 pub fn respond(request: Request, failure: error.Error) -> Response {
-  some((_, [(_, message)])) = failure.sentence() else return http.coded_errors(request, failure)
+  message = message_of(failure) else return http.coded_errors(request, failure)
   refusal = Refusal {
     error: http.error_code(request, failure),
     message,
