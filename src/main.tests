@@ -952,6 +952,30 @@ test "a refused file leaves the earlier entry standing" {
   })
 }
 
+test "a file with no `$$$$` between its two records is refused" {
+  with_server(() => {
+    (curator, ann) = (log_in("curator"), sign_up("ann"))
+    round = new_round(curator)
+    target = add_file(curator, round, ethanol_file)
+    expect enter_file(ann, target, ethanol_file).status() == 200
+    earlier = ann.get("{target}/entry").body
+
+    first = ethanol_file.replace("$$$$\n", "")
+    second = ethanol_file.replace("3D\n\n", "3D\ncomment\n")
+    for (file, line) in [
+      ("{first}> <e>\n1.0\n{second}", "line 46: "),
+      (first + second.replace("Ethanol", "> b"), "line 44: "),
+    ] {
+      expect_refusal(enter_file(ann, target, file), 400, "bad_file", line)
+      expect ann.get("{target}/entry").body == earlier
+      expect_refusal(post_file(curator, round, file, "listed"), 400, "bad_file", line)
+    }
+
+    expect enter_file(ann, target, "{first}> <e>\n1.0\n\n$$$$\n{second}").status() == 200
+    expect ann.get("{target}/entry").int_at("guesses.size") == 2
+  })
+}
+
 test "bicyclopentyl isn't taken for decalin" {
   hydrogens = each("counted", "listed")
   with_server(() => {
