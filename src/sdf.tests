@@ -97,6 +97,32 @@ test "no record is lost unnoticed" {
   expect read(ethanol_file.replace("$$$$\n", "").repeat(2), 5) fails BadFile { line_number: 44, .. }
 }
 
+fn random_line(edit rng: random.Rng) -> Str {
+  lines = ["", "> <e>", "> b", "1.0", "M  CHG  1   1   1", " M  END", "$$$", "$$$$5", " $$$$"]
+  lines[rng.below(lines.size)]
+}
+
+test "a file that's accepted has all its records, whatever lies between them" (seed: u32) {
+  var rng = random.new(seed), file = "", is_sound = true
+  count = rng.between(1, 5)
+  for at in 0..count {
+    if at > 0 and rng.chance(0.7) { file += "$$$$\n" } else if at > 0 { is_sound = false }
+
+    // Each record's first coordinate says which it is.
+    for _ in 0..3 { file += "{random_line(edit rng)}\n" }
+    file += ethanol_file.lines()[3..22].join("\n").replace("1.5120", "{at}.0000") + "\n"
+    for _ in 0..rng.below(4) { file += "{random_line(edit rng)}\n" }
+  }
+
+  records = read(file, 5) catch _ {
+    expect not is_sound
+    return
+  }
+
+  expect records.map(record => record.atoms[0].position.to_angstroms()[0])
+    == List.filled_by(count, at => F64(at))
+}
+
 test "a file that's cut short anywhere before its `M  END` is refused" {
   for size in 0..ethanol_file.size - "\n$$$$\n".size {
     expect read(ethanol_file[..size], 1) fails BadFile { .. }
