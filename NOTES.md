@@ -23,6 +23,7 @@
 12. Every overlap that will cost a guess points is warned of, unless its depth rounds to 0.000 Å or
     the list is full of ones at least as deep.
 13. A warning never changes what's sealed, or what it scores.
+14. A file that's accepted loses none of its records.
 
 ## Other rules
 
@@ -58,8 +59,8 @@
 - An upload is read as SDF whatever its content type. Its columns count bytes, and only a new
   target's title has to be UTF-8. A byte order mark, and blank lines at the end, are ignored.
 - A file also gets `bad_file` if it has too many records or none, an unknown element (such as D), a
-  coordinate, charge or atom's number that's out of range, more bonds than it counts, no `M  END`,
-  or no `$$$$` between two records. The line of counts may leave out `V2000`.
+  coordinate, charge or atom's number that's out of range, more bonds than it counts, or no
+  `M  END`. The line of counts may leave out `V2000`.
 - A record that repeats a bond, bonds an atom to itself or is in several pieces gets `bad_molecule`
   as a target, and `wrong_atoms` as a guess.
 - A new target's title is trimmed, and gets `bad_file` unless it then has 1 to 200 characters. In a

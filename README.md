@@ -148,6 +148,10 @@ is written as 8. CRLF, shortened lines and a missing final `$$$$` are accepted. 
 property lines and data items are ignored. A file that can't be read, or is marked `2D`, gets 400
 `bad_file`, with the line's number and what's wrong.
 
+After a record's `M  END`, another line that begins with `M  END` before the next `$$$$` gets
+`bad_file`, so that a missing `$$$$` can't lose a record. That holds even inside a data item, so one
+can't quote a whole record. Text there with no such line is ignored, even if it's part of a record.
+
 **A target's file** has exactly one record, and gets all the checks that JSON does. Its title is the
 target's name, and can't be blank. Each label is the atom's element and its number in the file.
 - `hydrogens=listed` or `hydrogens=counted` is required. `counted` turns them into counts, and gets
@@ -307,6 +311,7 @@ Secrets:
 - Which targets get `no_hydrogens`, that no possible shape is refused, and what the refusals say.
 - Reading and writing files, and turning a record into a molecule, which includes counting its
   hydrogens. Whole records are matched against a plain version.
+- That a file which is accepted loses none of its records.
 - That a record is sealed with the positions and labels of its match, and so scores as in JSON.
 - That ordinary molecules are matched in time, and that a hard one gets `too_hard`.
 - That entries are kept and scored through crashes, disk faults and races with the deadline.

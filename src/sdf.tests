@@ -40,7 +40,7 @@ test "line endings, other columns, other properties and data items make no diffe
     ("  1  0\n", "  1  6  0  0\n"),
     ("3D\n\n", "3D\nA comment about the 2D and V3000 forms\n"),
     ("M  END", "M  ISO  1   9   2\nA    1\nMe\nM  RAD  1   3   2\nM  END"),
-    ("M  END\n", "M  END\n> <note>\nM  CHG  1   1   1\nM  END\n\n> <cost>\n$$$$5\n\nmore\n"),
+    ("M  END\n", "M  END\n> <note>\nM  CHG  1   1   1\n M  END\n\n> <cost>\n$$$$5\n\nmore\n"),
   )
 
   expect read(ethanol_file.replace(plain, varied), 1) == read(ethanol_file, 1)
@@ -78,6 +78,7 @@ test "a fault is reported at its line, counted through the whole file" {
     ("M  END", "M  CHG  2   1   1\nM  END", 22, "atom's number"),
     ("M  END\n", "", 22, "M  END"),
     ("M  END\n$$$$\n", "", 22, "M  END"),
+    ("M  END\n", "M  END\n> <note>\nM  ENDS\n\n", 24, "$$$$"),
   )
 
   earlier = each(0, 2)

@@ -75,13 +75,9 @@ fn Reader.read_properties(edit self, edit atoms: List<Atom>) {
 }
 
 fn Reader.skip_data_items(edit self) {
-  var is_in_item = false
   while @next_line() is some(line) and line.bytes != "$$$$" {
-    if line.bytes.starts_with(">") { is_in_item = true }
-    if line.bytes.is_empty() { is_in_item = false }
-
-    // Skipping a whole record would lose a guess.
-    if not is_in_item and line.bytes.starts_with("M  END") {
+    // Skipping a whole record would lose a guess, and one can look just like a data item.
+    if line.bytes.starts_with("M  END") {
       fail line.fault("a second record ends here, with no \"$$$$\" before it")
     }
   }
