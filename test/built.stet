@@ -36,13 +36,15 @@ pub fn start() -> exec.Child {
 }
 
 // `route` is /login or /join.
-pub fn sign_in(route: Url, name: Str) -> web.Client {
-  url = settings.url("URL") else panic("URL isn't set")
-  var client = web.Client { site: web.site(url) }
-  session = client.post_json<Session>(route, json.encode(Login { name }))
-  client.auth = web.bearer_from_secret(copy session.token, url)
-  client
+pub fn new_token(route: Url, name: Str) -> Text {
+  web.Client { site: web.site(url()) }.post_json<Session>(route, json.encode(Login { name })).token
 }
+
+pub fn sign_in(route: Url, name: Str) -> web.Client {
+  web.Client { site: web.site(url()), auth: web.bearer_from_secret(new_token(route, name), url()) }
+}
+
+fn url() -> Url { settings.url("URL") else panic("URL isn't set") }
 
 // Returns the new round's id.
 pub fn announce(curator: web.Client, open_for: Duration) -> Text {
@@ -57,4 +59,26 @@ pub fn await_ranking(api: web.Client, round: Str) -> List<Standing> {
   }
 
   api.get_json<Ranking>("/rounds/{round}/ranking").ranking
+}
+
+// The shape of the chain C256H514. With a scale of 0, every atom is at the origin.
+pub fn zigzag(scale: F64) -> List<PlacedAtom> {
+  List.filled_by(256, at => PlacedAtom {
+    label: "C{at + 1}",
+    position: [scale * 1.27 * F64(at), scale * 0.85 * F64(at % 2), 0.0],
+  })
+}
+
+// That chain, as a new target.
+pub fn chain() -> Text {
+  atoms = List.filled_by(256, at => {
+    Atom { label: "C{at + 1}", hydrogens: if at is 0 | 255 { 3 } else { 2 } }
+  })
+
+  json.object()
+    .put("name", "C256H514")
+    .put("atoms", atoms)
+    .put("bonds", List.filled_by(255, at => Bond { from: "C{at + 1}", to: "C{at + 2}" }))
+    .put("measurement", zigzag(1.0))
+    .finish()
 }

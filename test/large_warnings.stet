@@ -3,31 +3,10 @@
 import exec
 import json { Json }
 import web
-import ./built { announce, Atom, Bond, Made, PlacedAtom, sign_in, start }
+import ./built { announce, chain, Made, sign_in, start, zigzag }
 
 data Overlap is Json { atoms: (Text, Text), depth: F64 }
 data Warned is Json { overlaps: List<List<Overlap>> }
-
-// With a scale of 0, every atom is at the origin.
-fn zigzag(scale: F64) -> List<PlacedAtom> {
-  List.filled_by(256, at => PlacedAtom {
-    label: "C{at + 1}",
-    position: [scale * 1.27 * F64(at), scale * 0.85 * F64(at % 2), 0.0],
-  })
-}
-
-fn chain() -> Text {
-  atoms = List.filled_by(256, at => {
-    Atom { label: "C{at + 1}", hydrogens: if at is 0 | 255 { 3 } else { 2 } }
-  })
-
-  json.object()
-    .put("name", "C256H514")
-    .put("atoms", atoms)
-    .put("bonds", List.filled_by(255, at => Bond { from: "C{at + 1}", to: "C{at + 2}" }))
-    .put("measurement", zigzag(1.0))
-    .finish()
-}
 
 fn main() {
   server = start()

@@ -1,0 +1,101 @@
+// A large file doesn't replace an entry that its team sent just after it. Only the built server
+// takes real time to match a file.
+import exec
+import json
+import net
+import random
+import settings
+import tasks
+import web
+import ./built {
+  announce, await_ranking, chain, Made, new_token, PlacedAtom, sign_in, start, zigzag,
+}
+
+// The chain at half its size, with its atoms shuffled.
+fn wrong_record(edit rng: random.Rng) -> Text {
+  var bonds: List<(Int, Int)> = List.filled_by(255, at => (at, at + 1))
+  for owner in [0, 255] + List.filled_by(512, at => at / 2) { bonds.push((owner, bonds.size + 1)) }
+
+  var numbers: List<Int> = List.filled_by(770, at => at + 1)
+  rng.shuffle(edit numbers)
+  var atoms = List.filled(770, Text("    0.0000    0.0000    0.0000 H\n"))
+  for at, carbon in zigzag(0.5) {
+    atoms[numbers[at] - 1] = carbon.position.map(x => x.to_fixed(4).pad_start(10)).join("") + " C\n"
+  }
+
+  lines = bonds.map(((a, b)) => "{wide(numbers[a])}{wide(numbers[b])}  1\n")
+  "Wrong\n\n\n770769\n{atoms.join("")}{lines.join("")}M  END\n$$$$\n"
+}
+
+fn wide(number: Int) -> Text { "{number}".pad_start(3) }
+
+// Returns 30 ms after the file's last byte, with the reply still to be read.
+fn send_file(token: Str, path: Str, file: Str) -> net.Conn {
+  connection = net.connect("127.0.0.1", settings.port("PORT") else panic("PORT isn't set"))
+  headers = "host: 127.0.0.1\r\nauthorization: Bearer {token}\r\nconnection: close"
+  connection.add(
+    "PUT {path}.sdf HTTP/1.1\r\n{headers}\r\ncontent-length: {file.size}\r\n\r\n{file}"
+  )
+  _ = tasks.sleep(30ms)
+  connection
+}
+
+fn reply_on(connection: net.Conn) -> Text {
+  var reply = List<u8>()
+  while connection.next() is some(bytes) { reply.extend(bytes) }
+  reply.utf8_lossy()
+}
+
+fn enter(team: web.Client, path: Url, guess: [PlacedAtom]) -> web.Response {
+  body = json.object().put("guesses", [copy guess]).finish()
+  :response(reply) = team.send(path, web.Request { method: "PUT", body: :json(body) })
+    else panic("there was no reply")
+  reply
+}
+
+fn guess_count(team: web.Client, path: Url) -> Int {
+  team.get(path).json().at("guesses").items().count()
+}
+
+fn main() {
+  var server = start(), rng = random.new(1)
+  (curator, ann, bob) =
+    (sign_in("/login", "curator"), sign_in("/join", "ann"), sign_in("/join", "bob"))
+  (anns_token, bobs_token) = (new_token("/login", "ann"), new_token("/login", "bob"))
+  file = List.filled_by(5, _ => wrong_record(edit rng)).join("")
+  round = announce(curator, 30s)
+  id = curator.post_json<Made>("/rounds/{round}/targets", chain()).id
+  path: Url = "/rounds/{round}/targets/{id}/entry"
+
+  _ = send_file(anns_token, path, file)  // She hangs up.
+  if enter(ann, path, zigzag(1.0)).status != 200 { panic("Ann's JSON was refused") }
+  _ = tasks.sleep(2s)
+  if guess_count(ann, path) != 1 { panic("the file that Ann gave up on replaced her entry") }
+
+  // It's sealed only if the server was done with it before the JSON.
+  overtaken = send_file(bobs_token, path, file)
+  if enter(bob, path, zigzag(1.0)).status != 200 { panic("Bob's JSON was refused") }
+  reply = reply_on(overtaken)
+  is_superseded = reply.starts_with("HTTP/1.1 409") and reply.contains(`"error":"superseded"`)
+  if not is_superseded and not reply.starts_with("HTTP/1.1 200") { panic("Bob got a wrong reply") }
+  if guess_count(bob, path) != 1 { panic("Bob's file replaced his later entry") }
+
+  last = send_file(bobs_token, path, file)
+  refusal = enter(bob, path, zigzag(1.0)[1..])
+  if refusal.status != 400 or refusal.json().at("error").text() != "wrong_atoms" {
+    panic("a guess that lacks an atom got the wrong reply")
+  }
+
+  if not reply_on(last).starts_with("HTTP/1.1 200") or guess_count(bob, path) != 5 {
+    panic("a refused entry overtook Bob's file")
+  }
+
+  _ = exec.stop(server, :kill, 0s)
+  server = start()
+  if guess_count(ann, path) != 1 { panic("Ann's entry changed at a restart") }
+  if await_ranking(ann, round).map(row => "{row.team} {row.total}") != ["ann 100", "bob 0"] {
+    panic("the ranking is wrong")
+  }
+
+  _ = exec.stop(server, :kill, 0s)
+}
