@@ -5,13 +5,14 @@ import server/http { Request, Response, SignedIn }
 import server/private_rows { Private }
 import server/verbs { Verbs }
 import ./access
+import ./arrivals { Arrival, Arrivals }
 import ./feedback { Overlap }
 import ./files
 import ./geometry { Shape }
 import ./inputs
 import ./molecule { Label, Molecule, PlacedAtom }
 import ./scoring { max_guesses }
-import ./state { curator_role, database, Entry, State, TargetKey }
+import ./state { curator_role, database, Entry, EntryKey, State, TargetKey }
 import ./warnings
 
 pub fn add_routes(edit router: http.Router<Text>) {
@@ -37,14 +38,16 @@ fn submit(
   request: Request,
   round_id: Str,
   target_id: Str,
-  new: NewEntry,
+  body: http.Later<NewEntry>,
 ) -> Response {
   // It opens no measurement, so a refusal can't say how close a guess was.
   claim never uses private_rows.read_as except [State.rules]
 
+  arrival = Arrivals.next()  // This comes first, since even parsing takes time.
+  new = body.read()
   key: TargetKey = (round_id, target_id)
   molecule = molecule_to_guess(team, key)
-  seal(team, request, key, molecule, read_guesses(molecule, new.guesses), labels: none)
+  seal(team, request, arrival, key, molecule, read_guesses(molecule, new.guesses), labels: none)
 }
 
 fn submit_file(
@@ -57,11 +60,12 @@ fn submit_file(
   // It opens no measurement, so neither a refusal nor the choice of a match can depend on one.
   claim never uses private_rows.read_as except [State.rules]
 
+  arrival = Arrivals.next()
   key: TargetKey = (round_id, target_id)
   molecule = molecule_to_guess(team, key)
   guesses = files.read_guesses(request, molecule, file.bytes)
   labels = guesses.map(guess => guess.labels)
-  seal(team, request, key, molecule, guesses.map(guess => guess.shape), labels)
+  seal(team, request, arrival, key, molecule, guesses.map(guess => guess.shape), labels)
 }
 
 // A molecule never changes, so guesses can be checked against it without holding up other writers.
@@ -77,6 +81,7 @@ fn molecule_to_guess(team: SignedIn<Text>, key: TargetKey) -> Molecule {
 fn seal(
   team: SignedIn<Text>,
   request: Request,
+  arrival: Arrival,
   key: TargetKey,
   molecule: Molecule,
   guesses: List<Shape>,
@@ -88,8 +93,9 @@ fn seal(
   database.write(request, team, (state, tx) => {
     state.round(key.0).check_open(tx.now)
     state.target(key).check_not_dropped()
-    entry = Entry { guesses, submitted_at: tx.now }
-    state.entries.put((key.0, key.1, tx.user_id), Private(tx.user_id, entry))
+    entry_key: EntryKey = (key.0, key.1, tx.user_id)
+    state.entries.put(entry_key, Private(tx.user_id, Entry { guesses, submitted_at: tx.now }))
+    state.arrivals.put(entry_key, arrival)
     http.json_of(200, Receipt { submitted_at: tx.now, labels, overlaps })
   })
 }

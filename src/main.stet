@@ -11,6 +11,7 @@ import server/private_rows
 import server/saved_state
 import ./access
 import ./accounts
+import ./arrivals { Arrivals }
 import ./closing
 import ./downloads
 import ./entries
@@ -54,7 +55,7 @@ fn main() {
 
   // Check the settings first, since opening the data may upgrade it, and that can't be undone.
   http_config.validate(host)
-  with saved_state.Store = database.open() {
+  with saved_state.Store = database.open(), Arrivals = arrivals.Counter() {
     members.add_admin_from_env("CURATOR_NAME", "CURATOR_PASSWORD", database, role: curator_role)
     cores.each(config.core_count(port), _ => {
       http.serve(

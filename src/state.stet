@@ -4,6 +4,7 @@ import json { Json }
 import server/private_rows { Private }
 import server/saved_state { Tx }
 import server/store
+import ./arrivals { Arrival }
 import ./feedback { GuessReport }
 import ./geometry { Shape }
 import ./molecule { Label, Molecule }
@@ -73,6 +74,10 @@ pub type State {
   pub structures: store.Table<TargetKey, Structure> = store.Table(),
   pub entries: store.Table<EntryKey, Private<Entry>> = store.Table(),
   pub scorecards: store.Table<EntryKey, Scorecard> = store.Table(),
+
+  // When each entry that was sealed since the start was received. No request outlives a restart, so
+  // any other entry is older than all that are still to come.
+  pub arrivals: store.Table<EntryKey, Arrival, store.Unsaved> = store.Table(),
 }
 
 pub State is store.Tables
@@ -90,7 +95,7 @@ pub State is saved_state.Stored {
 
   fn rules(before: State, after: State, edit tx: Tx) {
     // A new table won't compile until it's listed here.
-    State { rounds, targets, structures, entries, scorecards } = after
+    State { rounds, targets, structures, entries, scorecards, arrivals } = after
 
     deadline_is_fixed = rounds.all_changes(before.rounds, (_, old_round, new_round) => {
       if old_round is none {
@@ -178,6 +183,18 @@ pub State is saved_state.Stored {
     kept_entered_in_time =
       tx.keeps_rule("no entry changes once the deadline has come", entered_in_time)
     proved require kept_entered_in_time
+
+    in_order = entries.all_changes(before.entries, (key, _, _) => {
+      arrivals.has(key) and arrivals.get(key) != before.arrivals.get(key)
+    })
+      and arrivals.all_changes(before.arrivals, (_, old_arrival, new_arrival) => {
+        new_arrival is some(later)
+          and if old_arrival is some(earlier) { earlier < later } else { true }
+      })
+
+    kept_in_order =
+      tx.keeps_rule("an entry is replaced only by one that was received later", in_order)
+    proved require kept_in_order
 
     not_dropped = entries.all_changes(before.entries, ((round_id, target_id, _), _, _) => {
       targets.get((round_id, target_id)) is some(target) and target.dropped is none

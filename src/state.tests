@@ -88,9 +88,14 @@ test "a measurement has one position for each of its target's atoms" {
   expect is_allowed == (size == 2)
 }
 
+fn State.put_entry(edit self, key: EntryKey, take entry: Private<Entry>, arrival: Arrival = 1) {
+  @entries.put(key, entry)
+  @arrivals.put(key, arrival)
+}
+
 fn put_anns_entry(edit state: State, reader: Str = "ann") {
   entry = Entry { guesses: [on_a_line([0.0, 1.0])], submitted_at: early }
-  state.entries.put(("r", "t", "ann"), Private(reader, entry))
+  state.put_entry(("r", "t", "ann"), Private(reader, entry))
 }
 
 test "only its team can change an entry, and none is removed" {
@@ -114,6 +119,23 @@ test "no entry changes once the deadline has come" {
   expect not allows(closed_round(), "ann", early, state => put_anns_entry(edit state))
 }
 
+test "an entry is replaced only by one that was received later" {
+  key: EntryKey = ("r", "t", "ann")
+  other = Private("ann", Entry { guesses: [on_a_line([0.0, 1.2])], submitted_at: early })
+  var entered = open_round()
+  put_anns_entry(edit entered)
+  entered.arrivals.put(key, 5)
+
+  arrival = each(4, 5, 6)
+  expect allows(entered, "ann", early, state => state.put_entry(key, other, arrival))
+    == (arrival > 5)
+  expect not allows(entered, "ann", early, state => state.arrivals.remove(key))
+
+  entered.arrivals.remove(key)  // as at a restart
+  expect allows(entered, "ann", early, state => state.put_entry(key, other, arrival))
+  expect not allows(entered, "ann", early, state => state.entries.put(key, other))
+}
+
 fn allows_guesses(target_id: Str, sizes: [Size]) -> Bool {
   entry = Entry {
     guesses: sizes.map(size => on_a_line(List.filled(size, 0.0))),
@@ -121,7 +143,7 @@ fn allows_guesses(target_id: Str, sizes: [Size]) -> Bool {
   }
 
   allows(open_round(), "ann", early, state => {
-    state.entries.put(("r", target_id, "ann"), Private("ann", entry))
+    state.put_entry(("r", target_id, "ann"), Private("ann", entry))
   })
 }
 
@@ -203,7 +225,7 @@ test "curators can't enter" {
   entry = Entry { guesses: [on_a_line([0.0, 1.1])], submitted_at: early }
   member = each("ann", "curator")
   is_allowed = allows(open_round(), member, early, state => {
-    state.entries.put(("r", "t", member), Private(member, entry))
+    state.put_entry(("r", "t", member), Private(member, entry))
   })
 
   expect is_allowed == (member == "ann")
