@@ -24,6 +24,8 @@
     the list is full of ones at least as deep.
 13. A warning never changes what's sealed, or what it scores.
 14. A file that's accepted loses none of its records.
+15. An entry that we were told was sealed is never replaced by one that the service received before
+    it.
 
 ## Other rules
 
@@ -40,6 +42,9 @@
   and their distances are rounded to 0.000001 Å before they're compared. Scores are rounded to 0.01.
 - A new entry replaces the team's whole earlier one. An entry can't be withdrawn, and one that
   arrives exactly at the deadline is late.
+- An overtaken entry gets `superseded` only if nothing else is wrong with it, so `closed` and
+  `dropped` come first. A request that repeats the `idempotency-key` of an accepted entry gets its
+  200 again, and isn't a new entry.
 - A disclosure can be reported after closing, and then changes the ranking at once. One that's dated
   in the future, or at or after the deadline, is refused. If there are several, the first is kept.
 - A dropped target takes no entries and shows no scores. Its measurement is withheld until closing.

@@ -115,6 +115,19 @@ in Å. A refusal has an `error` code and a `message`, and often the `field` at f
 A target's atom may have a `charge`, from -15 to 15, which in a file is on an `M  CHG` line. It's
 published in both forms unless it's 0, and plays no part in symmetries, matching or scores.
 
+## Which entry stands
+
+Of a team's accepted entries for a target, the one that was received last stands, in JSON or from a
+file. **An entry counts as received when the service has read the whole request,** before it parses
+or checks anything. So a slow upload counts from its end, and hanging up after that doesn't take it
+back. A very busy server can read two requests that come moments apart in the other order, so a team
+that didn't wait for a reply should look at `GET TARGET/entry` afterward.
+
+- A file takes longer to check, so a later entry can be sealed first. The earlier one then changes
+  nothing, and gets 409 `superseded`. A refused entry overtakes nothing.
+- Being received in time isn't enough. An entry has to be sealed before the deadline, or it gets 409
+  `closed`.
+
 ## Warnings of overlaps
 
 The reply to an accepted entry, in JSON or from a file, has `overlaps`: for each guess, in order, a
@@ -274,6 +287,9 @@ From an entry to the ranking:
 
 Every change to the saved data:
 - Only its team can change an entry, only before the deadline, and not if the target was dropped.
+- Entries are numbered in rising order, and one is replaced only by one with a higher number, or
+  after a restart. That an entry gets its number as it's received is only tested, and so is which
+  ones get `superseded`.
 - A deadline and a measurement never change, and a round neither closes early nor reopens.
 - Only a curator adds or drops a target. None is removed, and a drop is never undone.
 - An entry and its reports are stored as private to their own team.

@@ -1,6 +1,7 @@
 // The requests that the scenes in main.tests send.
 import json
-import server/scenarios { Reply, TestClient, anonymous, as_user }
+import tasks
+import server/scenarios { Call, Reply, TestClient, anonymous, as_user }
 import ./geometry { Angstroms }
 import ./molecule { Molecule, PlacedAtom }
 import ./samples { molecule_of, on_a_line }
@@ -96,8 +97,16 @@ pub fn add_file(curator: TestClient, round: Str, file: Str, hydrogens: Str = "co
   "{round}/targets/{reply.text_at("id")}"
 }
 
+pub fn file_entry(team: TestClient, target: Str, file: Str) -> Call {
+  with_sdf(team).new_request("PUT", "{target}/entry.sdf", file, :text)
+}
+
 pub fn enter_file(team: TestClient, target: Str, file: Str) -> Reply {
-  with_sdf(team).put("{target}/entry.sdf", file, :text)
+  file_entry(team, target, file).send()
+}
+
+pub fn send_at_once(calls: [Call]) -> List<Reply> {
+  tasks.map_index(calls.size, at => calls[at].send())
 }
 
 // Also expects the message to have these words.

@@ -77,7 +77,7 @@ fn molecule_to_guess(team: SignedIn<Text>, key: TargetKey) -> Molecule {
   database.state().structure(key).molecule
 }
 
-// This replaces any earlier entry of the team's.
+// This replaces the team's entry, unless that was received later and got here first.
 fn seal(
   team: SignedIn<Text>,
   request: Request,
@@ -94,6 +94,10 @@ fn seal(
     state.round(key.0).check_open(tx.now)
     state.target(key).check_not_dropped()
     entry_key: EntryKey = (key.0, key.1, tx.user_id)
+    if state.arrivals.get(entry_key) is some(sealed) and sealed >= arrival {
+      fail error.conflict("an entry that was received later has been sealed", code: "superseded")
+    }
+
     state.entries.put(entry_key, Private(tx.user_id, Entry { guesses, submitted_at: tx.now }))
     state.arrivals.put(entry_key, arrival)
     http.json_of(200, Receipt { submitted_at: tx.now, labels, overlaps })

@@ -6,14 +6,14 @@ import time
 import server/access_test { Customer }
 import server/request_search
 import server/scenarios {
-  Reply, TestClient, anonymous, checkpoint, hour, kill, minute, move_clock, start, stored_rows,
-  wait,
+  Call, Reply, TestClient, anonymous, checkpoint, hour, kill, minute, move_clock, start,
+  stored_rows, wait,
 }
 import server/two_worlds
 import ./clients {
   deadline, disclose, enter, entry_json, measured, ranking_of, stretched, log_in, new_round,
   new_target, off_center, placed, post_round, sign_up, target_json, add_file, enter_file,
-  expect_refusal, post_file, join_with,
+  expect_refusal, post_file, join_with, file_entry, send_at_once,
 }
 import ./contest { Contest }
 import ./feedback { Overlap }
@@ -1061,10 +1061,65 @@ test "whatever fails while a team sends two files at once, its entry is all of o
   })
 }
 
-// Enters guesses at a target whose atoms are these, in JSON.
-fn enter_at(team: TestClient, target: Str, chain: Str, guesses: [Positions]) -> Reply {
+// An entry in JSON, for a target whose atoms are these.
+fn json_entry(team: TestClient, target: Str, chain: Str, guesses: [Positions]) -> Call {
   lines = guesses.map(guess => Offer(chain, [], guess).lines())
-  team.put("{target}/entry", json.object().put("guesses", lines).finish())
+  team.new_request("PUT", "{target}/entry", json.object().put("guesses", lines).finish())
+}
+
+fn enter_at(team: TestClient, target: Str, chain: Str, guesses: [Positions]) -> Reply {
+  json_entry(team, target, chain, guesses).send()
+}
+
+// A scene can't tell which of two requests was received first. test/last_entry.stet can.
+test "of two entries at once, one is sealed, and the other changes nothing if it's overtaken" {
+  with_server(() => {
+    (curator, ann) = (log_in("curator"), sign_up("ann"))
+    target = add_file(curator, new_round(curator), ethanol_file)
+    rivals = [
+      json_entry(ann, target, "C1-C2-O3", [ethanol().positions]),
+      file_entry(ann, target, ethanol_file.repeat(2)),
+    ]
+
+    replies = simulate(only: [], () => send_at_once(rivals))
+    guess_count = ann.get("{target}/entry").int_at("guesses.size")
+    expect replies[guess_count - 1].status() == 200
+    for reply in replies {
+      if reply.status() != 200 { expect_refusal(reply, 409, "superseded") }
+    }
+  })
+}
+
+test "an entry isn't overtaken by a refused one, another team's or one for another target" {
+  with_server(() => {
+    (curator, ann, bo) = (log_in("curator"), sign_up("ann"), sign_up("bo"))
+    round = new_round(curator)
+    (target, other) = (add_file(curator, round, ethanol_file), new_target(curator, round))
+    calls = [
+      file_entry(ann, target, ethanol_file.repeat(2)),
+      json_entry(ann, target, "C1-C2", [ethanol().positions]),
+      json_entry(bo, target, "C1-C2-O3", [ethanol().positions]),
+      ann.new_request("PUT", "{other}/entry", entry_json([measured])),
+    ]
+
+    replies = simulate(only: [], () => send_at_once(calls))
+    expect replies.map(reply => reply.status()) == [200, 400, 200, 200]
+    expect ann.get("{target}/entry").int_at("guesses.size") == 2
+  })
+}
+
+test "an entry replaces one from before a restart, even if the clock was set back" {
+  with_server(() => {
+    (target, ann) = (open_target(), sign_up("ann"))
+    for _ in 0..3 { expect enter(ann, target, [measured]).status() == 200 }
+    kill()
+    start([])
+    for guess in [stretched, measured] {
+      move_clock(-10 * minute)
+      expect enter(ann, target, [guess]).status() == 200
+      expect ann.get("{target}/entry").json_at("guesses") == json.encode([placed(guess)])
+    }
+  })
 }
 
 // Each line has two atoms and their depth.
