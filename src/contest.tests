@@ -45,7 +45,7 @@ fn Contest.path(self, target: SentTarget) -> Text { "{@round}/targets/{target.id
 
 // Each target gets a measurement of its own.
 pub fn Contest.add_target(edit self, edit rng: random.Rng, molecule: Molecule) {
-  measured = model.spaced(edit rng, molecule.atoms.size, gap: 0.5)
+  measured = model.possible(edit rng, molecule)
   target = SentTarget { id: "", molecule, measured }
   body = json.object()
     .put("name", "T1")

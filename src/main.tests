@@ -524,7 +524,7 @@ test "a measurement is refused just when the plain version finds it in a target"
     rounds = [new_round(curator), new_round(curator)]
     var sent = Measured {
       elements: List.filled_by(size, _ => Text(["C", "C", "N", "H"][rng.below(4)])),
-      positions: model.spaced(edit rng, size, gap: 0.7),
+      positions: model.spaced(edit rng, size, gap: 0.7, spread: 0.6),
     }
 
     for _ in 0..12 {
@@ -539,6 +539,8 @@ test "a measurement is refused just when the plain version finds it in a target"
       }
 
       (offer, round) = (offers.chain(edit rng, sent), rounds[rng.below(2)])
+      if offer.is_too_large() { continue }
+
       owners = accepted.keys().filter(target => accepted[target].is_same_as(sent))
       if owners.is_empty() {
         accepted[offer.expect_added(curator, round)] = sent
@@ -627,8 +629,8 @@ test "a target is accepted just when it says something about its hydrogens" (see
     (curator, size) = (log_in("curator"), rng.between(2, 5))
     round = new_round(curator)
     elements = List.filled_by(size, _ => Text(["C", "N", "O", "H", "He", "Hg"][rng.below(6)]))
-    positions = model.spaced(edit rng, size, gap: 0.5)
-    var offer = offers.chain(edit rng, Measured { elements, positions })
+    var offer = offers.chain(edit rng, Measured { elements, positions: [] })
+    offer.positions = model.possible(edit rng, offer.molecule())
     for edit atom in offer.atoms {
       if rng.chance(0.8) { atom.hydrogens = none }
     }
@@ -668,19 +670,22 @@ test "an impossible measurement is refused, and only its curator is told which a
   })
 }
 
-test "a measurement is accepted just when all its atoms are at least 0.5 Å apart" (seed: u32) {
+test "a measurement in Å is accepted just when its atoms are at least 0.5 Å apart" (seed: u32) {
   with_server(() => {
     var rng = random.new(seed)
     (curator, size) = (log_in("curator"), rng.between(2, 12))
     round = new_round(curator)
 
     // Two atoms, which may or may not be bonded, are about 0.5 Å apart.
-    var positions = model.scattered(edit rng, size - 1)
-    positions += model.shaken(edit rng, [positions[0]], 0.35)
-    rng.shuffle(edit positions)
+    elements = List.filled(size, Text("C"))
+    var offer = offers.chain(edit rng, Measured { elements, positions: [] })
+    while offer.positions.is_empty() or offer.is_too_large() {
+      offer.positions = model.scattered(edit rng, size - 1)
+      offer.positions += model.shaken(edit rng, [offer.positions[0]], 0.35)
+      rng.shuffle(edit offer.positions)
+    }
 
-    offer = offers.chain(edit rng, Measured { elements: List.filled(size, Text("C")), positions })
-    var too_close = model.distances(positions)
+    var too_close = model.distances(offer.positions)
     too_close.retain((_, length) => length < 0.5)
     if too_close.is_empty() {
       _ = offer.expect_added(curator, round)
@@ -794,7 +799,7 @@ test "hydrogens that can't be counted can still be listed" {
       (Sketch("C", [], [4]), "2 to 256"),
     ] {
       expect_refusal(post_file(curator, round, sketch.file()), 400, "bad_molecule", words)
-      _ = add_file(curator, round, sketch.file(), "listed")
+      _ = add_file(curator, round, sketch.packed().file(), "listed")
     }
 
     stray = Sketch("C C H", path_of(2), [3, 2]).file()
@@ -981,7 +986,7 @@ test "bicyclopentyl isn't taken for decalin" {
   with_server(() => {
     (curator, counts) = (log_in("curator"), [1, 2, 2, 2, 2, 1, 2, 2, 2, 2])
     decalin = Sketch("C ".repeat(10), path_of(10) + [(9, 0), (0, 5)], counts)
-    target = add_file(curator, new_round(curator), decalin.file(), hydrogens)
+    target = add_file(curator, new_round(curator), decalin.packed().file(), hydrogens)
 
     rings = List.filled_by(10, at => (at, at / 5 * 5 + (at + 1) % 5))
     bicyclopentyl = Sketch("C ".repeat(10), rings + [(0, 5)], counts).file()
@@ -1024,7 +1029,7 @@ test "a record scores exactly as the same shape does in JSON, however it's order
     var rng = random.new(seed)
     (curator, ann, bo) = (log_in("curator"), sign_up("ann"), sign_up("bo"))
     (size, hydrogens) = (rng.between(2, 12), if rng.chance(0.5) { "listed" } else { "counted" })
-    in_order = random_sketch(edit rng, size)
+    in_order = random_sketch(edit rng, size).packed()
     var sketch = in_order.shuffled(edit rng), labels = List<Text?>()
     target = add_file(curator, new_round(curator), sketch.file(), hydrogens)
     for at, edit atom in sketch.atoms {

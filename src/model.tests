@@ -21,16 +21,39 @@ pub fn shaken(edit rng: random.Rng, positions: Positions, spread: F64) -> Positi
 }
 
 // These are crowded, so that some atoms overlap.
-pub fn scattered(edit rng: random.Rng, size: Size) -> Positions {
-  shaken(edit rng, List.filled(size, [0.0, 0.0, 0.0]), 1.5)
+pub fn scattered(edit rng: random.Rng, size: Size, spread: F64 = 1.5) -> Positions {
+  shaken(edit rng, List.filled(size, [0.0, 0.0, 0.0]), spread)
 }
 
 // The same, but no two atoms are less than `gap` Å apart.
-pub fn spaced(edit rng: random.Rng, size: Size, gap: F64) -> Positions {
+pub fn spaced(edit rng: random.Rng, size: Size, gap: F64, spread: F64 = 1.5) -> Positions {
   loop {
-    positions = scattered(edit rng, size)
+    positions = scattered(edit rng, size, spread)
     if distances(positions).all((_, length) => length >= gap) { return positions }
   }
+}
+
+// The same, but it can also be this molecule's measurement.
+pub fn possible(edit rng: random.Rng, molecule: Molecule) -> Positions {
+  loop {
+    positions = spaced(edit rng, molecule.atoms.size, gap: 0.5)
+    if not is_too_large(molecule, positions) { return positions }
+  }
+}
+
+// The lengths of the bonds that are over 1.5 times the sum of their atoms' radii.
+pub fn long_bonds(molecule: Molecule, positions: Positions) -> Map<(Int, Int), F64> {
+  (atoms, bonded) = (molecule.atoms, bond_table(molecule))
+  var found = distances(positions)
+  found.retain(((a, b), length) => {
+    bonded[a][b] and length > 1.5 * (radius(atoms[a].element) + radius(atoms[b].element)) + 1e-9
+  })
+
+  found
+}
+
+pub fn is_too_large(molecule: Molecule, positions: Positions) -> Bool {
+  F64(long_bonds(molecule, positions).size) > F64(molecule.bonds.size) / 2.0
 }
 
 pub fn distances(positions: Positions) -> Map<(Int, Int), F64> {
@@ -150,7 +173,11 @@ fn radius(element: Str) -> F64 {
   match element {
     "C" => 0.76
     "N" => 0.71
-    else => panic("drawn molecules have only carbon and nitrogen")
+    "O" => 0.66
+    "H" => 0.31
+    "He" => 0.28
+    "Hg" => 1.32
+    else => panic("drawn molecules have no other elements")
   }
 }
 

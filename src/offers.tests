@@ -6,7 +6,7 @@ import extra/space { Quat }
 import server/scenarios { Reply, TestClient, stored_rows }
 import ./geometry { Angstroms }
 import ./model { Measured, Positions }
-import ./molecule { Bond, PlacedAtom }
+import ./molecule { Atom, Bond, Molecule, PlacedAtom }
 import ./samples { molecule_of }
 
 pub data OfferedAtom is Json { label: Text, element: Text, hydrogens: Int?, charge: Int? = none }
@@ -70,6 +70,13 @@ pub fn disguised(edit rng: random.Rng, measured: Measured) -> Measured {
 fn random_vector(edit rng: random.Rng) -> Vec3<F64> {
   Vec3 { x: rng.normal(), y: rng.normal(), z: rng.normal() }
 }
+
+pub fn Offer.molecule(self) -> Molecule {
+  atoms = @atoms.map(atom => Atom { label: atom.label, element: atom.element })
+  Molecule(atoms, @bonds) catch _ { panic("this is a molecule") }
+}
+
+pub fn Offer.is_too_large(self) -> Bool { model.is_too_large(@molecule(), @positions) }
 
 pub fn Offer.lines(self) -> List<PlacedAtom> {
   List.filled_by(@atoms.size, at => {

@@ -1,5 +1,6 @@
 // SDF files for tests. They're written without the program's code.
 import random
+import /test/packing
 import ./geometry { Angstroms }
 
 pub const ethanol_file = """
@@ -103,6 +104,11 @@ pub fn ethanol_sketch() -> Sketch {
 pub fn Sketch.placed_at(take self, positions: [[Angstroms; 3]]) -> Sketch {
   for at, edit atom in @atoms { atom.position = positions.get(at) else [0.0, 0.0, 0.0] }
   self
+}
+
+// A shape that's accepted as a measurement, as the zigzag may not be.
+pub fn Sketch.packed(self) -> Sketch {
+  @placed_at(packing.packed(@atoms.size, @bonds).map(at => [at[0], at[1], at[2]]))
 }
 
 fn Sketch.in_order(self, order: [Int]) -> Sketch {

@@ -5,8 +5,9 @@ import json
 import random
 import web
 import ./built { announce, Atom, await_ranking, Bond, PlacedAtom, sign_in, start }
+import ./packing { packed }
 
-data Molecule { atoms: List<Atom> = [], bonds: List<Bond> = [] }
+data Molecule { atoms: List<Atom> = [], bonds: List<(Int, Int)> = [] }
 
 fn Molecule.add(edit self, element: Str, bonded_to: [Int]) -> Int {
   at = @atoms.size
@@ -15,7 +16,7 @@ fn Molecule.add(edit self, element: Str, bonded_to: [Int]) -> Int {
   at
 }
 
-fn Molecule.bond(edit self, a: Int, b: Int) { @bonds.push(Bond { from: "{a}", to: "{b}" }) }
+fn Molecule.bond(edit self, a: Int, b: Int) { @bonds.push((a, b)) }
 
 // Adds rings whose atoms are all bonded to the metal. Their surroundings don't show a ring's size.
 fn Molecule.add_rings(edit self, metal: Int, sizes: [Size]) {
@@ -79,16 +80,17 @@ fn with_bonds(are_bonded: fn(Int, Int) -> Bool) -> Molecule {
   molecule
 }
 
-fn offer(curator: web.Client, round: Str, molecule: Molecule, spacing: F64) {
+fn offer(curator: web.Client, round: Str, molecule: Molecule) {
+  positions = packed(molecule.atoms.size, molecule.bonds)
   measurement = List.filled_by(molecule.atoms.size, at => {
     atom = molecule.atoms[at]
-    PlacedAtom { label: atom.label, element: atom.element, position: [spacing * F64(at), 0.0, 0.0] }
+    PlacedAtom { label: atom.label, element: atom.element, position: positions[at] }
   })
 
   body = json.object()
     .put("name", "hard")
     .put("atoms", molecule.atoms)
-    .put("bonds", molecule.bonds)
+    .put("bonds", molecule.bonds.map(((a, b)) => Bond { from: "{a}", to: "{b}" }))
     .put("measurement", measurement)
     .finish()
 
@@ -112,9 +114,9 @@ fn main() {
   ]
 
   var rounds = List<Text>()
-  for at, molecule in molecules {
+  for molecule in molecules {
     round = announce(curator, 20s)
-    offer(curator, round, molecule, spacing: 1.5 + 0.1 * F64(at))
+    offer(curator, round, molecule)
     rounds.push(round)
   }
 

@@ -4,6 +4,7 @@ import exec
 import random
 import web
 import ./built { announce, Made, sign_in, start }
+import ./packing { packed }
 
 data Molecule { elements: List<Text> = [], bonds: List<(Int, Int)> = [] }
 
@@ -41,10 +42,11 @@ fn Molecule.shuffled_record(self, edit rng: random.Rng) -> Text {
   var order: List<Int> = List.filled_by(@elements.size, at => at)
   rng.shuffle(edit order)
   var numbers = List.filled(order.size, 0)
+  positions = packed(order.size, @bonds)
   var text = "Large\n\n\n{wide(order.size)}{wide(@bonds.size)}\n"
   for at, atom in order {
     numbers[atom] = at + 1
-    text.add("  {wide(atom)}.0000    0.0000    0.0000 {@elements[atom]}\n")
+    text.add("{positions[atom].map(x => x.to_fixed(4).pad_start(10)).join("")} {@elements[atom]}\n")
   }
 
   for (a, b) in @bonds { text.add("{wide(numbers[a])}{wide(numbers[b])}  1\n") }

@@ -4,25 +4,31 @@ import json
 import unix
 import web
 import ./built { PlacedAtom, announce, Atom, await_ranking, Bond, Made, sign_in, Standing, start }
+import ./packing { packed }
 
 const atom_count = 256
 
-fn shape(spacing: F64) -> List<PlacedAtom> {
-  List.filled_by(atom_count, at => PlacedAtom {
-    label: "C{at}",
-    position: [spacing * F64(at), 0.0, 0.0],
-  })
+fn placed(positions: [[F64; 3]]) -> List<PlacedAtom> {
+  List.filled_by(atom_count, at => PlacedAtom { label: "C{at}", position: positions[at] })
+}
+
+fn line(spacing: F64) -> List<PlacedAtom> {
+  placed(List.filled_by(atom_count, at => [spacing * F64(at), 0.0, 0.0]))
 }
 
 // A tree whose atoms have this many branches. The more they have, the more symmetries there are.
-fn target(branches: Int, spacing: F64) -> Text {
+fn tree(branches: Int) -> List<(Int, Int)> {
+  List.filled_by(atom_count - 1, at => (at / branches, at + 1))
+}
+
+fn target(links: [(Int, Int)], measurement: List<PlacedAtom>) -> Text {
   atoms = List.filled_by(atom_count, at => Atom { label: "C{at}" })
-  bonds = List.filled_by(atom_count - 1, at => Bond { from: "C{at / branches}", to: "C{at + 1}" })
+  bonds = links.map(((a, b)) => Bond { from: "C{a}", to: "C{b}" })
   json.object()
     .put("name", "tree")
     .put("atoms", atoms)
     .put("bonds", bonds)
-    .put("measurement", shape(spacing))
+    .put("measurement", measurement)
     .finish()
 }
 
@@ -30,9 +36,11 @@ fn main() {
   var server = start()
   (curator, ann) = (sign_in("/login", "curator"), sign_in("/join", "ann"))
   round = announce(curator, 15s)
-  for (branches, spacing) in [(1, 1.5), (3, 1.51), (atom_count, 1.52)] {
-    entry = json.object().put("guesses", [0.0, spacing, 1.0, 2.0, 39.0].map(shape)).finish()
-    id = curator.post_json<Made>("/rounds/{round}/targets", target(branches, spacing)).id
+  for bonds in [1, 3, atom_count].map(tree) {
+    measured = placed(packed(atom_count, bonds))
+    guesses = [line(0.0), measured, line(1.0), line(2.0), line(39.0)]
+    entry = json.object().put("guesses", guesses).finish()
+    id = curator.post_json<Made>("/rounds/{round}/targets", target(bonds, measured)).id
     _ = ann.request("/rounds/{round}/targets/{id}/entry", web.Request {
       method: "PUT",
       body: :json(entry),
