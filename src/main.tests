@@ -696,6 +696,55 @@ test "a measurement in Å is accepted just when its atoms are at least 0.5 Å ap
   })
 }
 
+fn scaled(positions: Positions, factor: F64) -> Positions {
+  positions.map(at => {
+    [model.stored(factor * at[0]), model.stored(factor * at[1]), model.stored(factor * at[2])]
+  })
+}
+
+test "a measurement in bohrs or picometres is refused, but a guess isn't" {
+  with_server(() => {
+    (curator, since) = (log_in("curator"), checkpoint())
+    round = new_round(curator)
+    for (factor, length) in [(1.8897, "2.857"), (100.0, "151.2")] {
+      offer = Offer { ..ethanol(), positions: scaled(ethanol().positions, factor) }
+      message = offer.expect_impossible(curator, round)
+      expect message.starts_with("C1 and C2 are {length}") and message.ends_with("are in Å")
+
+      sketch = ethanol_sketch()
+      file = sketch.placed_at(scaled(sketch.atoms.map(atom => atom.position), factor)).file()
+      for hydrogens in ["counted", "listed"] {
+        refusal = post_file(curator, round, file, hydrogens)
+        expect_refusal(refusal, 422, "impossible_shape", "C1 and C2 are {length}")
+      }
+
+      expect since.places_reached(length).is_empty()
+    }
+
+    expect anonymous().get("{round}/targets").int_at("targets.size") == 0
+    (target, ann) = (add_file(curator, round, ethanol_file), sign_up("ann"))
+    huge = scaled(ethanol().positions, 100.0)
+    expect enter_at(ann, target, "C1-C2-O3", [huge]).status() == 200
+    expect enter_file(ann, target, ethanol_sketch().placed_at(huge).file()).status() == 200
+  })
+}
+
+test "half of a measurement's bonds may be too long, whatever its counted hydrogens" {
+  with_server(() => {
+    curator = log_in("curator")
+    round = new_round(curator)
+    var offer = Offer { ..ethanol(), positions: [[2.281, 0.0, 0.0], [0.0; 3], [0.0, 2.131, 0.0]] }
+    expect offer.expect_impossible(curator, round).starts_with("C1 and C2 are 2.281 Å apart")
+    far_hydrogens = ethanol_sketch().placed_at(ethanol().positions + List.filled(6, [9.0; 3]))
+    _ = add_file(curator, round, far_hydrogens.file())
+    near_hydrogens = ethanol_sketch().placed_at(offer.positions)
+    expect_refusal(post_file(curator, round, near_hydrogens.file()), 422, "impossible_shape")
+
+    offer.positions[0][0] = 2.28
+    _ = offer.expect_added(curator, round)
+  })
+}
+
 test "a charge is published unless it's 0, and doesn't tell atoms apart" {
   with_server(() => {
     (curator, ann) = (log_in("curator"), sign_up("ann"))
