@@ -19,7 +19,7 @@ import ./contest { Contest }
 import ./feedback { Overlap }
 import ./model { Measured, Positions }
 import ./molecule { PlacedAtom }
-import ./offers { ethanol, isobutene, Offer }
+import ./offers { ethanol, isobutene, Offer, OfferedAtom }
 import ./sample_files {
   alkane, ethanol_file, ethanol_sketch, nitromethane_file, path_of, random_sketch, Sketch,
 }
@@ -539,7 +539,10 @@ test "a measurement is refused just when the plain version finds it in a target"
       }
 
       (offer, round) = (offers.chain(edit rng, sent), rounds[rng.below(2)])
-      if offer.is_too_large() { continue }
+      if offer.is_too_large() {
+        _ = offer.expect_impossible(curator, round)
+        continue
+      }
 
       owners = accepted.keys().filter(target => accepted[target].is_same_as(sent))
       if owners.is_empty() {
@@ -741,6 +744,53 @@ test "half of a measurement's bonds may be too long, whatever its counted hydrog
     expect_refusal(post_file(curator, round, near_hydrogens.file()), 422, "impossible_shape")
 
     offer.positions[0][0] = 2.28
+    _ = offer.expect_added(curator, round)
+  })
+}
+
+test "a measurement is too large just when the plain version says so" (seed: u32) {
+  with_server(() => {
+    var rng = random.new(seed)
+    (curator, size) = (log_in("curator"), rng.between(2, 7))
+    round = new_round(curator)
+    molecule = random_molecule(edit rng, size)
+    atoms = molecule.atoms.map(atom => {
+      element = ["C", "C", "N", "O", "H", "Hg"][rng.below(6)]
+      OfferedAtom { label: atom.label, element, hydrogens: rng.below(4) }
+    })
+
+    // It grows until it's refused.
+    shape = model.spaced(edit rng, size, gap: 0.5, spread: 0.6)
+    var offer = Offer { atoms, bonds: molecule.bonds, positions: shape }
+    while not offer.is_too_large() {
+      _ = offer.expect_added(curator, round)
+      offer.positions = scaled(offer.positions, 1.1)
+    }
+
+    message = offer.expect_impossible(curator, round)
+    expect model.long_bonds(offer.molecule(), offer.positions).any(((a, b), length) => {
+      message.starts_with("{atoms[a].label} and {atoms[b].label} are {length} Å")
+    })
+  })
+}
+
+test "an ordinary molecule is accepted in Å, and not in nanometres, bohrs or picometres" {
+  offer = each(
+    ethanol(),
+    isobutene([2, 0, 3, 3]),
+    Offer("H1-H2", [], [[0.0; 3], [0.741, 0.0, 0.0]]),
+    Offer("F1-F2", [0], [[0.0; 3], [1.412, 0.0, 0.0]]),
+    Offer("H1-O1-H2", [], [[0.958, 0.0, 0.0], [0.0; 3], [-0.24, 0.927, 0.0]]),
+    Offer("Cl1-Hg1-Cl2", [0], [[-2.25, 0.0, 0.0], [0.0; 3], [2.25, 0.0, 0.0]]),
+  )
+  with_server(() => {
+    curator = log_in("curator")
+    round = new_round(curator)
+    for factor in [0.1, 1.8897, 100.0] {
+      wrong = Offer { ..offer, positions: scaled(offer.positions, factor) }
+      _ = wrong.expect_impossible(curator, round)
+    }
+
     _ = offer.expect_added(curator, round)
   })
 }
