@@ -206,6 +206,11 @@ that are already stored still open and score, even those that would now be refus
   The counts aren't checked against valence.
 - **422 `impossible_shape`,** if any two measured atoms, bonded or not, are less than 0.5 Å apart.
   The message names such a pair, with their distance. Guesses are only penalized for overlaps.
+- **422 `impossible_shape`** too, if more than half of its bonds are each longer than 1.5 times the
+  sum of their two atoms' covalent radii, as they usually are in bohrs or picometres. Bonds to
+  counted hydrogens play no part. The message names such a bond, with its length, and says that
+  coordinates are in Å. This can't catch every wrong scale: ethanol passes if it's 40% too large,
+  and so does N₂ in bohrs, since its bond is so short. Guesses are never refused for their size.
 
 ## The score
 
@@ -324,6 +329,7 @@ Secrets:
   within a second.
 - That a target which would take too long to score is refused, so it can't block a ranking.
 - That a copy of a measurement is refused, against a plain version, and when two arrive together.
+- Which measurements are refused for their long bonds, against a plain version.
 - Which targets get `no_hydrogens`, that no possible shape is refused, and what the refusals say.
 - Reading and writing files, and turning a record into a molecule, which includes counting its
   hydrogens. Whole records are matched against a plain version.

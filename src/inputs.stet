@@ -2,7 +2,7 @@
 import error
 import json { Json }
 import server/http
-import ./elements { Element }
+import ./elements { covalent_radius, Element }
 import ./geometry { distance, Distance, Shape, units_per_angstrom }
 import ./molecule { Atom, Bond, Charge, HydrogenCount, Label, max_atoms, Molecule, PlacedAtom }
 import ./refusals
@@ -74,20 +74,48 @@ pub fn read_measurement(molecule: Molecule, placed: [PlacedAtom]) -> Shape {
     for a in 0..b {
       apart = distance(shape[a], shape[b])
       if apart < min_distance {
-        fail impossible_shape(molecule.atoms[a], molecule.atoms[b], apart)
+        fail impossible_shape(
+          molecule.atoms[a],
+          molecule.atoms[b],
+          apart,
+          "atoms must be at least 0.5 Å apart",
+        )
       }
     }
   }
 
+  check_scale(molecule, shape)
   shape
 }
 
+// A real molecule can have a few very long bonds, but in the wrong unit it has little else.
+fn check_scale(molecule: Molecule, shape: Shape) {
+  var too_long = List<(Int, Int)>()
+  for a, bonded in molecule.neighbors() {
+    for b in bonded {
+      radii =
+        covalent_radius(molecule.atoms[a].element) + covalent_radius(molecule.atoms[b].element)
+      if a < b and 2 * distance(shape[a], shape[b]) > 3 * radii { too_long.push((a, b)) }
+    }
+  }
+
+  if 2 * too_long.size > molecule.bonds.size {
+    (a, b) = too_long[0]
+    fail impossible_shape(
+      molecule.atoms[a],
+      molecule.atoms[b],
+      distance(shape[a], shape[b]),
+      "that's too long for their bond, and over half of the bonds are too long. Coordinates are in Å",
+    )
+  }
+}
+
 // The distance stays out of the log, since one in the wrong unit would give away the real one.
-fn impossible_shape(a: Atom, b: Atom, apart: Distance) -> error.Error {
+fn impossible_shape(a: Atom, b: Atom, apart: Distance, reason: Str) -> error.Error {
   angstroms = F64(apart) / F64(units_per_angstrom)
   refusals.with_message(
     error.new(422, code: "impossible_shape"),
-    "{a.label} and {b.label} are {angstroms} Å apart, but atoms must be at least 0.5 Å apart",
+    "{a.label} and {b.label} are {angstroms} Å apart, but {reason}",
   )
 }
 
