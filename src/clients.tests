@@ -14,10 +14,11 @@ pub fn join_with(password: Str) -> Reply {
   anonymous().post("/join", json.object().put("name", "ann").put("password", password).finish())
 }
 
-pub fn log_in(name: Str) -> TestClient {
-  as_user(name)
-    .with_login(anonymous().post("/login", "name={name}&password={name}+password", :form))
+pub fn post_login(name: Str) -> Reply {
+  anonymous().post("/login", "name={name}&password={name}+password", :form)
 }
+
+pub fn log_in(name: Str) -> TestClient { as_user(name).with_login(post_login(name)) }
 
 // A scene begins at 09:00 that day.
 pub const deadline = "2027-03-01T10:00:00Z"

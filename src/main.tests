@@ -13,7 +13,7 @@ import server/two_worlds
 import ./clients {
   deadline, disclose, enter, entry_json, measured, ranking_of, stretched, log_in, new_round,
   new_target, off_center, placed, post_round, sign_up, target_json, add_file, enter_file,
-  expect_refusal, post_file, join_with, file_entry, send_at_once,
+  expect_refusal, post_file, join_with, post_login, file_entry, send_at_once,
 }
 import ./contest { Contest }
 import ./feedback { Overlap }
@@ -1321,6 +1321,38 @@ test "a warning doesn't give away a measured distance that's inside the usual li
       expect warnings_in(ann.get("{target}/entry")) == [["O1 O2 0.200"]]
       expect ann.get("{target}/score").json_at("guesses.0.worst_overlaps") == cases[at].1
     }
+  })
+}
+
+// A scene keeps its settings from one start to the next, so this gives all three. "" unsets one.
+fn start_with(adding: Str = "", retiring: Str = "") {
+  start([
+    "CURATOR_NAME={adding}",
+    "CURATOR_PASSWORD={adding} password",
+    "RETIRE_CURATOR={retiring}",
+  ])
+}
+
+test "a retired curator is shut out for good, and their work stays" {
+  with_server(() => {
+    (first, ann) = (log_in("curator"), sign_up("ann"))
+    round = new_round(first)
+    (target, dropped) = (new_target(first, round), new_target(first, round, off_center(1)))
+    _ = enter(ann, target, [stretched])
+    _ = disclose(first, dropped, "2027-02-01T00:00:00Z")
+    paths: List<Text> = ["/rounds", "{round}/targets", target, dropped, "{target}/entry"]
+    shown = paths.map(path => ann.get(path).body)
+
+    for (adding, retiring) in [("second", "curator"), ("second", "curator"), ("curator", "")] {
+      start_with(adding, retiring)
+      expect post_login("curator").status() == 401
+      expect first.get("{target}/measurement").status() == 401
+      expect log_in("second").get("{target}/measurement").body == json.encode(placed(measured))
+      expect paths.map(path => ann.get(path).body) == shown
+    }
+
+    wait(hour + minute)
+    expect ranking_of(round) == ["1 ann 90.00"]
   })
 }
 
