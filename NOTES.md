@@ -26,10 +26,15 @@
 14. A file that's accepted loses none of its records.
 15. An entry that we were told was sealed is never replaced by one that the service received before
     it.
+16. A retired curator is never shown a withheld measurement, and can change nothing.
 
 ## Other rules
 
 - A team is one account, and can't be deleted, since rankings name it. Curators can't enter.
+- A retired curator's name stays taken, so no team or new curator can have it. What's public, such as
+  a closed round's measurements, they can still read without signing in.
+- `RETIRE_CURATOR` ignores case, as logins do, and counts as unset if it's empty. It has to name a
+  curator from an earlier start. A start that it stops adds no curator, and exits with 2.
 - Curators judge whether a molecule is harmless, and watch for its shape becoming public. The
   service checks neither.
 - A round has at most 100 targets. A molecule is one connected piece of 2 to 256 atoms, of elements

@@ -14,6 +14,17 @@ It listens on `HOST`:`PORT` (127.0.0.1:8080), and keeps its data in the folder `
 files aren't encrypted, so whoever can read them can read the measurements and the guesses. To add
 another curator, start it with another name.
 
+**Passwords can't be changed,** and a new `CURATOR_PASSWORD` for an existing name is ignored. To
+replace a curator, as when their password has leaked, stop the service, and start it with a new name:
+
+    RETIRE_CURATOR=curator CURATOR_NAME=second CURATOR_PASSWORD='another long password' tmp/main
+
+That retires them for good, before any request is served. Their password and tokens get 401 from then
+on, whatever the settings of later starts. Their rounds, targets and drops stay, and retiring them
+again changes nothing. If the name is no curator's, or no curator would be left, counting one that
+this start adds, the service says so, retires nobody and doesn't start. A backup from before the
+retirement still has that curator, so use these settings again if you restore one.
+
 ## A round in ten seconds
 
 ```sh
@@ -336,4 +347,5 @@ Secrets:
 - That a file which is accepted loses none of its records.
 - That a record is sealed with the positions and labels of its match, and so scores as in JSON.
 - That ordinary molecules are matched in time, and that a hard one gets `too_hard`.
+- That a retired curator is shut out of every route for good, and which starts are refused.
 - That entries are kept and scored through crashes, disk faults and races with the deadline.

@@ -7,4 +7,6 @@ limits src/main.stet
   // `including` lets an operator link a subfolder to another disk, which they name in MORE_DATA.
   may edit ($DATA or data) including $MORE_DATA
   only src/closing may use src/access.entries_to_score
+  only src/curators may use members.allowed_by_app
+  nobody may use members.enable
   nobody may use saved_state.Tx.skip_proof

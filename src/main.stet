@@ -13,6 +13,7 @@ import ./access
 import ./accounts
 import ./arrivals { Arrivals }
 import ./closing
+import ./curators
 import ./downloads
 import ./entries
 import ./privacy
@@ -51,12 +52,13 @@ fn main() {
   system.private_file_modes()  // so that this machine's other users can't read what it saves
   host = settings.host("HOST") else "127.0.0.1"
   port = settings.port("PORT") else 8080
+  retiring = settings.text("RETIRE_CURATOR")
   http_config = http.Config { max_body: 65_536, staff_role: curator_role }
 
   // Check the settings first, since opening the data may upgrade it, and that can't be undone.
   http_config.validate(host)
   with saved_state.Store = database.open(), Arrivals = arrivals.Counter() {
-    members.add_admin_from_env("CURATOR_NAME", "CURATOR_PASSWORD", database, role: curator_role)
+    curators.update(retiring)
     cores.each(config.core_count(port), _ => {
       http.serve(
         host,

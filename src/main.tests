@@ -1331,14 +1331,19 @@ fn curator_settings(adding: Str, retiring: Str) -> List<Text> {
 
 fn start_with(adding: Str = "", retiring: Str = "") { start(curator_settings(adding, retiring)) }
 
+// The library notes each CURATOR_NAME that it sees, even a team's, which it doesn't add.
+fn rows_but_tried_names() -> List<scenarios.StoredRow> {
+  stored_rows().filter(row => row.table != "kit_admin_names")
+}
+
 // Expects that start to fail and change nothing, and then makes an ordinary one. Returns what the
 // first one said.
 fn refused_start(adding: Str, retiring: Str) -> Text {
   send_sigterm()
-  before = stored_rows()
+  before = rows_but_tried_names()
   ended =
     run_command(curator_settings(adding, retiring).map(it => it.replace(" ", "\\ ")).join(" "))
-  expect ended.exit_code == 2 and stored_rows() == before
+  expect ended.exit_code == 2 and rows_but_tried_names() == before
   start_with()
   ended.stderr
 }
