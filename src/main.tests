@@ -1175,21 +1175,37 @@ fn enter_at(team: TestClient, target: Str, chain: Str, guesses: [Positions]) -> 
   json_entry(team, target, chain, guesses).send()
 }
 
+// Two entries for ethanol, with one guess and with two.
+fn rival_entries(team: TestClient, target: Str) -> List<Call> {
+  [
+    json_entry(team, target, "C1-C2-O3", [ethanol().positions]),
+    file_entry(team, target, ethanol_file.repeat(2)),
+  ]
+}
+
 // A scene can't tell which of two requests was received first. test/last_entry.stet can.
 test "of two entries at once, one is sealed, and the other changes nothing if it's overtaken" {
   with_server(() => {
     (curator, ann) = (log_in("curator"), sign_up("ann"))
     target = add_file(curator, new_round(curator), ethanol_file)
-    rivals = [
-      json_entry(ann, target, "C1-C2-O3", [ethanol().positions]),
-      file_entry(ann, target, ethanol_file.repeat(2)),
-    ]
-
-    replies = simulate(only: [], () => send_at_once(rivals))
+    replies = simulate(only: [], () => send_at_once(rival_entries(ann, target)))
     guess_count = ann.get("{target}/entry").int_at("guesses.size")
     expect replies[guess_count - 1].status() == 200
     for reply in replies {
       if reply.status() != 200 { expect_refusal(reply, 409, "superseded") }
+    }
+  })
+}
+
+test "whatever fails, an entry is superseded only by one that's kept" {
+  with_server(() => {
+    (curator, ann) = (log_in("curator"), sign_up("ann"))
+    target = add_file(curator, new_round(curator), ethanol_file)
+    replies = simulate(() => send_at_once(rival_entries(ann, target)))
+    for at, reply in replies {
+      if reply.end is :status(409) {
+        expect ann.get("{target}/entry").int_at("guesses.size") == [2, 1][at]
+      }
     }
   })
 }
