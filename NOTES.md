@@ -31,8 +31,7 @@
 ## Other rules
 
 - A team is one account, and can't be deleted, since rankings name it. Curators can't enter.
-- A retired curator's name stays taken, so no team or new curator can have it. What's public, such as
-  a closed round's measurements, they can still read without signing in.
+- A retired curator's name stays taken, so no team or new curator can have it.
 - `RETIRE_CURATOR` ignores case, as logins do, and counts as unset if it's empty. It has to name a
   curator from an earlier start. A start that it stops adds no curator, and exits with 2.
 - Curators judge whether a molecule is harmless, and watch for its shape becoming public. The

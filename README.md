@@ -15,15 +15,15 @@ files aren't encrypted, so whoever can read them can read the measurements and t
 another curator, start it with another name.
 
 **Passwords can't be changed,** and a new `CURATOR_PASSWORD` for an existing name is ignored. To
-replace a curator, as when their password has leaked, stop the service, and start it with a new name:
+replace a curator, as when their password has leaked, restart the service with a new name:
 
     RETIRE_CURATOR=curator CURATOR_NAME=second CURATOR_PASSWORD='another long password' tmp/main
 
-That retires them for good, before any request is served. Their password and tokens get 401 from then
-on, whatever the settings of later starts. Their rounds, targets and drops stay, and retiring them
-again changes nothing. If the name is no curator's, or no curator would be left, counting one that
-this start adds, the service says so, retires nobody and doesn't start. A backup from before the
-retirement still has that curator, so use these settings again if you restore one.
+That retires them for good, before any request is served. Their password and tokens get 401 from
+then on, whatever the settings of later starts. Their rounds, targets and drops stay, and retiring
+them again changes nothing. If the name is no curator's, or no curator would be left, counting one
+that this start adds, the service says so, retires nobody and doesn't start. A backup from before
+the retirement still has that curator, so use these settings again if you restore one.
 
 ## A round in ten seconds
 
@@ -129,10 +129,10 @@ published in both forms unless it's 0, and plays no part in symmetries, matching
 ## Which entry stands
 
 Of a team's accepted entries for a target, the one that was received last stands, in JSON or from a
-file. **An entry counts as received when the service has read the whole request,** before it parses
-or checks anything. So a slow upload counts from its end, and hanging up after that doesn't take it
-back. A very busy server can read two requests that come moments apart in the other order, so a team
-that didn't wait for a reply should look at `GET TARGET/entry` afterward.
+file. **An entry counts as received when the service has read the whole request, and begins work on
+it,** before it parses or checks the guesses. So a slow upload counts from its end, and hanging up
+after that doesn't take it back. A very busy server can get to two requests that come moments apart
+in the other order, so a team that didn't wait for a reply should look at `GET TARGET/entry` later.
 
 - A file takes longer to check, so a later entry can be sealed first. The earlier one then changes
   nothing, and gets 409 `superseded`. A refused entry overtakes nothing.
@@ -303,9 +303,8 @@ From an entry to the ranking:
 
 Every change to the saved data:
 - Only its team can change an entry, only before the deadline, and not if the target was dropped.
-- Entries are numbered in rising order, and one is replaced only by one with a higher number, or
-  after a restart. That an entry gets its number as it's received is only tested, and so is which
-  ones get `superseded`.
+- An entry that was sealed since the last start is replaced only by one with a higher number. That
+  entries get their numbers as they're received is only tested, and so is which get `superseded`.
 - A deadline and a measurement never change, and a round neither closes early nor reopens.
 - Only a curator adds or drops a target. None is removed, and a drop is never undone.
 - An entry and its reports are stored as private to their own team.

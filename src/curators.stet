@@ -24,9 +24,8 @@ fn is_serving(member: Member) -> Bool { member.role >= curator_role and not memb
 
 // The account stays, so that nobody else can take its name.
 fn retire(curator: Member) {
-  if not database.members()
-      .list().items
-      .any(other => other.id != curator.id and is_serving(other)) {
+  everyone = database.members().list().items
+  if not everyone.any(other => other.id != curator.id and is_serving(other)) {
     fail settings.invalid(
       "RETIRE_CURATOR",
       "no curator would be left. Add one with a new CURATOR_NAME and a CURATOR_PASSWORD",

@@ -184,13 +184,13 @@ pub State is saved_state.Stored {
       tx.keeps_rule("no entry changes once the deadline has come", entered_in_time)
     proved require kept_entered_in_time
 
-    in_order = entries.all_changes(before.entries, (key, _, _) => {
+    has_new_arrival = entries.all_changes(before.entries, (key, _, _) => {
       arrivals.has(key) and arrivals.get(key) != before.arrivals.get(key)
     })
-      and arrivals.all_changes(before.arrivals, (_, old_arrival, new_arrival) => {
-        new_arrival is some(later)
-          and if old_arrival is some(earlier) { earlier < later } else { true }
-      })
+
+    in_order = has_new_arrival and arrivals.all_changes(before.arrivals, (_, replaced, arrival) => {
+      arrival is some(later) and if replaced is some(earlier) { earlier < later } else { true }
+    })
 
     kept_in_order =
       tx.keeps_rule("an entry is replaced only by one that was received later", in_order)
