@@ -6,34 +6,27 @@ import time
 import server/access_test { Customer }
 import server/request_search
 import server/scenarios {
-  as_user, fill_in_path, run_command, send_sigterm, served_routes, Call, Reply, TestClient,
-  anonymous, checkpoint, hour, kill, minute, move_clock, start, stored_rows, wait,
+  anonymous, as_user, Call, checkpoint, fill_in_path, hour, kill, minute, move_clock, Reply,
+  run_command, send_sigterm, served_routes, start, stored_rows, TestClient, wait,
 }
 import server/two_worlds
-import ./clients {
-  deadline, disclose, enter, entry_json, measured, ranking_of, stretched, log_in, new_round,
-  new_target, off_center, placed, post_round, sign_up, target_json, add_file, enter_file,
-  expect_refusal, post_file, join_with, post_login, file_entry, send_at_once,
-}
-import ./contest { Contest }
 import ./feedback { Overlap }
 import ./model { Measured, Positions }
 import ./molecule { PlacedAtom }
-import ./offers { ethanol, isobutene, Offer, OfferedAtom }
 import ./sample_files {
   alkane, ethanol_file, ethanol_sketch, nitromethane_file, path_of, random_sketch, Sketch,
 }
 import ./samples { molecule_of, random_molecule }
+import ./scenes/clients {
+  add_file, deadline, disclose, enter, enter_at, enter_file, entry_json, expect_refusal, file_entry,
+  join_with, json_entry, log_in, measured, new_round, new_target, off_center, open_target, placed,
+  post_file, post_login, post_round, ranking_of, send_at_once, sign_up, stretched, table_in,
+  target_json, with_server,
+}
+import ./scenes/contest { Contest }
+import ./scenes/offers { ethanol, isobutene, Offer, OfferedAtom }
 
 with scenarios
-
-fn with_server(scene: fn()) {
-  scenarios.run(
-    main,
-    settings: ["CURATOR_NAME=curator", "CURATOR_PASSWORD=curator password"],
-    scene,
-  )
-}
 
 test "a password that's too short or too long is told the limit" {
   with_server(() => {
@@ -162,11 +155,6 @@ test "a target needs a curator, a sound molecule and an open round with room" {
     wait(hour)
     expect curator.post(path, good).text_at("error") == "closed"
   })
-}
-
-fn open_target() -> Text {
-  curator = log_in("curator")
-  new_target(curator, new_round(curator))
 }
 
 test "a team can replace its entry until the deadline" {
@@ -906,13 +894,6 @@ test "hydrogens that can't be counted can still be listed" {
   })
 }
 
-// The lines of a download that follow its three lines of header.
-fn table_in(path: Str) -> List<Text> {
-  reply = anonymous().get(path)
-  expect reply.status() == 200 and reply.header("content-type") == "chemical/x-mdl-sdfile"
-  reply.body.lines()[3..].map(line => Text(line))
-}
-
 test "anyone can download a molecule, and after closing its measurement" {
   with_server(() => {
     curator = log_in("curator")
@@ -1163,16 +1144,6 @@ test "whatever fails while a team sends two files at once, its entry is all of o
     _ = simulate(() => tasks.map_index(2, at => enter_file(ann, target, sent[at])))
     expect alone.has(ann.get("{target}/entry").json_at("guesses"))
   })
-}
-
-// An entry in JSON, for a target whose atoms are these.
-fn json_entry(team: TestClient, target: Str, chain: Str, guesses: [Positions]) -> Call {
-  lines = guesses.map(guess => Offer(chain, [], guess).lines())
-  team.new_request("PUT", "{target}/entry", json.object().put("guesses", lines).finish())
-}
-
-fn enter_at(team: TestClient, target: Str, chain: Str, guesses: [Positions]) -> Reply {
-  json_entry(team, target, chain, guesses).send()
 }
 
 // Two entries for ethanol, with one guess and with two.

@@ -4,11 +4,11 @@ import json
 import random
 import server/scenarios { TestClient, anonymous }
 import ./clients
-import ./feedback { GuessReport }
-import ./model { Positions }
-import ./molecule { Molecule, PlacedAtom }
-import ./ranking { Standing, TargetScore }
-import ./scoring { Score }
+import ../feedback { GuessReport }
+import ../model { Positions }
+import ../molecule { Molecule, PlacedAtom }
+import ../ranking { Standing, TargetScore }
+import ../scoring { Score }
 
 data SentTarget {
   id: Text,

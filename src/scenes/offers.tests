@@ -4,10 +4,10 @@ import random
 import vectors { Vec3 }
 import extra/space { Quat }
 import server/scenarios { Reply, TestClient, stored_rows }
-import ./geometry { Angstroms }
-import ./model { Measured, Positions }
-import ./molecule { Atom, Bond, Molecule, PlacedAtom }
-import ./samples { molecule_of }
+import ../geometry { Angstroms }
+import ../model { Measured, Positions }
+import ../molecule { Atom, Bond, Molecule, PlacedAtom }
+import ../samples { molecule_of }
 
 pub data OfferedAtom is Json { label: Text, element: Text, hydrogens: Int?, charge: Int? = none }
 

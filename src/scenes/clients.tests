@@ -1,10 +1,22 @@
-// The requests that the scenes in main.tests send.
+// Starts the server for a scene, and sends the requests that scenes share. A scene runs the real
+// server on a simulated network, disk and clock.
 import json
 import tasks
 import server/scenarios { Call, Reply, TestClient, anonymous, as_user }
-import ./geometry { Angstroms }
-import ./molecule { Molecule, PlacedAtom }
-import ./samples { molecule_of, on_a_line }
+import ../geometry { Angstroms }
+import ../main
+import ../model { Positions }
+import ../molecule { Molecule, PlacedAtom }
+import ../samples { molecule_of, on_a_line }
+import ./offers { Offer }
+
+pub fn with_server(scene: fn()) {
+  scenarios.run(
+    main.main,
+    settings: ["CURATOR_NAME=curator", "CURATOR_PASSWORD=curator password"],
+    scene,
+  )
+}
 
 pub fn sign_up(name: Str) -> TestClient {
   as_user(name).with_login(anonymous().post("/join", "name={name}&password={name}+password", :form))
@@ -59,12 +71,27 @@ pub fn new_target(curator: TestClient, round: Str, line: Line = measured) -> Tex
   "{round}/targets/{curator.post("{round}/targets", target_json(line)).text_at("id")}"
 }
 
+pub fn open_target() -> Text {
+  curator = log_in("curator")
+  new_target(curator, new_round(curator))
+}
+
 pub fn entry_json(guesses: [Line]) -> Text {
   json.object().put("guesses", guesses.map(placed)).finish()
 }
 
 pub fn enter(team: TestClient, target: Str, guesses: [Line]) -> Reply {
   team.put("{target}/entry", entry_json(guesses))
+}
+
+// An entry in JSON, for a target whose atoms are these.
+pub fn json_entry(team: TestClient, target: Str, chain: Str, guesses: [Positions]) -> Call {
+  lines = guesses.map(guess => Offer(chain, [], guess).lines())
+  team.new_request("PUT", "{target}/entry", json.object().put("guesses", lines).finish())
+}
+
+pub fn enter_at(team: TestClient, target: Str, chain: Str, guesses: [Positions]) -> Reply {
+  json_entry(team, target, chain, guesses).send()
 }
 
 // Each line has a rank, a team and its total.
@@ -104,6 +131,13 @@ pub fn file_entry(team: TestClient, target: Str, file: Str) -> Call {
 
 pub fn enter_file(team: TestClient, target: Str, file: Str) -> Reply {
   file_entry(team, target, file).send()
+}
+
+// The lines of a download that follow its three lines of header.
+pub fn table_in(path: Str) -> List<Text> {
+  reply = anonymous().get(path)
+  expect reply.status() == 200 and reply.header("content-type") == "chemical/x-mdl-sdfile"
+  reply.body.lines()[3..].map(line => Text(line))
 }
 
 pub fn send_at_once(calls: [Call]) -> List<Reply> {
