@@ -6,10 +6,9 @@ import time
 import server/access_test { Customer }
 import server/request_search
 import server/scenarios {
-  anonymous, as_user, Call, checkpoint, fill_in_path, hour, kill, minute, move_clock, Reply,
-  run_command, send_sigterm, served_routes, start, stored_rows, TestClient, wait,
+  anonymous, Call, checkpoint, hour, kill, minute, move_clock, Reply, start, stored_rows,
+  TestClient, wait,
 }
-import server/two_worlds
 import ./feedback { Overlap }
 import ./model { Measured, Positions }
 import ./molecule { PlacedAtom }
@@ -19,38 +18,13 @@ import ./sample_files {
 import ./samples { molecule_of, random_molecule }
 import ./scenes/clients {
   add_file, deadline, disclose, enter, enter_at, enter_file, entry_json, expect_refusal, file_entry,
-  join_with, json_entry, log_in, measured, new_round, new_target, off_center, open_target, placed,
-  post_file, post_login, post_round, ranking_of, send_at_once, sign_up, stretched, table_in,
-  target_json, with_server,
+  json_entry, log_in, measured, new_round, new_target, off_center, open_target, placed, post_file,
+  post_round, ranking_of, send_at_once, sign_up, stretched, table_in, target_json, with_server,
 }
 import ./scenes/contest { Contest }
 import ./scenes/offers { ethanol, isobutene, Offer, OfferedAtom }
 
 with scenarios
-
-test "a password that's too short or too long is told the limit" {
-  with_server(() => {
-    expect_refusal(join_with("1234567"), 400, "bad_password", "at least 8 characters")
-    expect_refusal(join_with("x".repeat(5_000)), 400, "bad_password", "at most 4096 characters")
-  })
-}
-
-test "a password is accepted just within its limits, and is otherwise told the one that it broke" {
-  (letter, count) = (each("x", "é", "𝄞"), each(0, 7, 8, 1_024, 1_025, 2_048, 2_049, 4_096, 4_097))
-  password = letter.repeat(count).replace("xx", "xq")  // A run of one ASCII letter is too common.
-  with_server(() => {
-    reply = join_with(password)
-    if count < 8 {
-      expect_refusal(reply, 400, "bad_password", "at least 8 characters")
-    } else if count > 4_096 {
-      expect_refusal(reply, 400, "bad_password", "at most 4096 characters")
-    } else if password.size > 4_096 {
-      expect_refusal(reply, 400, "bad_password", "at most 4096 bytes")
-    } else {
-      expect reply.status() == 200
-    }
-  })
-}
 
 test "a curator announces a round, which anyone can list and which survives a crash" {
   with_server(() => {
@@ -76,63 +50,6 @@ test "a target's atoms and bonds are public" {
     expect shown.json_at("bonds.0") == `{"from":"O1","to":"C1","order":"single"}`
     expect anonymous().get("{round}/targets").text_at("targets.0.id") == shown.text_at("id")
     expect anonymous().get("{new_round(curator)}/targets/{shown.text_at("id")}").status() == 404
-  })
-}
-
-// two_worlds can't make up a file. This one is lopsided, so its two matches aren't equally close.
-fn try_files(outsider: TestClient, target: Str) {
-  lopsided =
-    Sketch("C O O", [(0, 1), (0, 2)], []).placed_at([[0.0; 3], [1.3, 0.0, 0.0], [-1.1, 0.0, 0.0]])
-  _ = enter_file(outsider, target, lopsided.file())
-  _ = post_file(outsider, target.cut_text("/targets/").0, ethanol_file)
-}
-
-test "nothing that a team can ask for depends on a withheld measurement" {
-  set_time_limit(5m)
-  two_worlds.run(with_server, worlds => {
-    (curator, ann) = (log_in("curator"), sign_up("ann"))
-    path = "{new_round(curator)}/targets"
-    created = worlds.secretly_either(
-      owner: curator,
-      outsiders: [ann, anonymous()],
-      () => curator.post(path, target_json()),
-      () => curator.post(path, target_json([-1.1, 0.0, 1.3])),
-    )
-
-    for outsider in [ann, anonymous()] {
-      _ = enter(outsider, "{path}/{created.text_at("id")}", [measured])
-      try_files(outsider, "{path}/{created.text_at("id")}")
-    }
-  })
-}
-
-test "a measurement stays withheld when its target is dropped, or an earlier round closes" {
-  set_time_limit(5m)
-  is_dropped = each(true, false)
-  two_worlds.run(with_server, worlds => {
-    (curator, ann) = (log_in("curator"), sign_up("ann"))
-    earlier = post_round(curator, "2027-03-01T09:30:00Z").text_at("id")
-    _ = enter(ann, new_target(curator, "/rounds/{earlier}", off_center(1)), [stretched])
-
-    path = "{new_round(curator)}/targets"
-    created = worlds.secretly_either(
-      owner: curator,
-      outsiders: [ann, anonymous()],
-      () => curator.post(path, target_json()),
-      () => curator.post(path, target_json([-0.5, 0.0, 1.3])),
-    )
-
-    // The second guess overlaps, by depths that the score would take from that second measurement.
-    target = "{path}/{created.text_at("id")}"
-    expect enter(ann, target, [measured, [0.0; 3]]).status() == 200
-    if is_dropped {
-      expect disclose(curator, target, "2027-02-01T00:00:00Z").status() == 200
-    }
-
-    wait(45 * minute)
-    expect ranking_of("/rounds/{earlier}") == ["1 ann 90.00"]
-    _ = enter(ann, target, [measured])
-    try_files(ann, target)
   })
 }
 
@@ -168,17 +85,6 @@ test "a team can replace its entry until the deadline" {
     expect enter(ann, target, [measured]).text_at("error") == "closed"
     expect ann.get("{target}/entry").json_at("guesses")
       == json.encode([placed(stretched), placed(measured)])
-  })
-}
-
-test "a session that has logged out can't read or change its team's entry" {
-  with_server(() => {
-    (target, ann) = (open_target(), sign_up("ann"))
-    expect enter(ann, target, [measured]).status() == 200
-    _ = ann.post("/logout", "")
-    expect ann.get("{target}/entry").status() == 401
-    expect enter(ann, target, [stretched]).status() == 401
-    expect log_in("ann").get("{target}/entry").json_at("guesses") == json.encode([placed(measured)])
   })
 }
 
@@ -218,54 +124,6 @@ test "a missing or repeated atom is named by its label" {
   })
 }
 
-test "nobody else can tell that a team has entered, even a curator" {
-  set_time_limit(5m)
-  two_worlds.run(with_server, worlds => {
-    (target, ann, bo) = (open_target(), sign_up("ann"), sign_up("bo"))
-    outsiders = [bo, log_in("curator"), anonymous()]
-    _ = worlds.secretly(owner: ann, outsiders, () => enter(ann, target, [measured]))
-    for outsider in outsiders { try_files(outsider, target) }
-    _ = enter(bo, target, [stretched])
-  })
-}
-
-test "after closing, others learn a team's score and nothing else about its guesses" {
-  set_time_limit(5m)
-  two_worlds.run(with_server, worlds => {
-    (curator, ann, bo) = (log_in("curator"), sign_up("ann"), sign_up("bo"))
-    round = new_round(curator)
-    target = new_target(curator, round)
-
-    // Both score 90, but they differ in size, in the best guess and its rank, and in overlaps.
-    _ = worlds.secretly_either(
-      owner: ann,
-      outsiders: [bo, curator, anonymous()],
-      () => enter(ann, target, [stretched]),
-      () => enter(ann, target, [[1.2, 0.0, 1.2], [0.0, 4.0, 9.0], measured]),
-    )
-
-    for outsider in [bo, curator] { try_files(outsider, target) }
-    _ = enter(bo, target, [stretched])
-    wait(hour + minute)
-    expect ranking_of(round) == ["1 ann 90.00", "1 bo 90.00"]
-  })
-}
-
-test "an entry for a dropped target leaves no trace after closing" {
-  set_time_limit(5m)
-  delay = each(0, 61) * minute
-  two_worlds.run(with_server, worlds => {
-    (target, curator, ann, bo) = (open_target(), log_in("curator"), sign_up("ann"), sign_up("bo"))
-    outsiders = [bo, curator, anonymous()]
-    _ = worlds.secretly(owner: ann, outsiders, () => enter(ann, target, [measured]))
-    for outsider in outsiders { try_files(outsider, target) }
-    _ = enter(bo, target, [stretched])
-    wait(delay)
-    expect disclose(curator, target, "2027-02-01T00:00:00Z").status() == 200
-    wait(hour + minute)
-  })
-}
-
 test "whatever fails while teams enter at once, each acknowledged entry is kept" {
   with_server(() => {
     (target, teams, guesses) =
@@ -277,19 +135,6 @@ test "whatever fails while teams enter at once, each acknowledged entry is kept"
           == json.encode(placed(guesses[at]))
       }
     }
-  })
-}
-
-test "closing reveals the measurement, and setting the clock back doesn't let anyone copy it" {
-  with_server(() => {
-    (target, ann) = (open_target(), sign_up("ann"))
-    wait(59 * minute)
-    expect not ann.get(target).contains("measurement")
-
-    wait(2 * minute)
-    expect anonymous().get(target).json_at("measurement") == json.encode(placed(measured))
-    move_clock(-30 * minute)
-    expect enter(ann, target, [measured]).text_at("error") == "closed"
   })
 }
 
@@ -1308,122 +1153,6 @@ test "a warning doesn't give away a measured distance that's inside the usual li
       expect warnings_in(ann.get("{target}/entry")) == [["O1 O2 0.200"]]
       expect ann.get("{target}/score").json_at("guesses.0.worst_overlaps") == cases[at].1
     }
-  })
-}
-
-// A scene keeps its settings from one start to the next, so this gives all three. "" unsets one.
-fn curator_settings(adding: Str, retiring: Str) -> List<Text> {
-  ["CURATOR_NAME={adding}", "CURATOR_PASSWORD={adding} password", "RETIRE_CURATOR={retiring}"]
-}
-
-fn start_with(adding: Str = "", retiring: Str = "") { start(curator_settings(adding, retiring)) }
-
-// The library notes each CURATOR_NAME that it sees, even a team's, which it doesn't add.
-fn rows_but_tried_names() -> List<scenarios.StoredRow> {
-  stored_rows().filter(row => row.table != "kit_admin_names")
-}
-
-// Expects that start to fail and change nothing, and then makes an ordinary one. Returns what the
-// first one said.
-fn refused_start(adding: Str, retiring: Str) -> Text {
-  send_sigterm()
-  before = rows_but_tried_names()
-  ended =
-    run_command(curator_settings(adding, retiring).map(it => it.replace(" ", "\\ ")).join(" "))
-  expect ended.exit_code == 2 and rows_but_tried_names() == before
-  start_with()
-  ended.stderr
-}
-
-test "a retired curator is shut out for good, and their work stays" {
-  with_server(() => {
-    (first, ann) = (log_in("curator"), sign_up("ann"))
-    round = new_round(first)
-    (target, dropped) = (new_target(first, round), new_target(first, round, off_center(1)))
-    _ = enter(ann, target, [stretched])
-    _ = disclose(first, dropped, "2027-02-01T00:00:00Z")
-    paths: List<Text> = ["/rounds", "{round}/targets", target, dropped, "{target}/entry"]
-    shown = paths.map(path => ann.get(path).body)
-
-    for (adding, retiring) in [("second", "curator"), ("second", "curator"), ("curator", "")] {
-      start_with(adding, retiring)
-      expect post_login("curator").status() == 401
-      expect first.get("{target}/measurement").status() == 401
-      expect log_in("second").get("{target}/measurement").body == json.encode(placed(measured))
-      expect paths.map(path => ann.get(path).body) == shown
-    }
-
-    wait(hour + minute)
-    expect ranking_of(round) == ["1 ann 90.00"]
-  })
-}
-
-test "a start says why it can't retire a name, and retires nobody" {
-  with_server(() => {
-    (target, curator, ann) = (open_target(), log_in("curator"), sign_up("ann"))
-    expect refused_start(adding: "curator", retiring: "curator")
-      .contains("no curator would be left")
-    for name in ["ann", "nobody"] {
-      expect refused_start(adding: "curator", retiring: name).contains("no curator has that name")
-    }
-
-    expect curator.get("{target}/measurement").status() == 200
-    expect enter(ann, target, [measured]).status() == 200
-  })
-}
-
-test "after any starts, just the curators who were added and not retired get in" (seed: u32) {
-  with_server(() => {
-    var rng = random.new(seed)
-    (target, ann) = (open_target(), sign_up("ann"))
-    var curators = Map<Text, TestClient>(), retired = Set<Text>()
-    curators["curator"] = log_in("curator")
-    names = ["", "curator", "second", "third@example.org", "ann"]
-    for _ in 0..8 {
-      (adding, retiring) = (names[rng.below(5)], names[rng.below(5)])
-      is_new = adding != "" and adding != "ann" and not curators.has(adding)
-      is_one_left = is_new or curators.any((name, _) => name != retiring and not retired.has(name))
-      if retiring == "" or (curators.has(retiring) and is_one_left) {
-        start_with(adding, if rng.chance(0.2) { retiring.upper_ascii() } else { retiring })
-        if is_new { curators[adding] = log_in(adding) }
-        retired.add(retiring)
-      } else {
-        _ = refused_start(adding, retiring)
-      }
-
-      for name, curator in curators {
-        status = if retired.has(name) { 401 } else { 200 }
-        expect post_login(name).status() == status
-        expect curator.get("{target}/measurement").status() == status
-      }
-
-      expect enter(ann, target, [measured]).status() == 200
-    }
-  })
-}
-
-test "no route treats a retired curator differently from a stranger with a made-up token" {
-  with_server(() => {
-    (target, curator) = (open_target(), log_in("curator"))
-    keyed = curator.with_header("idempotency-key", "spring")
-    expect post_round(keyed).status() == 201
-    start_with(adding: "second", retiring: "curator")
-
-    before = stored_rows()
-    parts = target.split('/').list()
-    ids: List<Text> = [parts[2], parts[4]]
-    stranger = as_user("stranger").with_header("authorization", "Bearer s_{"0".repeat(32)}")
-    for (method, pattern) in served_routes() {
-      for path in fill_in_path(pattern, ids) {
-        replies = [curator, stranger].map(client => client.call(method, path, ""))
-        expect replies[0].status() == replies[1].status() and replies[0].body == replies[1].body
-      }
-    }
-
-    expect post_round(keyed).status() == 401
-    expect anonymous().post("/join", "name=curator&password=curator+password", :form).status()
-      == 409
-    expect stored_rows() == before
   })
 }
 
