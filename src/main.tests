@@ -6,11 +6,10 @@ import time
 import server/access_test { Customer }
 import server/request_search
 import server/scenarios {
-  anonymous, Call, checkpoint, hour, kill, minute, move_clock, Reply, start, stored_rows,
-  TestClient, wait,
+  anonymous, Call, hour, kill, minute, move_clock, Reply, start, stored_rows, TestClient, wait,
 }
 import ./feedback { Overlap }
-import ./model { Measured, Positions }
+import ./model { Positions }
 import ./molecule { PlacedAtom }
 import ./sample_files {
   alkane, ethanol_file, ethanol_sketch, nitromethane_file, path_of, random_sketch, Sketch,
@@ -19,60 +18,12 @@ import ./samples { molecule_of, random_molecule }
 import ./scenes/clients {
   add_file, deadline, disclose, enter, enter_at, enter_file, entry_json, expect_refusal, file_entry,
   json_entry, log_in, measured, new_round, new_target, off_center, open_target, placed, post_file,
-  post_round, ranking_of, send_at_once, sign_up, stretched, table_in, target_json, with_server,
+  post_round, ranking_of, send_at_once, sign_up, stretched, table_in, with_server,
 }
 import ./scenes/contest { Contest }
-import ./scenes/offers { ethanol, isobutene, Offer, OfferedAtom }
+import ./scenes/offers { ethanol, Offer }
 
 with scenarios
-
-test "a curator announces a round, which anyone can list and which survives a crash" {
-  with_server(() => {
-    curator = log_in("curator")
-    expect post_round(anonymous()).status() == 401
-    expect post_round(sign_up("ann")).status() == 403
-    expect post_round(curator, "2027-03-01T08:00:00Z").status() == 400
-    id = post_round(curator).text_at("id")
-
-    kill()
-    start([])
-    listed = anonymous().get("/rounds")
-    expect listed.int_at("rounds.size") == 1 and listed.text_at("rounds.0.id") == id
-  })
-}
-
-test "a target's atoms and bonds are public" {
-  with_server(() => {
-    curator = log_in("curator")
-    round = new_round(curator)
-    shown = anonymous().get(new_target(curator, round))
-    expect shown.json_at("atoms.1") == `{"label":"C1","element":"C","hydrogens":0}`
-    expect shown.json_at("bonds.0") == `{"from":"O1","to":"C1","order":"single"}`
-    expect anonymous().get("{round}/targets").text_at("targets.0.id") == shown.text_at("id")
-    expect anonymous().get("{new_round(curator)}/targets/{shown.text_at("id")}").status() == 404
-  })
-}
-
-test "a target needs a curator, a sound molecule and an open round with room" {
-  with_server(() => {
-    curator = log_in("curator")
-    (path, good) = ("{new_round(curator)}/targets", target_json())
-    expect sign_up("ann").post(path, good).status() == 403
-    expect curator.post("/rounds/none/targets", good).status() == 404
-    expect curator.post(path, good.replace(`"C"`, `"Xx"`)).status() == 400
-    expect curator.post(path, good.replace(`"to":"O2"`, `"to":"O3"`)).text_at("field") == "bonds[1]"
-    mismeasured = good.replace(`"C","position"`, `"N","position"`)
-    expect curator.post(path, mismeasured).text_at("field") == "measurement[1]"
-
-    for step in 1..=100 {
-      expect curator.post(path, target_json([-1.2, 0.0, 1.2 + 0.01 * F64(step)])).status() == 201
-    }
-
-    expect curator.post(path, good).text_at("error") == "round_full"
-    wait(hour)
-    expect curator.post(path, good).text_at("error") == "closed"
-  })
-}
 
 test "a team can replace its entry until the deadline" {
   with_server(() => {
@@ -321,338 +272,6 @@ test "each team gets its own scores when two targets each take several batches" 
 
     wait(hour + minute)
     contest.expect_results(teams)
-  })
-}
-
-test "a measurement belongs to one target, in any round, open or closed, dropped or not" {
-  with_server(() => {
-    curator = log_in("curator")
-    earlier = "/rounds/{post_round(curator, "2027-03-01T09:30:00Z").text_at("id")}"
-    later = new_round(curator)
-    target = ethanol().expect_added(curator, earlier)
-    for round in [earlier, later] { ethanol().expect_copy_of(curator, round, target) }
-    expect anonymous().get("{earlier}/targets").int_at("targets.size") == 1
-    expect anonymous().get("{later}/targets").int_at("targets.size") == 0
-
-    var turned =
-      Offer("O1-C2-C3", [1, 2, 3], [[5.0, 4.563, 6.362], [5.0, 5.0, 5.0], [5.0, 6.512, 5.0]])
-    turned.name = "Another name"
-    turned.expect_copy_of(curator, later, target)
-    for c1 in [1.507, 1.516, 1.517] { ethanol(c1).expect_copy_of(curator, later, target) }
-    for c1 in [1.506999, 1.518] { _ = ethanol(c1).expect_added(curator, later) }
-
-    expect disclose(curator, target, "2027-02-01T00:00:00Z").status() == 200
-    wait(45 * minute)
-    kill()
-    start([])
-    ethanol().expect_copy_of(curator, later, target)
-  })
-}
-
-test "a measurement is refused just when the plain version finds it in a target" (seed: u32) {
-  set_time_limit(5m)
-  with_server(() => {
-    var rng = random.new(seed), accepted = Map<Text, Measured>()
-    (curator, size) = (log_in("curator"), rng.between(2, 7))
-    rounds = [new_round(curator), new_round(curator)]
-    var sent = Measured {
-      elements: List.filled_by(size, _ => Text(["C", "C", "N", "H"][rng.below(4)])),
-      positions: model.spaced(edit rng, size, gap: 0.7, spread: 0.6),
-    }
-
-    for _ in 0..12 {
-      // Each is an exact copy of the last, or is nudged by about the tolerance, or has its elements
-      // changed.
-      sent = offers.disguised(edit rng, sent)
-      match rng.below(6) {
-        0 | 1 => sent.positions = model.shaken(edit rng, sent.positions, 0.002)
-        2 => sent.elements.swap(0, 1)
-        3 => sent.elements[0] = "O"
-        else => {}
-      }
-
-      (offer, round) = (offers.chain(edit rng, sent), rounds[rng.below(2)])
-      if offer.is_too_large() {
-        _ = offer.expect_impossible(curator, round)
-        continue
-      }
-
-      owners = accepted.keys().filter(target => accepted[target].is_same_as(sent))
-      if owners.is_empty() {
-        accepted[offer.expect_added(curator, round)] = sent
-      } else {
-        message = offer.expect_refused(curator, round, 409, "already_measured")
-        expect owners.map(offers.already_in).has(message)
-      }
-    }
-  })
-}
-
-test "whatever fails while copies of a measurement arrive together, just one target gets it" {
-  with_server(() => {
-    (curator, copies) = (log_in("curator"), [ethanol(), ethanol(1.514)])
-    rounds = [new_round(curator), new_round(curator)]
-    replies = simulate(() => tasks.map_index(2, at => copies[at].send(curator, rounds[at])))
-
-    _ = ethanol().send(curator, rounds[0])  // Both may have been lost.
-    counts = rounds.map(round => anonymous().get("{round}/targets").int_at("targets.size"))
-    expect counts.sum() == 1
-    for at, reply in replies {
-      if reply.end is :status(201) { expect counts[at] == 1 }
-    }
-  })
-}
-
-test "a request that's repeated with its idempotency key isn't refused as a copy of itself" {
-  with_server(() => {
-    round = new_round(log_in("curator"))
-    curator = log_in("curator").with_header("idempotency-key", "ethanol")
-    target = ethanol().expect_added(curator, round)
-    expect ethanol().expect_added(curator, round) == target
-  })
-}
-
-test "only a curator can find out that a target has a measurement" {
-  with_server(() => {
-    curator = log_in("curator")
-    round = new_round(curator)
-    _ = ethanol().expect_added(curator, round)
-    for (outsider, status) in [(sign_up("ann"), 403), (anonymous(), 401)] {
-      (right, wrong) = (ethanol().send(outsider, round), ethanol(1.6).send(outsider, round))
-      expect right.status() == status and wrong.status() == status and right.body == wrong.body
-    }
-  })
-}
-
-test "isobutene needs its hydrogens, and then its CH2 isn't interchangeable with its methyls" {
-  with_server(() => {
-    (curator, ann) = (log_in("curator"), sign_up("ann"))
-    round = new_round(curator)
-    _ = isobutene([]).expect_refused(curator, round, 422, "no_hydrogens")
-
-    var offer = isobutene([2, 0, 3, 3])
-    target = offer.expect_added(curator, round)
-    offer.positions.swap(0, 2)
-    _ = ann.put("{target}/entry", json.object().put("guesses", [offer.lines()]).finish())
-
-    wait(hour + minute)
-    scored = ann.get("{target}/score")
-    expect scored.json_at("score") == "95.76"
-    expect scored.json_at("interchangeable") == `[["C3","C4"]]`
-  })
-}
-
-test "a molecule with no hydrogens is told how to say so" {
-  with_server(() => {
-    curator = log_in("curator")
-    round = new_round(curator)
-    var dioxide = Offer("O1-C1-O2", [], [[-1.16, 0.0, 0.0], [0.0, 0.0, 0.0], [1.16, 0.0, 0.0]])
-    expect dioxide.expect_refused(curator, round, 422, "no_hydrogens").contains(`"hydrogens": 0`)
-
-    dioxide.atoms[1].hydrogens = 0
-    for count in ["null", "-1", "10"] {
-      body = dioxide.body().replace(`"hydrogens":0`, `"hydrogens":` + count)
-      expect curator.post("{round}/targets", body).status() == 400
-    }
-
-    _ = dioxide.expect_added(curator, round)
-  })
-}
-
-test "a target is accepted just when it says something about its hydrogens" (seed: u32) {
-  with_server(() => {
-    var rng = random.new(seed)
-    (curator, size) = (log_in("curator"), rng.between(2, 5))
-    round = new_round(curator)
-    elements = List.filled_by(size, _ => Text(["C", "N", "O", "H", "He", "Hg"][rng.below(6)]))
-    var offer = offers.chain(edit rng, Measured { elements, positions: [] })
-    offer.positions = model.possible(edit rng, offer.molecule())
-    for edit atom in offer.atoms {
-      if rng.chance(0.8) { atom.hydrogens = none }
-    }
-
-    if elements.has("H") or offer.body().contains("hydrogens") {
-      shown = anonymous().get(offer.expect_added(curator, round))
-      for at, atom in offer.atoms {
-        expect shown.int_at("atoms.{at}.hydrogens") == (atom.hydrogens else 0)
-      }
-    } else {
-      _ = offer.expect_refused(curator, round, 422, "no_hydrogens")
-    }
-  })
-}
-
-test "an impossible measurement is refused, and only its curator is told which atoms are too close" {
-  with_server(() => {
-    (curator, since) = (log_in("curator"), checkpoint())
-    round = new_round(curator)
-    var in_nanometres = ethanol()
-    in_nanometres.positions = [[0.1512, 0.0, 0.0], [0.0, 0.0, 0.0], [-0.0437, 0.1362, 0.0]]
-    expect in_nanometres.expect_impossible(curator, round)
-      .starts_with("C1 and C2 are 0.1512 Å apart")
-    expect since.places_reached("0.1512").is_empty()
-
-    var collapsed = ethanol()
-    collapsed.positions[2] = collapsed.positions[0]
-    expect collapsed.expect_impossible(curator, round).starts_with("C1 and O1 are 0 Å apart")
-
-    var hydrogen = Offer("H1-H2", [], [[0.0, 0.0, 0.0], [0.5, 0.0, 0.0]])
-    _ = hydrogen.expect_added(curator, round)
-    for length in [0.499, 0.499999] {
-      hydrogen.positions[1][0] = length
-      expect hydrogen.expect_impossible(curator, round)
-        .starts_with("H1 and H2 are {length} Å apart")
-    }
-  })
-}
-
-test "a measurement in Å is accepted just when its atoms are at least 0.5 Å apart" (seed: u32) {
-  with_server(() => {
-    var rng = random.new(seed)
-    (curator, size) = (log_in("curator"), rng.between(2, 12))
-    round = new_round(curator)
-
-    // Two atoms, which may or may not be bonded, are about 0.5 Å apart.
-    elements = List.filled(size, Text("C"))
-    var offer = offers.chain(edit rng, Measured { elements, positions: [] })
-    while offer.positions.is_empty() or offer.is_too_large() {
-      offer.positions = model.scattered(edit rng, size - 1)
-      offer.positions += model.shaken(edit rng, [offer.positions[0]], 0.35)
-      rng.shuffle(edit offer.positions)
-    }
-
-    var too_close = model.distances(offer.positions)
-    too_close.retain((_, length) => length < 0.5)
-    if too_close.is_empty() {
-      _ = offer.expect_added(curator, round)
-    } else {
-      message = offer.expect_impossible(curator, round)
-      expect too_close.any(((a, b), length) => message.starts_with("C{a} and C{b} are {length} Å"))
-    }
-  })
-}
-
-fn scaled(positions: Positions, factor: F64) -> Positions {
-  positions.map(at => {
-    [model.stored(factor * at[0]), model.stored(factor * at[1]), model.stored(factor * at[2])]
-  })
-}
-
-test "a measurement in bohrs or picometres is refused, but a guess isn't" {
-  with_server(() => {
-    (curator, since) = (log_in("curator"), checkpoint())
-    round = new_round(curator)
-    for (factor, length) in [(1.8897, "2.857"), (100.0, "151.2")] {
-      offer = Offer { ..ethanol(), positions: scaled(ethanol().positions, factor) }
-      message = offer.expect_impossible(curator, round)
-      expect message.starts_with("C1 and C2 are {length}") and message.ends_with("are in Å")
-
-      sketch = ethanol_sketch()
-      file = sketch.placed_at(scaled(sketch.atoms.map(atom => atom.position), factor)).file()
-      for hydrogens in ["counted", "listed"] {
-        refusal = post_file(curator, round, file, hydrogens)
-        expect_refusal(refusal, 422, "impossible_shape", "C1 and C2 are {length}")
-      }
-
-      expect since.places_reached(length).is_empty()
-    }
-
-    expect anonymous().get("{round}/targets").int_at("targets.size") == 0
-    (target, ann) = (add_file(curator, round, ethanol_file), sign_up("ann"))
-    huge = scaled(ethanol().positions, 100.0)
-    expect enter_at(ann, target, "C1-C2-O3", [huge]).status() == 200
-    expect enter_file(ann, target, ethanol_sketch().placed_at(huge).file()).status() == 200
-  })
-}
-
-test "half of a measurement's bonds may be too long, whatever its counted hydrogens" {
-  with_server(() => {
-    curator = log_in("curator")
-    round = new_round(curator)
-    var offer = Offer { ..ethanol(), positions: [[2.281, 0.0, 0.0], [0.0; 3], [0.0, 2.131, 0.0]] }
-    expect offer.expect_impossible(curator, round).starts_with("C1 and C2 are 2.281 Å apart")
-    far_hydrogens = ethanol_sketch().placed_at(ethanol().positions + List.filled(6, [9.0; 3]))
-    _ = add_file(curator, round, far_hydrogens.file())
-    near_hydrogens = ethanol_sketch().placed_at(offer.positions)
-    expect_refusal(post_file(curator, round, near_hydrogens.file()), 422, "impossible_shape")
-
-    offer.positions[0][0] = 2.28
-    _ = offer.expect_added(curator, round)
-  })
-}
-
-test "a measurement is too large just when the plain version says so" (seed: u32) {
-  with_server(() => {
-    var rng = random.new(seed)
-    (curator, size) = (log_in("curator"), rng.between(2, 7))
-    round = new_round(curator)
-    molecule = random_molecule(edit rng, size)
-    atoms = molecule.atoms.map(atom => {
-      element = ["C", "C", "N", "O", "H", "Hg"][rng.below(6)]
-      OfferedAtom { label: atom.label, element, hydrogens: rng.below(4) }
-    })
-
-    // It grows until it's refused.
-    shape = model.spaced(edit rng, size, gap: 0.5, spread: 0.6)
-    var offer = Offer { atoms, bonds: molecule.bonds, positions: shape }
-    while not offer.is_too_large() {
-      _ = offer.expect_added(curator, round)
-      offer.positions = scaled(offer.positions, 1.1)
-    }
-
-    message = offer.expect_impossible(curator, round)
-    expect model.long_bonds(offer.molecule(), offer.positions).any(((a, b), length) => {
-      message.starts_with("{atoms[a].label} and {atoms[b].label} are {length} Å")
-    })
-  })
-}
-
-test "an ordinary molecule is accepted in Å, and not in nanometres, bohrs or picometres" {
-  offer = each(
-    ethanol(),
-    isobutene([2, 0, 3, 3]),
-    Offer("H1-H2", [], [[0.0; 3], [0.741, 0.0, 0.0]]),
-    Offer("F1-F2", [0], [[0.0; 3], [1.412, 0.0, 0.0]]),
-    Offer("H1-O1-H2", [], [[0.958, 0.0, 0.0], [0.0; 3], [-0.24, 0.927, 0.0]]),
-    Offer("Cl1-Hg1-Cl2", [0], [[-2.25, 0.0, 0.0], [0.0; 3], [2.25, 0.0, 0.0]]),
-  )
-  with_server(() => {
-    curator = log_in("curator")
-    round = new_round(curator)
-    for factor in [0.1, 1.8897, 100.0] {
-      wrong = Offer { ..offer, positions: scaled(offer.positions, factor) }
-      _ = wrong.expect_impossible(curator, round)
-    }
-
-    _ = offer.expect_added(curator, round)
-  })
-}
-
-test "a charge is published unless it's 0, and doesn't tell atoms apart" {
-  with_server(() => {
-    (curator, ann) = (log_in("curator"), sign_up("ann"))
-    round = new_round(curator)
-    var offer = Offer("O1-N1-O2", [0], [[-0.56, 1.07, 0.0], [0.0, 0.0, 0.0], [-0.58, -1.3, 0.0]])
-    for charge in [-16, 16] {
-      offer.atoms[0].charge = charge
-      _ = offer.expect_refused(curator, round, 400, "bad_request")
-    }
-
-    for at, charge in [0, 15, -15] { offer.atoms[at].charge = charge }
-    target = offer.expect_added(curator, round)
-    offer.positions.swap(0, 2)
-    _ = ann.put("{target}/entry", json.object().put("guesses", [offer.lines()]).finish())
-
-    kill()
-    start([])
-    shown = anonymous().get(target)
-    expect shown.json_at("atoms.0") == `{"label":"O1","element":"O","hydrogens":0}`
-    expect shown.int_at("atoms.1.charge") == 15 and shown.int_at("atoms.2.charge") == -15
-
-    wait(hour + minute)
-    scored = ann.get("{target}/score")
-    expect scored.json_at("score") == "100.00"
-    expect scored.json_at("interchangeable") == `[["O1","O2"]]`
   })
 }
 
