@@ -1,0 +1,112 @@
+// The warnings of overlaps that a team gets with its entry.
+import json
+import server/scenarios { hour, kill, minute, Reply, start, wait }
+import ../feedback { Overlap }
+import ../model { Positions }
+import ../molecule
+import ../sample_files { alkane, ethanol_file, ethanol_sketch, path_of, Sketch }
+import ./clients {
+  add_file, enter, enter_at, enter_file, expect_refusal, log_in, measured, new_round, new_target,
+  sign_up, with_server,
+}
+import ./offers { Offer }
+
+with scenarios
+
+// Each line has two atoms and their depth.
+fn warnings_in(reply: Reply) -> List<List<Text>> {
+  expect reply.status() == 200
+  json.decode<List<List<Overlap>>>(reply.json_at("overlaps"))
+    .map(list => list.map(overlap => "{overlap.atoms.0} {overlap.atoms.1} {overlap.depth}"))
+}
+
+test "a team is warned of overlaps as it enters, and the entry is scored all the same" {
+  with_server(() => {
+    (curator, ann) = (log_in("curator"), sign_up("ann"))
+    round = new_round(curator)
+    counted = add_file(curator, round, ethanol_file)
+    sound: Positions = [[0.0, 0.0, 0.0], [0.0, 0.0, 1.54], [1.3, 0.0, 2.1]]
+    receipt = enter_at(ann, counted, "C1-C2-O3", [sound])
+    expect receipt.status() == 200 and receipt.json_at("overlaps") == "[[]]"
+    expect receipt.text_at("submitted_at") == ann.get("{counted}/entry").text_at("submitted_at")
+
+    squeezed: List<Positions> = [
+      [[0.912, 0.0, 0.0], [0.0; 3], [-1.43, 0.0, 0.0]],
+      [[0.9116, 0.0, 0.0], [0.0; 3], [-1.43, 0.0, 0.0]],
+      [[0.911, 0.0, 0.0], [0.0; 3], [-1.43, 0.0, 0.0]],
+    ]
+    expect enter_at(ann, counted, "C1-C2-O3", squeezed).json_at("overlaps")
+      == `[[],[],[{"atoms":["C1","C2"],"depth":0.001}]]`
+
+    blank = enter_file(ann, counted, ann.get("{counted}/molecule.sdf").body)
+    expect blank.json_at("labels") == `[["C1","C2","O3",null,null,null,null,null,null]]`
+    expect warnings_in(blank) == [["C1 O3 2.020", "C1 C2 0.912", "C2 O3 0.852"]]
+
+    listed = add_file(curator, round, ethanol_file, "listed")
+    expect warnings_in(enter_file(ann, listed, ann.get("{listed}/molecule.sdf").body)) == [
+      [
+        "C1 O3 2.020", "C1 H7 1.670", "C1 H8 1.670", "C1 H9 1.670", "C2 H4 1.670",
+        "C2 H5 1.670", "C2 H6 1.670", "C2 H9 1.670", "O3 H4 1.570", "O3 H5 1.570",
+      ],
+    ]
+
+    bent: Positions = [[1.5, 0.0, 0.0], [0.0, 0.0, 0.0], [0.6, 1.2, 0.0]]
+    file = [bent, sound].map(guess => ethanol_sketch().placed_at(guess).reversed().file()).join("")
+    warned = `[[{"atoms":["C1","O3"],"depth":0.520}],[]]`
+    expect enter_file(ann, counted, file).json_at("overlaps") == warned
+    refusal = enter_at(ann, counted, "C1-C2", [copy bent[..2]])
+    expect_refusal(refusal, 400, "wrong_atoms")
+    expect not refusal.contains("overlaps")
+
+    kill()
+    start([])
+    stored = ann.get("{counted}/entry")
+    expect stored.json_at("overlaps") == warned
+    expect stored.json_at("guesses")
+      == json.encode([bent, sound].map(guess => Offer("C1-C2-O3", [], guess).lines()))
+
+    chain = List.filled_by(256, at => "C{at + 1}").join("-")
+    zigzag = alkane(256).atoms[..256].map(atom => atom.position)
+    long = Offer(chain, [3] + List.filled(254, 2) + [3], zigzag).expect_added(curator, round)
+    collapsed: Positions = List.filled(256, [0.0; 3])
+    expect warnings_in(enter_at(ann, long, chain, List.filled(5, collapsed)))
+      == List.filled(5, List.filled_by(10, at => "C1 C{at + 3} 2.120"))
+
+    wait(hour + minute)
+    expect ann.get("{counted}/entry").body == stored.body
+    scored = ann.get("{counted}/score")
+    expect scored.json_at("guesses.0.marks")
+      == `{"score":78.49,"accuracy":83.69,"overlap_penalty":5.20}`
+    expect scored.json_at("guesses.0.worst_overlaps") == `[{"atoms":["C1","O3"],"depth":0.520}]`
+    expect scored.json_at("guesses.1.marks.score") == "97.75" and scored.json_at("score") == "92.86"
+  })
+}
+
+test "a warning doesn't give away a measured distance that's inside the usual limit" {
+  // Unbonded oxygens usually overlap under 1.92 Å. For the score, these do under 1.8 Å or 1.6 Å.
+  cases: List<(clients.Line, Str)> = [
+    (measured, `[{"atoms":["O1","O2"],"depth":0.200}]`),
+    ([-0.9, 0.0, 0.9], `[{"atoms":["O1","O2"],"depth":0.080}]`),
+    ([-0.8, 0.0, 0.8], "[]"),
+  ]
+  with_server(() => {
+    (curator, ann) = (log_in("curator"), sign_up("ann"))
+    round = new_round(curator)
+    targets = cases.map(((line, _)) => new_target(curator, round, line))
+    file = Sketch("O C O", path_of(3), [])
+      .placed_at([[0.0; 3], [0.86, 0.0, 0.0], [1.72, 0.0, 0.0]])
+      .file()
+
+    for target in targets {
+      expect warnings_in(enter_file(ann, target, file)) == [["O1 O2 0.200"]]
+      expect warnings_in(enter(ann, target, [[0.0, 0.86, 1.72]])) == [["O1 O2 0.200"]]
+      expect warnings_in(ann.get("{target}/entry")) == [["O1 O2 0.200"]]
+    }
+
+    wait(hour + minute)
+    for at, target in targets {
+      expect warnings_in(ann.get("{target}/entry")) == [["O1 O2 0.200"]]
+      expect ann.get("{target}/score").json_at("guesses.0.worst_overlaps") == cases[at].1
+    }
+  })
+}
