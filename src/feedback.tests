@@ -1,10 +1,8 @@
 import random
-import vectors { Vec3 }
-import extra/space { Quat }
-import ./geometry { Point }
 import ./model { Positions }
 import ./planted
 import ./samples { answer_for, molecule_of, on_a_line, random_molecule }
+import ./shapes { scattered, shaken, shape_at, tossed }
 
 fn report_on(chains: Str, measured: Shape, guess: Shape) -> GuessReport {
   molecule = molecule_of(chains)
@@ -55,8 +53,6 @@ test "a hopeless guess gets a short report" {
     and found.worst_overlaps.size == 10
 }
 
-fn shape_at(positions: Positions) -> Shape { positions.map(Point.from_angstroms) }
-
 test "a report agrees with the plain version, on rings, branches and cages" (seed: u32) {
   var rng = random.new(seed)
   size = rng.between(2, 7)
@@ -66,9 +62,9 @@ test "a report agrees with the plain version, on rings, branches and cages" (see
     planted.draw(edit rng, size + 5).molecule
   }
 
-  measured = model.scattered(edit rng, molecule.atoms.size)
+  measured = scattered(edit rng, molecule.atoms.size)
   spread = rng.choice([0.0005, 0.2, 2.0]) else panic("there are choices")
-  guess = model.shaken(edit rng, measured, spread)
+  guess = shaken(edit rng, measured, spread)
   found = report(molecule, answer_for(molecule, shape_at(measured)), shape_at(guess))
   model.judge(molecule, measured, guess).expect_agrees(found)
 }
@@ -78,13 +74,8 @@ test "the measured shape has nothing to report, however it's turned and however 
 ) {
   var rng = random.new(seed)
   size = rng.between(2, 12)
-  (molecule, measured) = (random_molecule(edit rng, size), model.scattered(edit rng, size))
-  turn = Quat.from_rotation_vector(Vec3 { x: rng.normal(), y: rng.normal(), z: rng.normal() })
-  guess = measured.map(at => {
-    turned = turn.rotate(Vec3 { x: at[0], y: at[1], z: at[2] })
-    Point.from_angstroms([turned.x, turned.y, turned.z])
-  })
-
+  (molecule, measured) = (random_molecule(edit rng, size), scattered(edit rng, size))
+  guess = shape_at(tossed(edit rng, measured, reach: 0.0))
   found = report(molecule, answer_for(molecule, shape_at(measured)), guess)
   expect found.worst_regions.is_empty() and found.worst_overlaps.is_empty()
 }

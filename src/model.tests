@@ -1,45 +1,12 @@
 // A slow, plain version of the score, the report, the warning and the rules for measurements,
 // written from README.md and NOTES.md. It works in Å, rounds only distances, and shares no code
 // with the program's.
-import random
 import ./feedback { GuessReport }
 import ./geometry { Angstroms }
 import ./molecule { Label, Molecule }
 import ./samples { all_symmetries, bond_table }
 
 pub type Positions = List<[Angstroms; 3]>
-
-// The nearest coordinate that's stored exactly.
-pub fn stored(x: F64) -> Angstroms { Angstroms((x * 1e6).round() / 1e6) }
-
-// Moves each atom by about `spread` Å along each axis, to a position that's stored exactly.
-pub fn shaken(edit rng: random.Rng, positions: Positions, spread: F64) -> Positions {
-  positions.map(at => {
-    moved = at.map(x => stored(x + spread * rng.normal()))
-    [moved[0], moved[1], moved[2]]
-  })
-}
-
-// These are crowded, so that some atoms overlap.
-pub fn scattered(edit rng: random.Rng, size: Size, spread: F64 = 1.5) -> Positions {
-  shaken(edit rng, List.filled(size, [0.0, 0.0, 0.0]), spread)
-}
-
-// The same, but no two atoms are less than `gap` Å apart.
-pub fn spaced(edit rng: random.Rng, size: Size, gap: F64, spread: F64 = 1.5) -> Positions {
-  loop {
-    positions = scattered(edit rng, size, spread)
-    if distances(positions).all((_, length) => length >= gap) { return positions }
-  }
-}
-
-// The same, but it can also be this molecule's measurement.
-pub fn possible(edit rng: random.Rng, molecule: Molecule) -> Positions {
-  loop {
-    positions = spaced(edit rng, molecule.atoms.size, gap: 0.5)
-    if not is_too_large(molecule, positions) { return positions }
-  }
-}
 
 // The lengths of the bonds that are over 1.5 times the sum of their atoms' radii.
 pub fn long_bonds(molecule: Molecule, positions: Positions) -> Map<(Int, Int), F64> {

@@ -1,9 +1,8 @@
 import random
-import vectors { Vec3 }
-import extra/space { Quat }
-import ./geometry { Point }
+import ./model { Positions }
 import ./planted { Planted }
 import ./samples { all_symmetries, answer_for, molecule_of, on_a_line, random_molecule }
+import ./shapes { moved, scattered, shaken, shape_at, tossed }
 
 const full_marks = Marks { score: 100, accuracy: 100, overlap_penalty: 0 }
 
@@ -41,22 +40,9 @@ test "overlapping atoms cost 10 points for each Å" {
     == Marks { score: 0, accuracy: 5, overlap_penalty: 9.12 }
 }
 
-fn random_vector(edit rng: random.Rng) -> Vec3<F64> {
-  Vec3 { x: rng.normal(), y: rng.normal(), z: rng.normal() }
-}
-
-// These are crowded, so that many atoms overlap.
-fn random_positions(edit rng: random.Rng, size: Size) -> List<Vec3<F64>> {
-  List.filled_by(size, _ => random_vector(edit rng).scale(1.5))
-}
-
-fn rounded(positions: [Vec3<F64>]) -> Shape {
-  positions.map(at => Point.from_angstroms([at.x, at.y, at.z]))
-}
-
 test "the measurement gets full marks, however crowded it is" (seed: u32) {
   var rng = random.new(seed)
-  measured = rounded(random_positions(edit rng, 12))
+  measured = shape_at(scattered(edit rng, 12))
   expect answer_for(random_molecule(edit rng, 12), measured).marks(measured) == full_marks
 }
 
@@ -64,13 +50,10 @@ test "moving and rotating a guess changes its marks only by rounding" (seed: u32
   var rng = random.new(seed)
   size = 2 + rng.below(15)
   molecule = random_molecule(edit rng, size)
-  answer = answer_for(molecule, rounded(random_positions(edit rng, size)))
-  guess = random_positions(edit rng, size)
-  turn = Quat.from_rotation_vector(random_vector(edit rng))
-  shift = random_vector(edit rng).scale(1_000.0)
-
-  before = answer.marks(rounded(guess))
-  after = answer.marks(rounded(guess.map(at => turn.rotate(at) + shift)))
+  answer = answer_for(molecule, shape_at(scattered(edit rng, size)))
+  guess = scattered(edit rng, size)
+  before = answer.marks(shape_at(guess))
+  after = answer.marks(shape_at(tossed(edit rng, guess, reach: 1_000.0)))
   expect (after.accuracy - before.accuracy).abs() <= 0.01
   expect (after.overlap_penalty - before.overlap_penalty).abs() <= 0.01
 }
@@ -78,18 +61,17 @@ test "moving and rotating a guess changes its marks only by rounding" (seed: u32
 test "rounding doesn't build up over hundreds of slight overlaps" {
   chain = molecule_of(List.filled_by(256, at => "C{at}").join("-"))
   answer = answer_for(chain, on_a_line(List.filled_by(256, at => 1.06 * F64(at))))
-  guess = List.filled_by(256, at => Vec3 { x: 1.055 * F64(at), y: 0.0, z: 0.0 })
-  turn = Quat.from_rotation_vector(Vec3 { x: 0.3, y: 0.5, z: 0.7 })
-  turned = guess.map(at => turn.rotate(at))
-  expect (answer.marks(rounded(turned)).score - answer.marks(rounded(guess)).score).abs() <= 0.01
+  guess: Positions = List.filled_by(256, at => [1.055 * F64(at), 0.0, 0.0])
+  turned = moved(guess, rotation: [0.3, 0.5, 0.7])
+  expect (answer.marks(shape_at(turned)).score - answer.marks(shape_at(guess)).score).abs() <= 0.01
 }
 
 test "renumbering equivalent atoms doesn't change a guess's marks at all" (seed: u32) {
   var rng = random.new(seed)
   size = 2 + rng.below(7)
   molecule = random_molecule(edit rng, size)
-  answer = answer_for(molecule, rounded(random_positions(edit rng, size)))
-  guess = rounded(random_positions(edit rng, size))
+  answer = answer_for(molecule, shape_at(scattered(edit rng, size)))
+  guess = shape_at(scattered(edit rng, size))
   for images in all_symmetries(molecule) {
     expect answer.marks(images.map(atom => guess[atom])) == answer.marks(guess)
   }
@@ -97,14 +79,14 @@ test "renumbering equivalent atoms doesn't change a guess's marks at all" (seed:
 
 fn expect_renumbering_is_free(edit rng: random.Rng, sample: Planted) {
   size = sample.molecule.atoms.size
-  measured = random_positions(edit rng, size)
-  answer = answer_for(sample.molecule, rounded(measured))
-  guess = rounded(measured.map(at => at + random_vector(edit rng).scale(0.3)))
+  measured = scattered(edit rng, size)
+  answer = answer_for(sample.molecule, shape_at(measured))
+  guess = shape_at(shaken(edit rng, measured, 0.3))
   images = sample.random_symmetry(edit rng)
 
   // These aren't rounded as marks are, so they show one pair in the wrong class among thousands.
   expect answer.totals(images.map(atom => guess[atom])) == answer.totals(guess)
-  expect answer.totals(rounded(images.map(atom => measured[atom]))) == (0, 0)
+  expect answer.totals(shape_at(images.map(atom => measured[atom]))) == (0, 0)
 }
 
 test "renumbering changes nothing in a larger molecule, with counted hydrogens" (seed: u32) {

@@ -1,7 +1,8 @@
 import random
-import ./geometry { Angstroms, Point }
+import ./geometry { Angstroms }
 import ./model { Positions }
 import ./samples { answer_for, molecule_of, on_a_line, random_molecule }
+import ./shapes { scattered, shaken, shape_at }
 
 fn warning_on(chains: Str, guess: [Angstroms]) -> List<Overlap> {
   overlaps(molecule_of(chains), [on_a_line(guess)])[0]
@@ -35,16 +36,16 @@ fn on_a_grid(positions: Positions) -> Positions {
 test "warnings agree with the plain version, and miss nothing that costs points" (seed: u32) {
   var rng = random.new(seed)
   size = rng.between(2, 7)
-  (molecule, measured) = (random_molecule(edit rng, size), model.scattered(edit rng, size))
+  (molecule, measured) = (random_molecule(edit rng, size), scattered(edit rng, size))
   guesses = [
     measured,
-    model.shaken(edit rng, measured, 0.0005),
-    model.scattered(edit rng, size),
+    shaken(edit rng, measured, 0.0005),
+    scattered(edit rng, size),
     on_a_grid(measured),
-    model.shaken(edit rng, List.filled(size, [0.0, 0.0, 0.0]), 0.0005),
+    scattered(edit rng, size, spread: 0.0005),
   ]
 
-  warned = overlaps(molecule, guesses.map(guess => guess.map(Point.from_angstroms)))
+  warned = overlaps(molecule, guesses.map(shape_at))
   expect warned == guesses.map(guess => model.warning(molecule, guess))
   for rank, guess in guesses {
     model.judge(molecule, measured, guess).expect_warned(warned[rank])

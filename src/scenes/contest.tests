@@ -9,6 +9,7 @@ import ../model { Positions }
 import ../molecule { Molecule, PlacedAtom }
 import ../ranking { Standing, TargetScore }
 import ../scoring { Score }
+import ../shapes { possible, shaken }
 
 data SentTarget {
   id: Text,
@@ -45,7 +46,7 @@ fn Contest.path(self, target: SentTarget) -> Text { "{@round}/targets/{target.id
 
 // Each target gets a measurement of its own.
 pub fn Contest.add_target(edit self, edit rng: random.Rng, molecule: Molecule) {
-  measured = model.possible(edit rng, molecule)
+  measured = possible(edit rng, molecule)
   target = SentTarget { id: "", molecule, measured }
   body = json.object()
     .put("name", "T1")
@@ -67,7 +68,7 @@ pub fn Contest.enter(
   path = @path(@targets[at])
   edit target = @targets[at]
   count = rng.between(1, 5)
-  guesses = List.filled_by(count, _ => model.shaken(edit rng, target.measured, 0.4))
+  guesses = List.filled_by(count, _ => shaken(edit rng, target.measured, 0.4))
   lines = guesses.map(guess => target.shuffled_lines(edit rng, guess))
   reply = team.put("{path}/entry", json.object().put("guesses", lines).finish())
   expect reply.status() == if is_late or target.is_dropped { 409 } else { 200 }

@@ -3,6 +3,7 @@ import random
 import tasks
 import server/scenarios { anonymous, kill, minute, start, wait }
 import ../model { Measured }
+import ../shapes { shaken, spaced }
 import ./clients { disclose, log_in, new_round, post_round, sign_up, with_server }
 import ./offers { ethanol, Offer }
 
@@ -41,7 +42,7 @@ test "a measurement is refused just when the plain version finds it in a target"
     rounds = [new_round(curator), new_round(curator)]
     var sent = Measured {
       elements: List.filled_by(size, _ => Text(["C", "C", "N", "H"][rng.below(4)])),
-      positions: model.spaced(edit rng, size, gap: 0.7, spread: 0.6),
+      positions: spaced(edit rng, size, gap: 0.7, spread: 0.6),
     }
 
     for _ in 0..12 {
@@ -49,7 +50,7 @@ test "a measurement is refused just when the plain version finds it in a target"
       // changed.
       sent = offers.disguised(edit rng, sent)
       match rng.below(6) {
-        0 | 1 => sent.positions = model.shaken(edit rng, sent.positions, 0.002)
+        0 | 1 => sent.positions = shaken(edit rng, sent.positions, 0.002)
         2 => sent.elements.swap(0, 1)
         3 => sent.elements[0] = "O"
         else => {}

@@ -1,7 +1,8 @@
 // A measurement is refused if its atoms are too close, or its bonds too long.
 import random
 import server/scenarios { anonymous, checkpoint }
-import ../model { Measured, Positions }
+import ../model { Measured }
+import ../shapes { scaled, scattered, shaken, spaced }
 import ../sample_files { ethanol_file, ethanol_sketch }
 import ../samples { random_molecule }
 import ./clients {
@@ -46,8 +47,8 @@ test "a measurement in Å is accepted just when its atoms are at least 0.5 Å ap
     elements = List.filled(size, Text("C"))
     var offer = offers.chain(edit rng, Measured { elements, positions: [] })
     while offer.positions.is_empty() or offer.is_too_large() {
-      offer.positions = model.scattered(edit rng, size - 1)
-      offer.positions += model.shaken(edit rng, [offer.positions[0]], 0.35)
+      offer.positions = scattered(edit rng, size - 1)
+      offer.positions += shaken(edit rng, [offer.positions[0]], 0.35)
       rng.shuffle(edit offer.positions)
     }
 
@@ -59,12 +60,6 @@ test "a measurement in Å is accepted just when its atoms are at least 0.5 Å ap
       message = offer.expect_impossible(curator, round)
       expect too_close.any(((a, b), length) => message.starts_with("C{a} and C{b} are {length} Å"))
     }
-  })
-}
-
-fn scaled(positions: Positions, factor: F64) -> Positions {
-  positions.map(at => {
-    [model.stored(factor * at[0]), model.stored(factor * at[1]), model.stored(factor * at[2])]
   })
 }
 
@@ -123,7 +118,7 @@ test "a measurement is too large just when the plain version says so" (seed: u32
     })
 
     // It grows until it's refused.
-    shape = model.spaced(edit rng, size, gap: 0.5, spread: 0.6)
+    shape = spaced(edit rng, size, gap: 0.5, spread: 0.6)
     var offer = Offer { atoms, bonds: molecule.bonds, positions: shape }
     while not offer.is_too_large() {
       _ = offer.expect_added(curator, round)

@@ -1,13 +1,12 @@
 // Targets as a curator sends them, for the scenes about which ones are refused.
 import json { Json }
 import random
-import vectors { Vec3 }
-import extra/space { Quat }
 import server/scenarios { Reply, TestClient, stored_rows }
 import ../geometry { Angstroms }
 import ../model { Measured, Positions }
 import ../molecule { Atom, Bond, Molecule, PlacedAtom }
 import ../samples { molecule_of }
+import ../shapes
 
 pub data OfferedAtom is Json { label: Text, element: Text, hydrogens: Int?, charge: Int? = none }
 
@@ -55,20 +54,12 @@ pub fn chain(edit rng: random.Rng, measured: Measured) -> Offer {
 pub fn disguised(edit rng: random.Rng, measured: Measured) -> Measured {
   var order = List.filled_by(measured.elements.size, at => at)
   rng.shuffle(edit order)
-  (turn, shift) =
-    (Quat.from_rotation_vector(random_vector(edit rng)), random_vector(edit rng).scale(100.0))
-  mirror = if rng.chance(0.2) { -1.0 } else { 1.0 }
-  positions: Positions = order.map(atom => {
-    at = measured.positions[atom]
-    moved = turn.rotate(Vec3 { x: mirror * at[0], y: at[1], z: at[2] }) + shift
-    [model.stored(moved.x), model.stored(moved.y), model.stored(moved.z)]
-  })
-
-  Measured { elements: order.map(atom => measured.elements[atom]), positions }
-}
-
-fn random_vector(edit rng: random.Rng) -> Vec3<F64> {
-  Vec3 { x: rng.normal(), y: rng.normal(), z: rng.normal() }
+  var positions: Positions = order.map(atom => measured.positions[atom])
+  if rng.chance(0.2) { positions = shapes.scaled(positions, -1.0) }  // A mirror image.
+  Measured {
+    elements: order.map(atom => measured.elements[atom]),
+    positions: shapes.tossed(edit rng, positions, reach: 100.0),
+  }
 }
 
 pub fn Offer.molecule(self) -> Molecule {

@@ -3,6 +3,7 @@ import json
 import random
 import server/scenarios { anonymous, hour, kill, minute, start, wait }
 import ../model { Measured }
+import ../shapes { possible }
 import ./clients { log_in, new_round, new_target, sign_up, target_json, with_server }
 import ./offers { isobutene, Offer }
 
@@ -83,7 +84,7 @@ test "a target is accepted just when it says something about its hydrogens" (see
     round = new_round(curator)
     elements = List.filled_by(size, _ => Text(["C", "N", "O", "H", "He", "Hg"][rng.below(6)]))
     var offer = offers.chain(edit rng, Measured { elements, positions: [] })
-    offer.positions = model.possible(edit rng, offer.molecule())
+    offer.positions = possible(edit rng, offer.molecule())
     for edit atom in offer.atoms {
       if rng.chance(0.8) { atom.hydrogens = none }
     }

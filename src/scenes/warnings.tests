@@ -3,7 +3,6 @@ import json
 import server/scenarios { hour, kill, minute, Reply, start, wait }
 import ../feedback { Overlap }
 import ../model { Positions }
-import ../molecule
 import ../sample_files { alkane, ethanol_file, ethanol_sketch, path_of, Sketch }
 import ./clients {
   add_file, enter, enter_at, enter_file, expect_refusal, log_in, measured, new_round, new_target,
