@@ -4,9 +4,10 @@ import server/request_search
 import server/scenarios { wait }
 import ./sample_files { ethanol_file }
 import ./scenes/clients {
-  add_file, disclose, enter, enter_file, log_in, measured, new_round, new_target, off_center,
-  post_round, sign_up, stretched, with_server,
+  add_file, disclose, enter, enter_file, log_in, new_round, new_target, post_round, sign_up,
+  with_server,
 }
+import ./scenes/offers { measured, off_center, stretched }
 
 with scenarios
 

@@ -2,9 +2,9 @@
 import json
 import server/scenarios
 import ./clients {
-  enter, expect_refusal, join_with, log_in, measured, open_target, placed, sign_up, stretched,
-  with_server,
+  enter, expect_refusal, join_with, log_in, open_target, placed, sign_up, with_server,
 }
+import ./offers { measured, stretched }
 
 with scenarios
 

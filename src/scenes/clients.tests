@@ -3,12 +3,10 @@
 import json
 import tasks
 import server/scenarios { Call, Reply, TestClient, anonymous, as_user }
-import ../geometry { Angstroms }
 import ../main
 import ../model { Positions }
-import ../molecule { Molecule, PlacedAtom }
-import ../samples { molecule_of, on_a_line }
-import ./offers { Offer }
+import ../molecule { PlacedAtom }
+import ./offers { dioxide, Line, measured, Offer }
 
 pub fn with_server(scene: fn()) {
   scenarios.run(
@@ -42,56 +40,38 @@ pub fn post_round(client: TestClient, closes: Str = deadline) -> Reply {
 // Returns the new round's path.
 pub fn new_round(curator: TestClient) -> Text { "/rounds/{post_round(curator).text_at("id")}" }
 
-// Every target is carbon dioxide, and every shape is on one line.
-pub type Line = [Angstroms; 3]
-pub const measured: Line = [-1.2, 0.0, 1.2]
-pub const stretched: Line = [-1.2, 0.0, 1.5]  // This scores 90.
-
-// Another measurement, for a scene with several targets. Up to 30 steps, `stretched` scores 90
-// against it too, since one bond's error grows by as much as the other's shrinks.
-pub fn off_center(steps: Int) -> Line { [-1.2, 0.01 * F64(steps), 1.2] }
-
-fn dioxide() -> Molecule {
-  molecule_of("O1-C1-O2") catch _ { panic("this is a molecule") }
-}
-
-pub fn placed(line: Line) -> List<PlacedAtom> { dioxide().placed_at(on_a_line(line)) }
-
-pub fn target_json(line: Line = measured) -> Text {
-  json.object()
-    .put("name", "T1")
-    .put("atoms", dioxide().atoms)
-    .put("bonds", dioxide().bonds)
-    .put("measurement", placed(line))
-    .finish()
-}
-
-// Returns the new target's path.
+// Adds carbon dioxide, and returns the new target's path.
 pub fn new_target(curator: TestClient, round: Str, line: Line = measured) -> Text {
-  "{round}/targets/{curator.post("{round}/targets", target_json(line)).text_at("id")}"
+  dioxide(line).expect_added(curator, round)
 }
 
+// The same, in a new round.
 pub fn open_target() -> Text {
   curator = log_in("curator")
   new_target(curator, new_round(curator))
 }
 
-pub fn entry_json(guesses: [Line]) -> Text {
-  json.object().put("guesses", guesses.map(placed)).finish()
+pub type Guess = List<PlacedAtom>
+
+// A guess at carbon dioxide.
+pub fn placed(line: Line) -> Guess { dioxide(line).lines() }
+
+// A guess at the target that `add_file` makes from `ethanol_file`.
+pub fn ethanol_guess(positions: Positions) -> Guess { Offer("C1-C2-O3", [], positions).lines() }
+
+pub fn entry_body(guesses: [Guess]) -> Text { json.object().put("guesses", guesses).finish() }
+
+pub fn json_entry(team: TestClient, target: Str, guesses: [Guess]) -> Call {
+  team.new_request("PUT", "{target}/entry", entry_body(guesses))
 }
 
+pub fn enter_json(team: TestClient, target: Str, guesses: [Guess]) -> Reply {
+  json_entry(team, target, guesses).send()
+}
+
+// Enters for carbon dioxide.
 pub fn enter(team: TestClient, target: Str, guesses: [Line]) -> Reply {
-  team.put("{target}/entry", entry_json(guesses))
-}
-
-// An entry in JSON, for a target whose atoms are these.
-pub fn json_entry(team: TestClient, target: Str, chain: Str, guesses: [Positions]) -> Call {
-  lines = guesses.map(guess => Offer(chain, [], guess).lines())
-  team.new_request("PUT", "{target}/entry", json.object().put("guesses", lines).finish())
-}
-
-pub fn enter_at(team: TestClient, target: Str, chain: Str, guesses: [Positions]) -> Reply {
-  json_entry(team, target, chain, guesses).send()
+  enter_json(team, target, guesses.map(placed))
 }
 
 // Each line has a rank, a team and its total.

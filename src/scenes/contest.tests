@@ -3,59 +3,45 @@
 import json
 import random
 import server/scenarios { TestClient, anonymous }
-import ./clients
 import ../feedback { GuessReport }
 import ../model { Positions }
 import ../molecule { Molecule, PlacedAtom }
 import ../ranking { Standing, TargetScore }
 import ../scoring { Score }
 import ../shapes { possible, shaken }
+import ./clients
+import ./offers { Offer }
 
-data SentTarget {
+// What has happened to a target since it was added.
+data History {
   id: Text,
-  molecule: Molecule,
-  measured: Positions,
+  offer: Offer,
   is_dropped: Bool = false,
   entries: Map<Text, List<Positions>> = Map(),  // By the team's name.
 }
 
-fn SentTarget.lines(self, positions: Positions) -> List<PlacedAtom> {
-  List.filled_by(positions.size, at => {
-    atom = @molecule.atoms[at]
-    PlacedAtom { label: atom.label, element: atom.element, position: positions[at] }
-  })
-}
-
-fn SentTarget.shuffled_lines(self, edit rng: random.Rng, positions: Positions) -> List<PlacedAtom> {
-  var lines = @lines(positions)
+fn shuffled(edit rng: random.Rng, take lines: List<PlacedAtom>) -> List<PlacedAtom> {
   rng.shuffle(edit lines)
   lines
 }
 
-fn SentTarget.warnings(self, guesses: [Positions]) -> Text {
-  json.encode(guesses.map(guess => model.warning(@molecule, guess)))
+fn History.warnings(self, guesses: [Positions]) -> Text {
+  json.encode(guesses.map(guess => model.warning(@offer.molecule(), guess)))
 }
 
-pub type Contest { round: Text, curator: TestClient, targets: List<SentTarget> = [] }
+pub type Contest { round: Text, curator: TestClient, targets: List<History> = [] }
 
 pub fn Contest.new(curator: TestClient) -> Contest {
   Contest { round: clients.new_round(curator), curator }
 }
 
-fn Contest.path(self, target: SentTarget) -> Text { "{@round}/targets/{target.id}" }
+fn Contest.path(self, target: History) -> Text { "{@round}/targets/{target.id}" }
 
 // Each target gets a measurement of its own.
 pub fn Contest.add_target(edit self, edit rng: random.Rng, molecule: Molecule) {
-  measured = possible(edit rng, molecule)
-  target = SentTarget { id: "", molecule, measured }
-  body = json.object()
-    .put("name", "T1")
-    .put("atoms", molecule.atoms)
-    .put("bonds", molecule.bonds)
-    .put("measurement", target.shuffled_lines(edit rng, target.measured))
-    .finish()
-
-  @targets.push(SentTarget { ..target, id: @curator.post("{@round}/targets", body).text_at("id") })
+  offer = Offer.of(molecule, possible(edit rng, molecule))
+  body = offer.body_with(shuffled(edit rng, offer.lines()))
+  @targets.push(History { id: @curator.post("{@round}/targets", body).text_at("id"), offer })
 }
 
 pub fn Contest.enter(
@@ -68,9 +54,9 @@ pub fn Contest.enter(
   path = @path(@targets[at])
   edit target = @targets[at]
   count = rng.between(1, 5)
-  guesses = List.filled_by(count, _ => shaken(edit rng, target.measured, 0.4))
-  lines = guesses.map(guess => target.shuffled_lines(edit rng, guess))
-  reply = team.put("{path}/entry", json.object().put("guesses", lines).finish())
+  guesses = List.filled_by(count, _ => shaken(edit rng, target.offer.positions, 0.4))
+  lines = guesses.map(guess => shuffled(edit rng, target.offer.lines_at(guess)))
+  reply = clients.enter_json(team, path, lines)
   expect reply.status() == if is_late or target.is_dropped { 409 } else { 200 }
   if reply.status() == 200 {
     expect reply.json_at("overlaps") == target.warnings(guesses)
@@ -87,7 +73,7 @@ pub fn Contest.disclose(edit self, at: Int) {
 pub fn Contest.expect_results(self, teams: [TestClient]) {
   for target in @targets {
     expect anonymous().get(@path(target)).json_at("measurement")
-      == json.encode(target.lines(target.measured))
+      == json.encode(target.offer.lines())
   }
 
   var expected = List<Standing>()
@@ -109,7 +95,7 @@ pub fn Contest.expect_results(self, teams: [TestClient]) {
 }
 
 // Checks a team's entry and report for a target, and returns its score if that counts.
-fn Contest.checked_score(self, team: TestClient, target: SentTarget) -> TargetScore? {
+fn Contest.checked_score(self, team: TestClient, target: History) -> TargetScore? {
   (entry, scored) = (team.get("{@path(target)}/entry"), team.get("{@path(target)}/score"))
   if target.is_dropped { expect scored.text_at("error") == "dropped" }
   guesses = target.entries.get(team.name) else {
@@ -117,15 +103,16 @@ fn Contest.checked_score(self, team: TestClient, target: SentTarget) -> TargetSc
     return none
   }
 
-  expect entry.json_at("guesses") == json.encode(guesses.map(guess => target.lines(guess)))
+  expect entry.json_at("guesses") == json.encode(guesses.map(guess => target.offer.lines_at(guess)))
   expect entry.json_at("overlaps") == target.warnings(guesses)
   if target.is_dropped { return none }
 
-  verdicts = guesses.map(guess => model.judge(target.molecule, target.measured, guess))
+  molecule = target.offer.molecule()
+  verdicts = guesses.map(guess => model.judge(molecule, target.offer.positions, guess))
   reports = json.decode<List<GuessReport>>(scored.json_at("guesses"))
   expect reports.size == verdicts.size
   for rank, verdict in verdicts { verdict.expect_agrees(reports[rank]) }
-  expect scored.json_at("interchangeable") == json.encode(model.interchangeable(target.molecule))
+  expect scored.json_at("interchangeable") == json.encode(model.interchangeable(molecule))
 
   // The accuracy, the penalty and the weighted score are each rounded.
   score = json.decode<Score>(scored.json_at("score"))

@@ -6,9 +6,10 @@ import server/scenarios {
   stored_rows, TestClient, wait,
 }
 import ./clients {
-  disclose, enter, log_in, measured, new_round, new_target, off_center, open_target, placed,
-  post_login, post_round, ranking_of, sign_up, stretched, with_server,
+  disclose, enter, log_in, new_round, new_target, open_target, placed, post_login, post_round,
+  ranking_of, sign_up, with_server,
 }
+import ./offers { measured, off_center, stretched }
 
 with scenarios
 

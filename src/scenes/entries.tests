@@ -4,10 +4,10 @@ import tasks
 import server/scenarios { anonymous, Call, hour, kill, minute, move_clock, start, TestClient, wait }
 import ../sample_files { ethanol_file }
 import ./clients {
-  add_file, enter, entry_json, expect_refusal, file_entry, json_entry, log_in, measured, new_round,
-  new_target, open_target, placed, send_at_once, sign_up, stretched, with_server,
+  add_file, enter, enter_json, entry_body, ethanol_guess, expect_refusal, file_entry, json_entry,
+  log_in, new_round, new_target, open_target, placed, send_at_once, sign_up, with_server,
 }
-import ./offers { ethanol }
+import ./offers { ethanol, measured, stretched }
 
 with scenarios
 
@@ -21,12 +21,12 @@ test "an entry needs a team, and one to five guesses that each have exactly the 
 
     atoms = placed(measured)
     for wrong in [copy atoms[1..], atoms + [atoms[0]]] {
-      refusal = ann.put("{target}/entry", json.object().put("guesses", [atoms, wrong]).finish())
+      refusal = enter_json(ann, target, [atoms, wrong])
       expect refusal.text_at("error") == "wrong_atoms" and refusal.text_at("field") == "guesses[1]"
     }
 
     for (right, wrong) in [("O2", "O3"), (`"C"`, `"N"`), ("-1.2", "-10000.1"), ("-1.2", "1e999")] {
-      expect ann.put("{target}/entry", entry_json([measured]).replace(right, wrong)).status() == 400
+      expect ann.put("{target}/entry", entry_body([atoms]).replace(right, wrong)).status() == 400
     }
 
     expect ann.get("{target}/entry").status() == 404
@@ -41,7 +41,7 @@ test "a missing or repeated atom is named by its label" {
       (copy atoms[..2], "O2 is missing"),
       (atoms + [atoms[1]], "C1 is there more than once"),
     ] {
-      refusal = ann.put("{target}/entry", json.object().put("guesses", [wrong]).finish())
+      refusal = enter_json(ann, target, [wrong])
       expect refusal.text_at("message") == "guesses[0]: the target's atom {reason}"
     }
   })
@@ -92,7 +92,7 @@ test "whatever fails while teams enter at once, each acknowledged entry is kept"
 // Two entries for ethanol, with one guess and with two.
 fn rival_entries(team: TestClient, target: Str) -> List<Call> {
   [
-    json_entry(team, target, "C1-C2-O3", [ethanol().positions]),
+    json_entry(team, target, [ethanol_guess(ethanol().positions)]),
     file_entry(team, target, ethanol_file.repeat(2)),
   ]
 }
@@ -131,9 +131,9 @@ test "an entry isn't overtaken by a refused one, another team's or one for anoth
     (target, other) = (add_file(curator, round, ethanol_file), new_target(curator, round))
     calls = [
       file_entry(ann, target, ethanol_file.repeat(2)),
-      json_entry(ann, target, "C1-C2", [ethanol().positions]),
-      json_entry(bo, target, "C1-C2-O3", [ethanol().positions]),
-      ann.new_request("PUT", "{other}/entry", entry_json([measured])),
+      json_entry(ann, target, [copy ethanol().lines()[..2]]),
+      json_entry(bo, target, [ethanol_guess(ethanol().positions)]),
+      json_entry(ann, other, [placed(measured)]),
     ]
 
     replies = simulate(only: [], () => send_at_once(calls))

@@ -8,10 +8,10 @@ import ../sample_files {
   alkane, ethanol_file, ethanol_sketch, nitromethane_file, path_of, random_sketch, Sketch,
 }
 import ./clients {
-  add_file, disclose, enter, enter_file, expect_refusal, log_in, measured, new_round, open_target,
+  add_file, disclose, enter, enter_file, enter_json, expect_refusal, log_in, new_round, open_target,
   post_file, ranking_of, sign_up, table_in, with_server,
 }
-import ./offers { ethanol, Offer }
+import ./offers { ethanol, measured, Offer }
 
 with scenarios
 
@@ -96,8 +96,8 @@ test "a refused file leaves the earlier entry standing" {
       expect_refusal(enter_file(ann, target, file), 400, code, words)
     }
 
-    no_oxygen = json.object().put("guesses", [copy ethanol().lines()[..2]]).finish()
-    expect_refusal(ann.put("{target}/entry", no_oxygen), 400, "wrong_atoms", "O3 is missing")
+    no_oxygen = copy ethanol().lines()[..2]
+    expect_refusal(enter_json(ann, target, [no_oxygen]), 400, "wrong_atoms", "O3 is missing")
 
     _ = disclose(curator, target, "2027-02-01T00:00:00Z")
     expect_refusal(enter_file(ann, target, ethanol_file), 409, "dropped")
@@ -186,7 +186,7 @@ test "a record scores exactly as the same shape does in JSON, however it's order
       labels.push(if is_listed { "{atom.element}{at + 1}" } else { none })
     }
 
-    _ = bo.put("{target}/entry", json.object().put("guesses", [labelled(sketch, labels)]).finish())
+    _ = enter_json(bo, target, [labelled(sketch, labels)])
     shuffled = sketch.shuffled(edit rng)
     given = json.decode<List<Text?>>(enter_file(ann, target, shuffled.file()).json_at("labels.0"))
     sealed = json.decode<List<PlacedAtom>>(ann.get("{target}/entry").json_at("guesses.0"))

@@ -2,12 +2,13 @@
 import random
 import server/scenarios { anonymous, checkpoint }
 import ../model { Measured }
+import ../molecule
 import ../shapes { scaled, scattered, shaken, spaced }
 import ../sample_files { ethanol_file, ethanol_sketch }
 import ../samples { random_molecule }
 import ./clients {
-  add_file, enter_at, enter_file, expect_refusal, log_in, new_round, post_file, sign_up,
-  with_server,
+  add_file, enter_file, enter_json, ethanol_guess, expect_refusal, log_in, new_round, post_file,
+  sign_up, with_server,
 }
 import ./offers { ethanol, isobutene, Offer, OfferedAtom }
 
@@ -85,7 +86,7 @@ test "a measurement in bohrs or picometres is refused, but a guess isn't" {
     expect anonymous().get("{round}/targets").int_at("targets.size") == 0
     (target, ann) = (add_file(curator, round, ethanol_file), sign_up("ann"))
     huge = scaled(ethanol().positions, 100.0)
-    expect enter_at(ann, target, "C1-C2-O3", [huge]).status() == 200
+    expect enter_json(ann, target, [ethanol_guess(huge)]).status() == 200
     expect enter_file(ann, target, ethanol_sketch().placed_at(huge).file()).status() == 200
   })
 }

@@ -1,4 +1,4 @@
-// Targets as a curator sends them, for the scenes about which ones are refused.
+// Targets as a curator sends them in JSON.
 import json { Json }
 import random
 import server/scenarios { Reply, TestClient, stored_rows }
@@ -28,6 +28,29 @@ pub fn Offer.new(chains: Str, hydrogens: [Int], take positions: Positions) -> Of
   Offer { atoms, bonds: molecule.bonds, positions }
 }
 
+// Every atom gives its count of hydrogens and its charge, even if they're 0.
+pub fn Offer.of(molecule: Molecule, take positions: Positions) -> Offer {
+  atoms = molecule.atoms.map(atom => {
+    Atom { label, element, hydrogens, charge } = atom
+    OfferedAtom { label, element, hydrogens, charge }
+  })
+
+  Offer { atoms, bonds: molecule.bonds, positions }
+}
+
+// Carbon dioxide is the target for scenes in which any would do. Its atoms are all on the x axis.
+pub type Line = [Angstroms; 3]
+pub const measured: Line = [-1.2, 0.0, 1.2]
+pub const stretched: Line = [-1.2, 0.0, 1.5]  // This scores 90.
+
+// Another measurement, for a scene with several targets. Up to 30 steps, `stretched` scores 90
+// against it too, since one bond's error grows by as much as the other's shrinks.
+pub fn off_center(steps: Int) -> Line { [-1.2, 0.01 * F64(steps), 1.2] }
+
+pub fn dioxide(line: Line = measured) -> Offer {
+  Offer("O1-C1-O2", [0, 0, 0], line.map(x => [x, 0.0, 0.0]))
+}
+
 // README.md's ethanol, with C1 this far along the x axis.
 pub fn ethanol(c1: Angstroms = 1.512) -> Offer {
   Offer("C1-C2-O1", [3, 2, 1], [[c1, 0.0, 0.0], [0.0, 0.0, 0.0], [-0.437, 1.362, 0.0]])
@@ -45,42 +68,49 @@ pub fn isobutene(hydrogens: [Int]) -> Offer {
 }
 
 // A chain of these atoms, with drawn counts of hydrogens.
-pub fn chain(edit rng: random.Rng, measured: Measured) -> Offer {
-  labels = List.filled_by(measured.elements.size, at => "{measured.elements[at]}{at}")
-  Offer(labels.join("-"), labels.map(_ => rng.below(4)), measured.positions)
+pub fn chain(edit rng: random.Rng, sent: Measured) -> Offer {
+  labels = List.filled_by(sent.elements.size, at => "{sent.elements[at]}{at}")
+  Offer(labels.join("-"), labels.map(_ => rng.below(4)), sent.positions)
 }
 
 // Moves, rotates and renumbers a measurement, and may mirror it.
-pub fn disguised(edit rng: random.Rng, measured: Measured) -> Measured {
-  var order = List.filled_by(measured.elements.size, at => at)
+pub fn disguised(edit rng: random.Rng, sent: Measured) -> Measured {
+  var order = List.filled_by(sent.elements.size, at => at)
   rng.shuffle(edit order)
-  var positions: Positions = order.map(atom => measured.positions[atom])
+  var positions: Positions = order.map(atom => sent.positions[atom])
   if rng.chance(0.2) { positions = shapes.scaled(positions, -1.0) }  // A mirror image.
   Measured {
-    elements: order.map(atom => measured.elements[atom]),
+    elements: order.map(atom => sent.elements[atom]),
     positions: shapes.tossed(edit rng, positions, reach: 100.0),
   }
 }
 
 pub fn Offer.molecule(self) -> Molecule {
-  atoms = @atoms.map(atom => Atom { label: atom.label, element: atom.element })
+  atoms = @atoms.map(atom => {
+    Atom { label: atom.label, element: atom.element, hydrogens: atom.hydrogens else 0 }
+  })
+
   Molecule(atoms, @bonds) catch _ { panic("this is a molecule") }
 }
 
 pub fn Offer.is_too_large(self) -> Bool { model.is_too_large(@molecule(), @positions) }
 
-pub fn Offer.lines(self) -> List<PlacedAtom> {
+pub fn Offer.lines(self) -> List<PlacedAtom> { @lines_at(@positions) }
+
+pub fn Offer.lines_at(self, positions: Positions) -> List<PlacedAtom> {
   List.filled_by(@atoms.size, at => {
-    PlacedAtom { label: @atoms[at].label, element: @atoms[at].element, position: @positions[at] }
+    PlacedAtom { label: @atoms[at].label, element: @atoms[at].element, position: positions[at] }
   })
 }
 
-pub fn Offer.body(self) -> Text {
+pub fn Offer.body(self) -> Text { @body_with(@lines()) }
+
+pub fn Offer.body_with(self, measurement: List<PlacedAtom>) -> Text {
   json.object()
     .put("name", @name)
     .put("atoms", @atoms)
     .put("bonds", @bonds)
-    .put("measurement", @lines())
+    .put("measurement", measurement)
     .finish()
 }
 

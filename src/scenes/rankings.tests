@@ -1,9 +1,9 @@
 // A round's ranking, and the targets that are dropped from it.
 import server/scenarios { anonymous, hour, minute, TestClient, wait }
 import ./clients {
-  deadline, disclose, enter, log_in, measured, new_round, new_target, off_center, ranking_of,
-  sign_up, stretched, with_server,
+  deadline, disclose, enter, log_in, new_round, new_target, ranking_of, sign_up, with_server,
 }
+import ./offers { measured, off_center, stretched }
 
 with scenarios
 

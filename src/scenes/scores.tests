@@ -4,8 +4,9 @@ import tasks
 import time
 import server/scenarios { hour, kill, minute, start, wait }
 import ../samples { molecule_of, random_molecule }
-import ./clients { deadline, enter, log_in, measured, open_target, sign_up, stretched, with_server }
+import ./clients { deadline, enter, log_in, open_target, sign_up, with_server }
 import ./contest { Contest }
+import ./offers { measured, stretched }
 
 with scenarios
 

@@ -5,9 +5,10 @@ import server/scenarios { anonymous, hour, minute, move_clock, TestClient, wait 
 import server/two_worlds
 import ../sample_files { ethanol_file, Sketch }
 import ./clients {
-  disclose, enter, enter_file, log_in, measured, new_round, new_target, off_center, open_target,
-  placed, post_file, post_round, ranking_of, sign_up, stretched, target_json, with_server,
+  disclose, enter, enter_file, log_in, new_round, new_target, open_target, placed, post_file,
+  post_round, ranking_of, sign_up, with_server,
 }
+import ./offers { dioxide, measured, off_center, stretched }
 
 with scenarios
 
@@ -23,17 +24,18 @@ test "nothing that a team can ask for depends on a withheld measurement" {
   set_time_limit(5m)
   two_worlds.run(with_server, worlds => {
     (curator, ann) = (log_in("curator"), sign_up("ann"))
-    path = "{new_round(curator)}/targets"
+    round = new_round(curator)
     created = worlds.secretly_either(
       owner: curator,
       outsiders: [ann, anonymous()],
-      () => curator.post(path, target_json()),
-      () => curator.post(path, target_json([-1.1, 0.0, 1.3])),
+      () => dioxide().send(curator, round),
+      () => dioxide([-1.1, 0.0, 1.3]).send(curator, round),
     )
 
+    target = "{round}/targets/{created.text_at("id")}"
     for outsider in [ann, anonymous()] {
-      _ = enter(outsider, "{path}/{created.text_at("id")}", [measured])
-      try_files(outsider, "{path}/{created.text_at("id")}")
+      _ = enter(outsider, target, [measured])
+      try_files(outsider, target)
     }
   })
 }
@@ -46,16 +48,16 @@ test "a measurement stays withheld when its target is dropped, or an earlier rou
     earlier = post_round(curator, "2027-03-01T09:30:00Z").text_at("id")
     _ = enter(ann, new_target(curator, "/rounds/{earlier}", off_center(1)), [stretched])
 
-    path = "{new_round(curator)}/targets"
+    round = new_round(curator)
     created = worlds.secretly_either(
       owner: curator,
       outsiders: [ann, anonymous()],
-      () => curator.post(path, target_json()),
-      () => curator.post(path, target_json([-0.5, 0.0, 1.3])),
+      () => dioxide().send(curator, round),
+      () => dioxide([-0.5, 0.0, 1.3]).send(curator, round),
     )
 
     // The second guess overlaps, by depths that the score would take from that second measurement.
-    target = "{path}/{created.text_at("id")}"
+    target = "{round}/targets/{created.text_at("id")}"
     expect enter(ann, target, [measured, [0.0; 3]]).status() == 200
     if is_dropped {
       expect disclose(curator, target, "2027-02-01T00:00:00Z").status() == 200

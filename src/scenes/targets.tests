@@ -1,11 +1,10 @@
 // Adding a target in JSON, with its hydrogens and charges.
-import json
 import random
 import server/scenarios { anonymous, hour, kill, minute, start, wait }
 import ../model { Measured }
 import ../shapes { possible }
-import ./clients { log_in, new_round, new_target, sign_up, target_json, with_server }
-import ./offers { isobutene, Offer }
+import ./clients { enter_json, log_in, new_round, new_target, sign_up, with_server }
+import ./offers { dioxide, isobutene, Offer }
 
 with scenarios
 
@@ -24,7 +23,8 @@ test "a target's atoms and bonds are public" {
 test "a target needs a curator, a sound molecule and an open round with room" {
   with_server(() => {
     curator = log_in("curator")
-    (path, good) = ("{new_round(curator)}/targets", target_json())
+    round = new_round(curator)
+    (path, good) = ("{round}/targets", dioxide().body())
     expect sign_up("ann").post(path, good).status() == 403
     expect curator.post("/rounds/none/targets", good).status() == 404
     expect curator.post(path, good.replace(`"C"`, `"Xx"`)).status() == 400
@@ -33,7 +33,7 @@ test "a target needs a curator, a sound molecule and an open round with room" {
     expect curator.post(path, mismeasured).text_at("field") == "measurement[1]"
 
     for step in 1..=100 {
-      expect curator.post(path, target_json([-1.2, 0.0, 1.2 + 0.01 * F64(step)])).status() == 201
+      _ = new_target(curator, round, [-1.2, 0.0, 1.2 + 0.01 * F64(step)])
     }
 
     expect curator.post(path, good).text_at("error") == "round_full"
@@ -51,7 +51,7 @@ test "isobutene needs its hydrogens, and then its CH2 isn't interchangeable with
     var offer = isobutene([2, 0, 3, 3])
     target = offer.expect_added(curator, round)
     offer.positions.swap(0, 2)
-    _ = ann.put("{target}/entry", json.object().put("guesses", [offer.lines()]).finish())
+    _ = enter_json(ann, target, [offer.lines()])
 
     wait(hour + minute)
     scored = ann.get("{target}/score")
@@ -64,16 +64,16 @@ test "a molecule with no hydrogens is told how to say so" {
   with_server(() => {
     curator = log_in("curator")
     round = new_round(curator)
-    var dioxide = Offer("O1-C1-O2", [], [[-1.16, 0.0, 0.0], [0.0, 0.0, 0.0], [1.16, 0.0, 0.0]])
-    expect dioxide.expect_refused(curator, round, 422, "no_hydrogens").contains(`"hydrogens": 0`)
+    var offer = Offer("O1-C1-O2", [], [[-1.16, 0.0, 0.0], [0.0, 0.0, 0.0], [1.16, 0.0, 0.0]])
+    expect offer.expect_refused(curator, round, 422, "no_hydrogens").contains(`"hydrogens": 0`)
 
-    dioxide.atoms[1].hydrogens = 0
+    offer.atoms[1].hydrogens = 0
     for count in ["null", "-1", "10"] {
-      body = dioxide.body().replace(`"hydrogens":0`, `"hydrogens":` + count)
+      body = offer.body().replace(`"hydrogens":0`, `"hydrogens":` + count)
       expect curator.post("{round}/targets", body).status() == 400
     }
 
-    _ = dioxide.expect_added(curator, round)
+    _ = offer.expect_added(curator, round)
   })
 }
 
@@ -113,7 +113,7 @@ test "a charge is published unless it's 0, and doesn't tell atoms apart" {
     for at, charge in [0, 15, -15] { offer.atoms[at].charge = charge }
     target = offer.expect_added(curator, round)
     offer.positions.swap(0, 2)
-    _ = ann.put("{target}/entry", json.object().put("guesses", [offer.lines()]).finish())
+    _ = enter_json(ann, target, [offer.lines()])
 
     kill()
     start([])

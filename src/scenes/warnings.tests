@@ -3,12 +3,13 @@ import json
 import server/scenarios { hour, kill, minute, Reply, start, wait }
 import ../feedback { Overlap }
 import ../model { Positions }
+import ../molecule
 import ../sample_files { alkane, ethanol_file, ethanol_sketch, path_of, Sketch }
 import ./clients {
-  add_file, enter, enter_at, enter_file, expect_refusal, log_in, measured, new_round, new_target,
-  sign_up, with_server,
+  add_file, enter, enter_file, enter_json, ethanol_guess, expect_refusal, log_in, new_round,
+  new_target, sign_up, with_server,
 }
-import ./offers { Offer }
+import ./offers { Line, measured, Offer }
 
 with scenarios
 
@@ -25,7 +26,7 @@ test "a team is warned of overlaps as it enters, and the entry is scored all the
     round = new_round(curator)
     counted = add_file(curator, round, ethanol_file)
     sound: Positions = [[0.0, 0.0, 0.0], [0.0, 0.0, 1.54], [1.3, 0.0, 2.1]]
-    receipt = enter_at(ann, counted, "C1-C2-O3", [sound])
+    receipt = enter_json(ann, counted, [ethanol_guess(sound)])
     expect receipt.status() == 200 and receipt.json_at("overlaps") == "[[]]"
     expect receipt.text_at("submitted_at") == ann.get("{counted}/entry").text_at("submitted_at")
 
@@ -34,7 +35,7 @@ test "a team is warned of overlaps as it enters, and the entry is scored all the
       [[0.9116, 0.0, 0.0], [0.0; 3], [-1.43, 0.0, 0.0]],
       [[0.911, 0.0, 0.0], [0.0; 3], [-1.43, 0.0, 0.0]],
     ]
-    expect enter_at(ann, counted, "C1-C2-O3", squeezed).json_at("overlaps")
+    expect enter_json(ann, counted, squeezed.map(ethanol_guess)).json_at("overlaps")
       == `[[],[],[{"atoms":["C1","C2"],"depth":0.001}]]`
 
     blank = enter_file(ann, counted, ann.get("{counted}/molecule.sdf").body)
@@ -53,7 +54,7 @@ test "a team is warned of overlaps as it enters, and the entry is scored all the
     file = [bent, sound].map(guess => ethanol_sketch().placed_at(guess).reversed().file()).join("")
     warned = `[[{"atoms":["C1","O3"],"depth":0.520}],[]]`
     expect enter_file(ann, counted, file).json_at("overlaps") == warned
-    refusal = enter_at(ann, counted, "C1-C2", [copy bent[..2]])
+    refusal = enter_json(ann, counted, [copy ethanol_guess(bent)[..2]])
     expect_refusal(refusal, 400, "wrong_atoms")
     expect not refusal.contains("overlaps")
 
@@ -61,14 +62,13 @@ test "a team is warned of overlaps as it enters, and the entry is scored all the
     start([])
     stored = ann.get("{counted}/entry")
     expect stored.json_at("overlaps") == warned
-    expect stored.json_at("guesses")
-      == json.encode([bent, sound].map(guess => Offer("C1-C2-O3", [], guess).lines()))
+    expect stored.json_at("guesses") == json.encode([bent, sound].map(ethanol_guess))
 
     chain = List.filled_by(256, at => "C{at + 1}").join("-")
     zigzag = alkane(256).atoms[..256].map(atom => atom.position)
     long = Offer(chain, [3] + List.filled(254, 2) + [3], zigzag).expect_added(curator, round)
     collapsed: Positions = List.filled(256, [0.0; 3])
-    expect warnings_in(enter_at(ann, long, chain, List.filled(5, collapsed)))
+    expect warnings_in(enter_json(ann, long, List.filled(5, Offer(chain, [], collapsed).lines())))
       == List.filled(5, List.filled_by(10, at => "C1 C{at + 3} 2.120"))
 
     wait(hour + minute)
@@ -83,7 +83,7 @@ test "a team is warned of overlaps as it enters, and the entry is scored all the
 
 test "a warning doesn't give away a measured distance that's inside the usual limit" {
   // Unbonded oxygens usually overlap under 1.92 Å. For the score, these do under 1.8 Å or 1.6 Å.
-  cases: List<(clients.Line, Str)> = [
+  cases: List<(Line, Str)> = [
     (measured, `[{"atoms":["O1","O2"],"depth":0.200}]`),
     ([-0.9, 0.0, 0.9], `[{"atoms":["O1","O2"],"depth":0.080}]`),
     ([-0.8, 0.0, 0.8], "[]"),
