@@ -6,6 +6,7 @@ import server/scenarios { Call, Reply, TestClient, anonymous, as_user }
 import ../main
 import ../model { Positions }
 import ../molecule { PlacedAtom }
+import ../sample_files { ethanol_file }
 import ./offers { dioxide, Line, measured, Offer }
 
 pub fn with_server(scene: fn()) {
@@ -103,6 +104,12 @@ pub fn add_file(curator: TestClient, round: Str, file: Str, hydrogens: Str = "co
   reply = post_file(curator, round, file, hydrogens)
   expect reply.status() == 201
   "{round}/targets/{reply.text_at("id")}"
+}
+
+// Adds `ethanol_file` to a new round, and returns the target's path.
+pub fn open_ethanol(hydrogens: Str = "counted") -> Text {
+  curator = log_in("curator")
+  add_file(curator, new_round(curator), ethanol_file, hydrogens)
 }
 
 pub fn file_entry(team: TestClient, target: Str, file: Str) -> Call {

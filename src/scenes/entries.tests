@@ -5,7 +5,8 @@ import server/scenarios { anonymous, Call, hour, kill, minute, move_clock, start
 import ../sample_files { ethanol_file }
 import ./clients {
   add_file, enter, enter_json, entry_body, ethanol_guess, expect_refusal, file_entry, json_entry,
-  log_in, new_round, new_target, open_target, placed, send_at_once, sign_up, with_server,
+  log_in, new_round, new_target, open_ethanol, open_target, placed, send_at_once, sign_up,
+  with_server,
 }
 import ./offers { ethanol, measured, stretched }
 
@@ -100,8 +101,7 @@ fn rival_entries(team: TestClient, target: Str) -> List<Call> {
 // A scene can't tell which of two requests was received first. test/last_entry.stet can.
 test "of two entries at once, one is sealed, and the other changes nothing if it's overtaken" {
   with_server(() => {
-    (curator, ann) = (log_in("curator"), sign_up("ann"))
-    target = add_file(curator, new_round(curator), ethanol_file)
+    (target, ann) = (open_ethanol(), sign_up("ann"))
     replies = simulate(only: [], () => send_at_once(rival_entries(ann, target)))
     guess_count = ann.get("{target}/entry").int_at("guesses.size")
     expect replies[guess_count - 1].status() == 200
@@ -113,8 +113,7 @@ test "of two entries at once, one is sealed, and the other changes nothing if it
 
 test "whatever fails, an entry is superseded only by one that's kept" {
   with_server(() => {
-    (curator, ann) = (log_in("curator"), sign_up("ann"))
-    target = add_file(curator, new_round(curator), ethanol_file)
+    (target, ann) = (open_ethanol(), sign_up("ann"))
     replies = simulate(() => send_at_once(rival_entries(ann, target)))
     for at, reply in replies {
       if reply.end is :status(409) {

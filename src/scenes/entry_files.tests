@@ -8,8 +8,8 @@ import ../sample_files {
   alkane, ethanol_file, ethanol_sketch, nitromethane_file, path_of, random_sketch, Sketch,
 }
 import ./clients {
-  add_file, disclose, enter, enter_file, enter_json, expect_refusal, log_in, new_round, open_target,
-  post_file, ranking_of, sign_up, table_in, with_server,
+  add_file, disclose, enter, enter_file, enter_json, expect_refusal, log_in, new_round,
+  open_ethanol, open_target, post_file, ranking_of, sign_up, table_in, with_server,
 }
 import ./offers { ethanol, measured, Offer }
 
@@ -201,8 +201,7 @@ test "a record scores exactly as the same shape does in JSON, however it's order
 
 test "whatever fails while a team sends two files at once, its entry is all of one of them" {
   with_server(() => {
-    (curator, ann) = (log_in("curator"), sign_up("ann"))
-    target = add_file(curator, new_round(curator), ethanol_file)
+    (target, ann) = (open_ethanol(), sign_up("ann"))
     sent = [two_ethanols(), ethanol_file.repeat(3)]
     alone = sent.map(file => {
       _ = enter_file(ann, target, file)
