@@ -48,7 +48,8 @@ pub const stretched: Line = [-1.2, 0.0, 1.5]  // This scores 90.
 pub fn off_center(steps: Int) -> Line { [-1.2, 0.01 * F64(steps), 1.2] }
 
 pub fn dioxide(line: Line = measured) -> Offer {
-  Offer("O1-C1-O2", [0, 0, 0], line.map(x => [x, 0.0, 0.0]))
+  molecule = molecule_of("O1-C1-O2") catch _ { panic("this is a molecule") }
+  Offer.of(molecule, line.map(x => [x, 0.0, 0.0]))
 }
 
 // README.md's ethanol, with C1 this far along the x axis.
