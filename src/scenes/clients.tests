@@ -21,10 +21,6 @@ pub fn sign_up(name: Str) -> TestClient {
   as_user(name).with_login(anonymous().post("/join", "name={name}&password={name}+password", :form))
 }
 
-pub fn join_with(password: Str) -> Reply {
-  anonymous().post("/join", json.object().put("name", "ann").put("password", password).finish())
-}
-
 pub fn post_login(name: Str) -> Reply {
   anonymous().post("/login", "name={name}&password={name}+password", :form)
 }
@@ -34,8 +30,8 @@ pub fn log_in(name: Str) -> TestClient { as_user(name).with_login(post_login(nam
 // A scene begins at 09:00 that day.
 pub const deadline = "2027-03-01T10:00:00Z"
 
-pub fn post_round(client: TestClient, closes: Str = deadline) -> Reply {
-  client.post("/rounds", json.object().put("name", "Spring").put("deadline", closes).finish())
+pub fn post_round(client: TestClient, closes: Str = deadline, name: Str = "Spring") -> Reply {
+  client.post("/rounds", json.object().put("name", name).put("deadline", closes).finish())
 }
 
 // Returns the new round's path.
@@ -91,7 +87,7 @@ pub fn disclose(client: TestClient, target: Str, public_at: Str) -> Reply {
   )
 }
 
-fn with_sdf(client: TestClient) -> TestClient {
+pub fn with_sdf(client: TestClient) -> TestClient {
   client.with_header("content-type", "chemical/x-mdl-sdfile")
 }
 

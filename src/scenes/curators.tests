@@ -37,6 +37,15 @@ fn refused_start(adding: Str, retiring: Str) -> Text {
   ended.stderr
 }
 
+test "a new password for an existing curator is ignored" {
+  with_server(() => {
+    start(["CURATOR_PASSWORD=another password"])
+    expect post_login("curator").status() == 200
+    expect anonymous().post("/login", "name=curator&password=another+password", :form).status()
+      == 401
+  })
+}
+
 test "a retired curator is shut out for good, and their work stays" {
   with_server(() => {
     (first, ann) = (log_in("curator"), sign_up("ann"))

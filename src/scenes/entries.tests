@@ -76,6 +76,20 @@ test "an entry replaces one from before a restart, even if the clock was set bac
   })
 }
 
+test "a request that's repeated with its idempotency key gets its reply again, and isn't an entry" {
+  with_server(() => {
+    (target, ann, guess) = (open_ethanol(), sign_up("ann"), ethanol_guess(ethanol().positions))
+    keyed = ann.with_header("idempotency-key", "k1")
+    first = enter_json(keyed, target, [guess])
+    wait(minute)
+    expect enter_json(ann, target, [guess, guess]).status() == 200
+
+    repeated = enter_json(keyed, target, [guess])
+    expect repeated.status() == 200 and repeated.body == first.body
+    expect ann.get("{target}/entry").int_at("guesses.size") == 2
+  })
+}
+
 test "whatever fails while teams enter at once, each acknowledged entry is kept" {
   with_server(() => {
     (target, teams, guesses) =

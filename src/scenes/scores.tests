@@ -3,10 +3,14 @@ import random
 import tasks
 import time
 import server/scenarios { hour, kill, minute, start, wait }
+import ../model { Positions }
+import ../shapes { scaled }
 import ../samples { molecule_of, random_molecule }
-import ./clients { deadline, enter, log_in, open_target, sign_up, with_server }
+import ./clients {
+  deadline, enter, enter_json, log_in, new_round, open_target, sign_up, with_server,
+}
 import ./contest { Contest }
-import ./offers { measured, stretched }
+import ./offers { measured, Offer, stretched }
 
 with scenarios
 
@@ -24,6 +28,55 @@ test "after closing, a team gets its scores, its worst regions and its overlaps"
     expect scored.json_at("guesses.0.worst_overlaps") == `[{"atoms":["O1","O2"],"depth":1.920}]`
     expect scored.json_at("guesses.1.worst_regions.0.mean_error") == "0.200"
     expect bo.get("{target}/score").status() == 404 and bo.get("{target}/entry").status() == 404
+  })
+}
+
+// Mg32O32, as a 4 × 4 × 4 grid of alternating atoms that are bonded to their neighbors.
+fn magnesium_oxide() -> Offer {
+  cells = List.filled_by(64, at => [at / 16, at / 4 % 4, at % 4])
+  labels = List.filled_by(64, at => if cells[at].sum() % 2 == 0 { "Mg{at}" } else { "O{at}" })
+  var chains = copy labels
+  for at, cell in cells {
+    for axis, step in [16, 4, 1] {
+      if cell[axis] < 3 { chains.push("{labels[at]}-{labels[at + step]}") }
+    }
+  }
+
+  grid: Positions = cells.map(cell => [F64(cell[0]), F64(cell[1]), F64(cell[2])])
+  Offer(chains.join(" "), [0], scaled(grid, 2.1))
+}
+
+test "a slightly small guess at a cluster loses much, since a measured limit has no slack" {
+  with_server(() => {
+    (curator, ann, cluster) = (log_in("curator"), sign_up("ann"), magnesium_oxide())
+    target = cluster.expect_added(curator, new_round(curator))
+    guesses = [0.99, 1.01].map(factor => cluster.lines_at(scaled(cluster.positions, factor)))
+    expect enter_json(ann, target, guesses).status() == 200
+
+    wait(hour + minute)
+    scored = ann.get("{target}/score")
+    expect scored.json_at("guesses.0.marks")
+      == `{"score":65.20,"accuracy":97.27,"overlap_penalty":32.07}`
+    expect scored.json_at("guesses.1.marks")
+      == `{"score":97.27,"accuracy":97.27,"overlap_penalty":0.00}`
+    expect scored.json_at("score") == "92.41"
+  })
+}
+
+test "a mirror image gets full marks" {
+  with_server(() => {
+    (curator, ann) = (log_in("curator"), sign_up("ann"))
+    offer = Offer(
+      "C1-F2 C1-Cl3 C1-Br4",
+      [1],
+      [[0.0, 0.0, 0.0], [1.35, 0.0, 0.0], [-0.59, 1.66, 0.0], [-0.64, -0.91, 1.57]],
+    )
+    target = offer.expect_added(curator, new_round(curator))
+    mirrored = offer.lines_at(offer.positions.map(at => [-at[0], at[1], at[2]]))
+    expect enter_json(ann, target, [mirrored]).status() == 200
+
+    wait(hour + minute)
+    expect ann.get("{target}/score").json_at("score") == "100.00"
   })
 }
 

@@ -1,8 +1,11 @@
 // Adding a target from an SDF file.
 import json
 import server/scenarios { anonymous, hour, stored_rows, wait }
+import ../molecule
 import ../sample_files { alkane, ethanol_file, nitromethane_file, path_of, Sketch }
-import ./clients { add_file, expect_refusal, log_in, new_round, post_file, sign_up, with_server }
+import ./clients {
+  add_file, expect_refusal, log_in, new_round, post_file, sign_up, table_in, with_sdf, with_server,
+}
 import ./offers { ethanol, Offer }
 
 with scenarios
@@ -87,5 +90,39 @@ test "hydrogens that can't be counted can still be listed" {
 
     stray = Sketch("C C H", path_of(2), [3, 2]).file()
     expect_refusal(post_file(curator, round, stray), 400, "bad_molecule", "H3")
+  })
+}
+
+test "a target's title has to be UTF-8, but an entry's needn't be, whatever its content type" {
+  e_acute: [u8; 1] = [0xc9]  // In Latin-1.
+  file = concat([e_acute, ethanol_file.replace("1.5120", "1.5300").trim_prefix("E")])
+  with_server(() => {
+    (curator, ann) = (log_in("curator"), sign_up("ann"))
+    round = new_round(curator)
+    target = add_file(curator, round, ethanol_file)
+    refusal =
+      with_sdf(curator).call_with_bytes("POST", "{round}/targets.sdf?hydrogens=counted", file)
+    expect_refusal(refusal, 400, "bad_file", "line 1: the title must be UTF-8")
+
+    as_text = ann.with_header("content-type", "text/plain")
+    expect as_text.call_with_bytes("PUT", "{target}/entry.sdf", file).status() == 200
+  })
+}
+
+test "an atom keeps the last of its charges, and a counted hydrogen's is dropped" {
+  file = ethanol_file
+    .replace("1.5120", "1.5300")
+    .replace("M  END", "M  CHG  2   3   1   9   1\nM  CHG  1   3  -1\nM  END")
+  with_server(() => {
+    curator = log_in("curator")
+    round = new_round(curator)
+    _ = add_file(curator, round, ethanol_file)
+    target = add_file(curator, round, file)
+
+    var atoms = Offer("C1-C2-O3", [3, 2, 1], []).atoms
+    atoms[2].charge = -1
+    expect anonymous().get(target).json_at("atoms") == json.encode(atoms)
+    expect table_in("{target}/molecule.sdf").filter(line => line.starts_with("M  CHG"))
+      == ["M  CHG  1   3  -1"]
   })
 }
