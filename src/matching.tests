@@ -1,5 +1,6 @@
 import random
-import ./sample_files { random_sketch, Sketch }
+import /test/sketches { Sketch }
+import ./sample_files { random_sketch }
 
 fn record_of(sketch: Sketch) -> Record { sdf.read(sketch.file(), 1)[0] }
 
@@ -8,6 +9,23 @@ test "a formula is in Hill order" {
     expect formula(record_of(Sketch(elements, [], []))) == expected
   }
 }
+
+// A plain version of matching. It tries each image of each atom, hydrogens and all.
+fn Sketch.is_same_as(self, other: Sketch, images: List<Int> = []) -> Bool {
+  next = images.size
+  if next == @atoms.size {
+    return other.atoms.size == next and other.bonds.size == @bonds.size
+  }
+
+  any image, atom in other.atoms {
+    not images.has(image)
+      and atom.element == @atoms[next].element
+      and (every earlier, place in images { @joins(earlier, next) == other.joins(place, image) })
+      and @is_same_as(other, images + [image])
+  }
+}
+
+fn Sketch.joins(self, a: Int, b: Int) -> Bool { @bonds.has((a, b)) or @bonds.has((b, a)) }
 
 // The result may be the same molecule, another, or not a molecule at all.
 fn with_slip(edit rng: random.Rng, take sketch: Sketch) -> Sketch {

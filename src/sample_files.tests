@@ -1,7 +1,6 @@
 // SDF files for tests. They're written without the program's code.
 import random
-import /test/packing
-import ./geometry { Angstroms }
+import /test/sketches { path_of, Sketch }
 
 pub const ethanol_file = """
   Ethanol
@@ -55,36 +54,6 @@ pub const nitromethane_file = """
 
   """
 
-pub data SketchAtom { element: Text, position: [Angstroms; 3] }
-
-// A whole molecule, with every hydrogen. Its atoms are numbered from 0.
-pub data Sketch { atoms: List<SketchAtom> = [], bonds: List<(Int, Int)> = [] }
-
-// The hydrogens come last. Atoms are placed along a zigzag, whatever their bonds.
-pub fn Sketch.new(elements: Str, bonds: [(Int, Int)], hydrogens: [Int]) -> Sketch {
-  var sketch = Sketch { bonds }
-  for element in elements.words() { sketch.add(element) }
-  for owner, count in hydrogens {
-    for _ in 0..count {
-      sketch.bonds.push((owner, sketch.atoms.size))
-      sketch.add("H")
-    }
-  }
-
-  sketch
-}
-
-fn Sketch.add(edit self, element: Str) {
-  (x, y) = (F64(127 * @atoms.size) / 100.0, 0.85 * F64(@atoms.size % 2))
-  @atoms.push(SketchAtom { element, position: [x, y, 0.0] })
-}
-
-pub fn path_of(size: Int) -> List<(Int, Int)> { List.filled_by(size - 1, at => (at, at + 1)) }
-
-pub fn alkane(size: Int) -> Sketch {
-  Sketch("C ".repeat(size), path_of(size), [3] + List.filled(size - 2, 2) + [3])
-}
-
 // The molecule in `ethanol_file`.
 pub fn ethanol_sketch() -> Sketch {
   Sketch("C C O", path_of(3), [3, 2, 1]).placed_at([
@@ -100,40 +69,6 @@ pub fn ethanol_sketch() -> Sketch {
   ])
 }
 
-// These are the positions of the first atoms, and any others go at the origin.
-pub fn Sketch.placed_at(take self, positions: [[Angstroms; 3]]) -> Sketch {
-  for at, edit atom in @atoms { atom.position = positions.get(at) else [0.0, 0.0, 0.0] }
-  self
-}
-
-// A shape that's accepted as a measurement, as the zigzag may not be.
-pub fn Sketch.packed(self) -> Sketch {
-  @placed_at(packing.packed(@atoms.size, @bonds).map(at => [at[0], at[1], at[2]]))
-}
-
-fn Sketch.in_order(self, order: [Int]) -> Sketch {
-  var places = List.filled(order.size, 0)
-  for place, atom in order { places[atom] = place }
-  Sketch {
-    atoms: order.map(at => @atoms[at]),
-    bonds: @bonds.map(((a, b)) => (places[a], places[b])),
-  }
-}
-
-pub fn Sketch.reversed(self) -> Sketch {
-  @in_order(List.filled_by(@atoms.size, at => @atoms.size - 1 - at))
-}
-
-// Reorders the atoms, the bonds and each bond's ends.
-pub fn Sketch.shuffled(self, edit rng: random.Rng) -> Sketch {
-  var order: List<Int> = List.filled_by(@atoms.size, at => at)
-  rng.shuffle(edit order)
-  var sketch = @in_order(order)
-  sketch.bonds = sketch.bonds.map(((a, b)) => if rng.chance(0.5) { (a, b) } else { (b, a) })
-  rng.shuffle(edit sketch.bonds)
-  sketch
-}
-
 // A tree with a few rings, and at least one hydrogen. `size` counts the other atoms.
 pub fn random_sketch(edit rng: random.Rng, size: Int) -> Sketch {
   var bonds = List<(Int, Int)>()
@@ -147,32 +82,3 @@ pub fn random_sketch(edit rng: random.Rng, size: Int) -> Sketch {
   hydrogens[rng.below(size)] = rng.between(1, 3)
   Sketch(elements.join(" "), bonds, hydrogens)
 }
-
-// A plain version of matching. It tries each image of each atom, hydrogens and all.
-pub fn Sketch.is_same_as(self, other: Sketch, images: List<Int> = []) -> Bool {
-  next = images.size
-  if next == @atoms.size {
-    return other.atoms.size == next and other.bonds.size == @bonds.size
-  }
-
-  any image, atom in other.atoms {
-    not images.has(image)
-      and atom.element == @atoms[next].element
-      and (every earlier, place in images { @joins(earlier, next) == other.joins(place, image) })
-      and @is_same_as(other, images + [image])
-  }
-}
-
-fn Sketch.joins(self, a: Int, b: Int) -> Bool { @bonds.has((a, b)) or @bonds.has((b, a)) }
-
-pub fn Sketch.file(self) -> Text {
-  var text = "Sketch\n\n\n{wide(@atoms.size)}{wide(@bonds.size)}{"  0".repeat(8)}999 V2000\n"
-  for atom in @atoms {
-    text.add("{atom.position.map(x => x.to_fixed(4).pad_start(10)).join("")} {atom.element}\n")
-  }
-
-  for (from, to) in @bonds { text.add("{wide(from + 1)}{wide(to + 1)}  1\n") }
-  text + "M  END\n$$$$\n"
-}
-
-fn wide(number: Int) -> Text { "{number}".pad_start(3) }

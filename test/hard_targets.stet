@@ -6,29 +6,11 @@ import random
 import web
 import ./built { announce, Atom, await_ranking, Bond, PlacedAtom, sign_in, start }
 import ./packing { packed }
-
-data Molecule { atoms: List<Atom> = [], bonds: List<(Int, Int)> = [] }
-
-fn Molecule.add(edit self, element: Str, bonded_to: [Int]) -> Int {
-  at = @atoms.size
-  @atoms.push(Atom { label: "{at}", element })
-  for other in bonded_to { @bond(other, at) }
-  at
-}
-
-fn Molecule.bond(edit self, a: Int, b: Int) { @bonds.push((a, b)) }
-
-// Adds rings whose atoms are all bonded to the metal. Their surroundings don't show a ring's size.
-fn Molecule.add_rings(edit self, metal: Int, sizes: [Size]) {
-  for size in sizes {
-    ring = List.filled_by(size, _ => @add("C", [metal]))
-    for at, atom in ring { @bond(atom, ring[(at + 1) % size]) }
-  }
-}
+import ./sketches { Sketch }
 
 // Eight metals around one atom. Half have two rings of six, and half have rings of five and seven.
-fn sandwiches() -> Molecule {
-  var molecule = Molecule {}
+fn sandwiches() -> Sketch {
+  var molecule = Sketch {}
   hub = molecule.add("C", [])
   metals = List.filled_by(8, _ => molecule.add("Cr", [hub]))
   for at, metal in metals {
@@ -39,25 +21,26 @@ fn sandwiches() -> Molecule {
 }
 
 // Adds a tree with this many branches at each level, whose tips are metals with twelve ring atoms.
-fn Molecule.add_tree(edit self, edit rng: random.Rng, parents: [Int], branches: [Int]) {
+fn add_tree(edit molecule: Sketch, edit rng: random.Rng, parents: [Int], branches: [Int]) {
   if branches.first() is some(count) {
-    fork = @add("C", parents)
-    for _ in 0..count { @add_tree(edit rng, [fork], branches[1..]) }
+    fork = molecule.add("C", parents)
+    for _ in 0..count { add_tree(edit molecule, edit rng, [fork], branches[1..]) }
   } else {
     size = rng.between(5, 6)
-    @add_rings(@add("Cr", parents), [size, 12 - size])
+    metal = molecule.add("Cr", parents)
+    molecule.add_rings(metal, [size, 12 - size])
   }
 }
 
-fn tree(edit rng: random.Rng, branches: [Int]) -> Molecule {
-  var molecule = Molecule {}
-  molecule.add_tree(edit rng, [], branches)
+fn tree(edit rng: random.Rng, branches: [Int]) -> Sketch {
+  var molecule = Sketch {}
+  add_tree(edit molecule, edit rng, [], branches)
   molecule
 }
 
 // The cells of a drawn Latin square, bonded if they share a row, a column or a symbol. Every cell
 // and every bond has the same surroundings, though there are few symmetries.
-fn latin_square(edit rng: random.Rng) -> Molecule {
+fn latin_square(edit rng: random.Rng) -> Sketch {
   var symbols = List.filled_by(256, cell => (cell / 16) ^ (cell % 16))
   for _ in 0..500 {
     (top, bottom, left, right) =
@@ -71,8 +54,8 @@ fn latin_square(edit rng: random.Rng) -> Molecule {
   with_bonds((a, b) => a / 16 == b / 16 or a % 16 == b % 16 or symbols[a] == symbols[b])
 }
 
-fn with_bonds(are_bonded: fn(Int, Int) -> Bool) -> Molecule {
-  var molecule = Molecule {}
+fn with_bonds(are_bonded: fn(Int, Int) -> Bool) -> Sketch {
+  var molecule = Sketch {}
   for atom in 0..256 {
     _ = molecule.add("C", List.filled_by(atom, at => at).filter(other => are_bonded(other, atom)))
   }
@@ -80,16 +63,15 @@ fn with_bonds(are_bonded: fn(Int, Int) -> Bool) -> Molecule {
   molecule
 }
 
-fn offer(curator: web.Client, round: Str, molecule: Molecule) {
+fn offer(curator: web.Client, round: Str, molecule: Sketch) {
   positions = packed(molecule.atoms.size, molecule.bonds)
   measurement = List.filled_by(molecule.atoms.size, at => {
-    atom = molecule.atoms[at]
-    PlacedAtom { label: atom.label, element: atom.element, position: positions[at] }
+    PlacedAtom { label: "{at}", element: molecule.atoms[at].element, position: positions[at] }
   })
 
   body = json.object()
     .put("name", "hard")
-    .put("atoms", molecule.atoms)
+    .put("atoms", measurement.map(line => Atom { label: line.label, element: line.element }))
     .put("bonds", molecule.bonds.map(((a, b)) => Bond { from: "{a}", to: "{b}" }))
     .put("measurement", measurement)
     .finish()

@@ -10,24 +10,7 @@ import web
 import ./built {
   announce, await_ranking, chain, Made, new_token, PlacedAtom, sign_in, start, zigzag,
 }
-
-// The chain at half its size, with its atoms shuffled.
-fn wrong_record(edit rng: random.Rng) -> Text {
-  var bonds: List<(Int, Int)> = List.filled_by(255, at => (at, at + 1))
-  for owner in [0, 255] + List.filled_by(512, at => at / 2) { bonds.push((owner, bonds.size + 1)) }
-
-  var numbers: List<Int> = List.filled_by(770, at => at + 1)
-  rng.shuffle(edit numbers)
-  var atoms = List.filled(770, Text("    0.0000    0.0000    0.0000 H\n"))
-  for at, carbon in zigzag(0.5) {
-    atoms[numbers[at] - 1] = carbon.position.map(x => x.to_fixed(4).pad_start(10)).join("") + " C\n"
-  }
-
-  lines = bonds.map(((a, b)) => "{wide(numbers[a])}{wide(numbers[b])}  1\n")
-  "Wrong\n\n\n770769\n{atoms.join("")}{lines.join("")}M  END\n$$$$\n"
-}
-
-fn wide(number: Int) -> Text { "{number}".pad_start(3) }
+import ./sketches { alkane }
 
 // Returns 30 ms after the file's last byte, with the reply still to be read.
 fn send_file(token: Str, path: Str, file: Str) -> net.Conn {
@@ -62,7 +45,8 @@ fn main() {
   (curator, ann, bob) =
     (sign_in("/login", "curator"), sign_in("/join", "ann"), sign_in("/join", "bob"))
   (anns_token, bobs_token) = (new_token("/login", "ann"), new_token("/login", "bob"))
-  file = List.filled_by(5, _ => wrong_record(edit rng)).join("")
+  half_size = alkane(256).scaled(0.5)  // This scores 0.
+  file = List.filled_by(5, _ => half_size.shuffled(edit rng).file()).join("")
   round = announce(curator, 30s)
   id = curator.post_json<Made>("/rounds/{round}/targets", chain()).id
   path: Url = "/rounds/{round}/targets/{id}/entry"

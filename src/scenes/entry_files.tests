@@ -3,10 +3,9 @@ import json
 import random
 import tasks
 import server/scenarios { anonymous, hour, kill, minute, start, wait }
+import /test/sketches { alkane, path_of, Sketch }
 import ../molecule { PlacedAtom }
-import ../sample_files {
-  alkane, ethanol_file, ethanol_sketch, nitromethane_file, path_of, random_sketch, Sketch,
-}
+import ../sample_files { ethanol_file, ethanol_sketch, nitromethane_file, random_sketch }
 import ./clients {
   add_file, disclose, enter, enter_file, enter_json, expect_refusal, log_in, new_round,
   open_ethanol, open_target, post_file, ranking_of, sign_up, table_in, with_server,

@@ -73,8 +73,7 @@ test "a measurement in bohrs or picometres is refused, but a guess isn't" {
       message = offer.expect_impossible(curator, round)
       expect message.starts_with("C1 and C2 are {length}") and message.ends_with("are in Å")
 
-      sketch = ethanol_sketch()
-      file = sketch.placed_at(scaled(sketch.atoms.map(atom => atom.position), factor)).file()
+      file = ethanol_sketch().scaled(factor).file()
       for hydrogens in ["counted", "listed"] {
         refusal = post_file(curator, round, file, hydrogens)
         expect_refusal(refusal, 422, "impossible_shape", "C1 and C2 are {length}")

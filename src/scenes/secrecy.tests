@@ -3,7 +3,8 @@
 import json
 import server/scenarios { anonymous, hour, minute, move_clock, TestClient, wait }
 import server/two_worlds
-import ../sample_files { ethanol_file, Sketch }
+import /test/sketches { Sketch }
+import ../sample_files { ethanol_file }
 import ./clients {
   disclose, enter, enter_file, log_in, new_round, new_target, open_target, placed, post_file,
   post_round, ranking_of, sign_up, with_server,

@@ -1,8 +1,9 @@
 // Adding a target from an SDF file.
 import json
 import server/scenarios { anonymous, hour, stored_rows, wait }
+import /test/sketches { alkane, path_of, Sketch }
 import ../molecule
-import ../sample_files { alkane, ethanol_file, nitromethane_file, path_of, Sketch }
+import ../sample_files { ethanol_file, nitromethane_file }
 import ./clients {
   add_file, expect_refusal, log_in, new_round, post_file, sign_up, table_in, with_sdf, with_server,
 }

@@ -1,10 +1,11 @@
 // The warnings of overlaps that a team gets with its entry.
 import json
 import server/scenarios { hour, kill, minute, Reply, start, wait }
+import /test/sketches { alkane, path_of, Sketch }
 import ../feedback { Overlap }
 import ../model { Positions }
 import ../molecule
-import ../sample_files { alkane, ethanol_sketch, path_of, Sketch }
+import ../sample_files { ethanol_sketch }
 import ./clients {
   enter, enter_file, enter_json, ethanol_guess, expect_refusal, log_in, new_round, new_target,
   open_ethanol, sign_up, with_server,
