@@ -5,13 +5,15 @@ import json { Json }
 import settings
 import tasks
 import web
+import /src/geometry { Angstroms }
+import ./sketches { Sketch, SketchAtom }
 
 data Login is Json { name: Text, password: Text = "a long password" }
 data Session is Json { token: Text }
 pub data Made is Json { id: Text }
-pub data Atom is Json { label: Text, element: Text = "C", hydrogens: Int = 0 }
-pub data PlacedAtom is Json { label: Text, element: Text = "C", position: [F64; 3] }
-pub data Bond is Json { from: Text, to: Text }
+data Atom is Json { label: Text, element: Text, hydrogens: Int }
+pub data PlacedAtom is Json { label: Text, element: Text, position: [Angstroms; 3] }
+data Bond is Json { from: Text, to: Text }
 pub data Standing is Json { rank: Int, team: Text, total: F64 }
 data Ranking is Json { ranking: List<Standing> }
 
@@ -61,24 +63,60 @@ pub fn await_ranking(api: web.Client, round: Str) -> List<Standing> {
   api.get_json<Ranking>("/rounds/{round}/ranking").ranking
 }
 
-// The shape of the chain C256H514. With a scale of 0, every atom is at the origin.
-pub fn zigzag(scale: F64) -> List<PlacedAtom> {
-  List.filled_by(256, at => PlacedAtom {
-    label: "C{at + 1}",
-    position: [scale * 1.27 * F64(at), scale * 0.85 * F64(at % 2), 0.0],
+// Unlike `request`, this returns a refusal too.
+pub fn reply_to(client: web.Client, path: Url, request: web.Request) -> web.Response {
+  :response(reply) = client.send(path, request) else panic("there was no reply")
+  reply
+}
+
+fn label_of(sketch: Sketch, at: Int) -> Text { "{sketch.atoms[at].element}{at + 1}" }
+
+// In JSON, the scripts count a target's hydrogens, and list just these other atoms.
+fn listed_atoms(sketch: Sketch) -> List<Int> {
+  List.filled_by(sketch.atoms.size, at => Int(at)).filter(at => sketch.atoms[at].element != "H")
+}
+
+pub fn lines(sketch: Sketch) -> List<PlacedAtom> {
+  listed_atoms(sketch).map(at => {
+    SketchAtom { element, position } = sketch.atoms[at]
+    PlacedAtom { label: label_of(sketch, at), element, position }
   })
 }
 
-// That chain, as a new target.
-pub fn chain() -> Text {
-  atoms = List.filled_by(256, at => {
-    Atom { label: "C{at + 1}", hydrogens: if at is 0 | 255 { 3 } else { 2 } }
+// The sketch's shape is the measurement.
+pub fn target_body(sketch: Sketch) -> Text {
+  var hydrogens = List.filled(sketch.atoms.size, 0), bonds = List<Bond>()
+  for (a, b) in sketch.bonds {
+    match (sketch.atoms[a].element == "H", sketch.atoms[b].element == "H") {
+      (true, _) => hydrogens[b] += 1
+      (false, true) => hydrogens[a] += 1
+      (false, false) => bonds.push(Bond { from: label_of(sketch, a), to: label_of(sketch, b) })
+    }
+  }
+
+  atoms = listed_atoms(sketch).map(at => {
+    Atom {
+      label: label_of(sketch, at),
+      element: sketch.atoms[at].element,
+      hydrogens: hydrogens[at],
+    }
   })
 
   json.object()
-    .put("name", "C256H514")
+    .put("name", "Sketch")
     .put("atoms", atoms)
-    .put("bonds", List.filled_by(255, at => Bond { from: "C{at + 1}", to: "C{at + 2}" }))
-    .put("measurement", zigzag(1.0))
+    .put("bonds", bonds)
+    .put("measurement", lines(sketch))
     .finish()
 }
+
+// Returns the new target's id.
+pub fn add_target(curator: web.Client, round: Str, sketch: Sketch) -> Text {
+  curator.post_json<Made>("/rounds/{round}/targets", target_body(sketch)).id
+}
+
+pub fn entry_body(guesses: [List<PlacedAtom>]) -> Text {
+  json.object().put("guesses", guesses).finish()
+}
+
+pub fn put_json(body: Str) -> web.Request { web.Request { method: "PUT", body: :json(body) } }

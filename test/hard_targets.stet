@@ -1,11 +1,9 @@
 // A round whose targets were accepted has to get its ranking. The scoring job's limit on CPU time
 // only shows in the built server.
 import exec
-import json
 import random
 import web
-import ./built { announce, Atom, await_ranking, Bond, PlacedAtom, sign_in, start }
-import ./packing { packed }
+import ./built { announce, await_ranking, reply_to, sign_in, start, target_body }
 import ./sketches { Sketch }
 
 // Eight metals around one atom. Half have two rings of six, and half have rings of five and seven.
@@ -64,20 +62,9 @@ fn with_bonds(are_bonded: fn(Int, Int) -> Bool) -> Sketch {
 }
 
 fn offer(curator: web.Client, round: Str, molecule: Sketch) {
-  positions = packed(molecule.atoms.size, molecule.bonds)
-  measurement = List.filled_by(molecule.atoms.size, at => {
-    PlacedAtom { label: "{at}", element: molecule.atoms[at].element, position: positions[at] }
-  })
-
-  body = json.object()
-    .put("name", "hard")
-    .put("atoms", measurement.map(line => Atom { label: line.label, element: line.element }))
-    .put("bonds", molecule.bonds.map(((a, b)) => Bond { from: "{a}", to: "{b}" }))
-    .put("measurement", measurement)
-    .finish()
-
-  sent = curator.send("/rounds/{round}/targets", web.Request { method: "POST", body: :json(body) })
-  :response(reply) = sent else panic("there was no reply")
+  body = target_body(molecule.packed())
+  request = web.Request { method: "POST", body: :json(body) }
+  reply = reply_to(curator, "/rounds/{round}/targets", request)
   is_too_hard = reply.status == 422 and reply.json().at("error").text() == "too_hard"
   if reply.status != 201 and not is_too_hard { panic("it wasn't accepted, or found too hard") }
 }

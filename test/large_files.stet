@@ -3,7 +3,7 @@
 import exec
 import random
 import web
-import ./built { announce, Made, sign_in, start }
+import ./built { announce, Made, reply_to, sign_in, start }
 import ./sketches { alkane, Sketch }
 
 // A metal with ten sets of these rings, and the one hydrogen that a file needs.
@@ -44,12 +44,11 @@ fn main() {
       .root().decode<Made>().id
 
     file = padded(shuffled_records(edit rng, guess, 5))
-    sent = ann.send("/rounds/{round}/targets/{id}/entry.sdf", web.Request {
+    reply = reply_to(ann, "/rounds/{round}/targets/{id}/entry.sdf", web.Request {
       method: "PUT",
       body: :bytes(content_type, file),
     })
 
-    :response(reply) = sent else panic("there was no reply")
     if reply.json().at("error").opt_text() != refusal { panic("an entry got the wrong reply") }
   }
 

@@ -3,7 +3,8 @@
 import exec
 import json { Json }
 import web
-import ./built { announce, chain, Made, sign_in, start, zigzag }
+import ./built { add_target, announce, entry_body, lines, put_json, sign_in, start }
+import ./sketches { alkane }
 
 data Overlap is Json { atoms: (Text, Text), depth: F64 }
 data Warned is Json { overlaps: List<List<Overlap>> }
@@ -12,11 +13,12 @@ fn main() {
   server = start()
   (curator, ann) = (sign_in("/login", "curator"), sign_in("/join", "ann"))
   round = announce(curator, 1h)
-  id = curator.post_json<Made>("/rounds/{round}/targets", chain()).id
+  chain = alkane(256)
+  id = add_target(curator, round, chain)
 
-  entry = json.object().put("guesses", List.filled(5, zigzag(0.0))).finish()
+  entry = entry_body(List.filled(5, lines(chain.scaled(0.0))))
   warning = List.filled_by(10, at => Overlap { atoms: ("C1", "C{at + 3}"), depth: 2.12 })
-  for request in [web.Request { method: "PUT", body: :json(entry) }, web.Request {}] {
+  for request in [put_json(entry), web.Request {}] {
     sent_at = Clock.monotonic()
     reply = ann.request("/rounds/{round}/targets/{id}/entry", request)
     if Clock.monotonic() - sent_at > 1s { panic("the reply took over a second") }

@@ -1,14 +1,14 @@
 // A large file doesn't replace an entry that its team sent just after it. Only the built server
 // takes real time to match a file.
 import exec
-import json
 import net
 import random
 import settings
 import tasks
 import web
 import ./built {
-  announce, await_ranking, chain, Made, new_token, PlacedAtom, sign_in, start, zigzag,
+  add_target, announce, await_ranking, entry_body, lines, new_token, put_json, reply_to, sign_in,
+  start,
 }
 import ./sketches { alkane }
 
@@ -29,13 +29,6 @@ fn reply_on(connection: net.Conn) -> Text {
   reply.utf8_lossy()
 }
 
-fn enter(team: web.Client, path: Url, guess: [PlacedAtom]) -> web.Response {
-  body = json.object().put("guesses", [copy guess]).finish()
-  :response(reply) = team.send(path, web.Request { method: "PUT", body: :json(body) })
-    else panic("there was no reply")
-  reply
-}
-
 fn guess_count(team: web.Client, path: Url) -> Int {
   team.get(path).json().at("guesses").items().count()
 }
@@ -45,27 +38,29 @@ fn main() {
   (curator, ann, bob) =
     (sign_in("/login", "curator"), sign_in("/join", "ann"), sign_in("/join", "bob"))
   (anns_token, bobs_token) = (new_token("/login", "ann"), new_token("/login", "bob"))
-  half_size = alkane(256).scaled(0.5)  // This scores 0.
+  chain = alkane(256)
+  (right, half_size) = (entry_body([lines(chain)]), chain.scaled(0.5))  // These score 100 and 0.
   file = List.filled_by(5, _ => half_size.shuffled(edit rng).file()).join("")
   round = announce(curator, 30s)
-  id = curator.post_json<Made>("/rounds/{round}/targets", chain()).id
+  id = add_target(curator, round, chain)
   path: Url = "/rounds/{round}/targets/{id}/entry"
 
   _ = send_file(anns_token, path, file)  // She hangs up.
-  if enter(ann, path, zigzag(1.0)).status != 200 { panic("Ann's JSON was refused") }
+  if reply_to(ann, path, put_json(right)).status != 200 { panic("Ann's JSON was refused") }
   _ = tasks.sleep(2s)
   if guess_count(ann, path) != 1 { panic("the file that Ann gave up on replaced her entry") }
 
   // It's sealed only if the server was done with it before the JSON.
   overtaken = send_file(bobs_token, path, file)
-  if enter(bob, path, zigzag(1.0)).status != 200 { panic("Bob's JSON was refused") }
+  if reply_to(bob, path, put_json(right)).status != 200 { panic("Bob's JSON was refused") }
   reply = reply_on(overtaken)
   is_superseded = reply.starts_with("HTTP/1.1 409") and reply.contains(`"error":"superseded"`)
   if not is_superseded and not reply.starts_with("HTTP/1.1 200") { panic("Bob got a wrong reply") }
   if guess_count(bob, path) != 1 { panic("Bob's file replaced his later entry") }
 
+  incomplete = entry_body([copy lines(chain)[1..]])
   last = send_file(bobs_token, path, file)
-  refusal = enter(bob, path, zigzag(1.0)[1..])
+  refusal = reply_to(bob, path, put_json(incomplete))
   if refusal.status != 400 or refusal.json().at("error").text() != "wrong_atoms" {
     panic("a guess that lacks an atom got the wrong reply")
   }
