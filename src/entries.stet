@@ -11,13 +11,14 @@ import ./files
 import ./geometry { Shape }
 import ./inputs
 import ./molecule { Label, Molecule, PlacedAtom }
+import ./route_limits
 import ./scoring { max_guesses }
 import ./state { curator_role, database, Entry, EntryKey, State, TargetKey }
 import ./warnings
 
 pub fn add_routes(edit router: http.Router<Text>) {
   router.read("GET /rounds/:round_id/targets/:target_id/entry", show)
-  router.with(inputs.with_shapes, group => {
+  router.with(route_limits.with_shapes, group => {
     group.write("PUT /rounds/:round_id/targets/:target_id/entry", submit)
     group.write("PUT /rounds/:round_id/targets/:target_id/entry.sdf", submit_file)
   })

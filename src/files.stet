@@ -4,8 +4,8 @@ import tasks
 import unicode
 import server/http { Request }
 import ./geometry { Shape }
-import ./inputs
 import ./matching
+import ./measurements
 import ./molecule { Label, Malformed, max_atoms, Molecule }
 import ./records { Extract, Hydrogens, Uncountable }
 import ./refusals
@@ -29,7 +29,7 @@ pub fn read_target(file: [u8], hydrogens: Hydrogens) -> (Name, Molecule, Shape) 
 
   Extract { molecule, sources } = read_molecule(record, hydrogens)
   placed = molecule.placed_at(records.shape_of(record, sources))
-  measurement = inputs.read_measurement(molecule, placed)
+  measurement = measurements.read(molecule, placed)
   (name, molecule, measurement)
 }
 

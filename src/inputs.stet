@@ -1,19 +1,10 @@
 // Reads molecules and shapes from requests, and says what's wrong with a bad one.
 import error
 import json { Json }
-import server/http
-import ./elements { covalent_radius, Element }
-import ./geometry { distance, Distance, Shape, units_per_angstrom }
+import ./elements { Element }
+import ./geometry { Shape }
 import ./molecule { Atom, Bond, Charge, HydrogenCount, Label, max_atoms, Molecule, PlacedAtom }
 import ./refusals
-
-pub type PageSize = Int where 1 <= it <= 200
-
-// No two atoms of a real molecule are closer than this.
-const min_distance = units_per_angstrom / 2
-
-// The options of a route whose body has coordinates.
-pub const with_shapes = http.Options { max_body: 1 << 20 }
 
 // An atom as a curator sends it, where a count that's left out isn't the same as 0.
 pub data SentAtom { label: Label, element: Element, hydrogens: HydrogenCount?, charge: Charge = 0 }
@@ -59,64 +50,6 @@ pub fn read_shape(molecule: Molecule, placed: [PlacedAtom], field: Str) -> Shape
         wrong_atoms(field, "the target's atom {molecule.atoms[at].label} is there more than once")
     }
   }
-}
-
-// Unlike a guess, a measurement has to be physically possible.
-pub fn read_measurement(molecule: Molecule, placed: [PlacedAtom]) -> Shape {
-  claim if succeeds {
-    molecule.is_shape_of(placed, result) and every b in 0..result.size {
-      every a in 0..b { distance(result[a], result[b]) >= 500_000 }
-    }
-  }
-
-  shape = read_shape(molecule, placed, field: "measurement")
-  for b in 0..shape.size {
-    for a in 0..b {
-      apart = distance(shape[a], shape[b])
-      if apart < min_distance {
-        fail impossible_shape(
-          molecule.atoms[a],
-          molecule.atoms[b],
-          apart,
-          "atoms must be at least 0.5 Å apart",
-        )
-      }
-    }
-  }
-
-  check_scale(molecule, shape)
-  shape
-}
-
-// A real molecule can have a few very long bonds, but in the wrong unit it has little else.
-fn check_scale(molecule: Molecule, shape: Shape) {
-  var too_long = List<(Int, Int)>()
-  for a, bonded in molecule.neighbors() {
-    for b in bonded {
-      radii =
-        covalent_radius(molecule.atoms[a].element) + covalent_radius(molecule.atoms[b].element)
-      if a < b and 2 * distance(shape[a], shape[b]) > 3 * radii { too_long.push((a, b)) }
-    }
-  }
-
-  if 2 * too_long.size > molecule.bonds.size {
-    (a, b) = too_long[0]
-    fail impossible_shape(
-      molecule.atoms[a],
-      molecule.atoms[b],
-      distance(shape[a], shape[b]),
-      "that's too long for their bond, and over half of the bonds are too long. Coordinates are in Å",
-    )
-  }
-}
-
-// The distance stays out of the log, since one in the wrong unit would give away the real one.
-fn impossible_shape(a: Atom, b: Atom, apart: Distance, reason: Str) -> error.Error {
-  angstroms = F64(apart) / F64(units_per_angstrom)
-  refusals.with_message(
-    error.new(422, code: "impossible_shape"),
-    "{a.label} and {b.label} are {angstroms} Å apart, but {reason}",
-  )
 }
 
 fn bad_molecule(field: Str, reason: error.Sentence) -> error.Error {

@@ -6,9 +6,9 @@ import server/private_rows
 import server/verbs { Verbs }
 import ./access
 import ./feedback { GuessReport }
-import ./inputs { PageSize }
 import ./molecule { Label }
 import ./ranking { Standing, Tally, TargetScore }
+import ./route_limits
 import ./scoring { Score }
 import ./state { database, State, TargetKey }
 
@@ -46,7 +46,7 @@ pub fn score_view(state: State, team: SignedIn<Text>, key: TargetKey) -> ScoreVi
   }
 }
 
-data Wanted is http.Query { skip: Size = 0, limit: PageSize = 50 }
+data Wanted is http.Query { skip: Size = 0, limit: route_limits.PageSize = 50 }
 data RankingView is Json { team_count: Int, ranking: List<Standing> }
 
 // The ranking isn't stored, so a target that's dropped after closing leaves it at once.

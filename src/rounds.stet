@@ -3,7 +3,7 @@ import error
 import json { Json }
 import server/http { Anyone, Created, Reply, Request, Response, Staff }
 import server/verbs { Verbs }
-import ./inputs { PageSize }
+import ./route_limits
 import ./state { database, Name, Round }
 
 pub fn add_routes(edit router: http.Router<Text>) {
@@ -29,7 +29,7 @@ fn create(curator: Staff<Text>, request: Request, new: NewRound) -> Response {
   })
 }
 
-data Wanted is http.Query { from: Text = "", limit: PageSize = 50 }
+data Wanted is http.Query { from: Text = "", limit: route_limits.PageSize = 50 }
 data RoundPage is Json { rounds: List<RoundView>, next: Text? }
 
 fn list(_: Anyone, request: Request, wanted: Wanted) -> RoundPage {

@@ -11,15 +11,17 @@ import ./files
 import ./fingerprint { Fingerprint }
 import ./geometry { Shape }
 import ./inputs { SentAtom }
+import ./measurements
 import ./molecule { Atom, Bond, Charge, Molecule, PlacedAtom }
 import ./records { Hydrogens }
 import ./refusals
+import ./route_limits
 import ./state { database, Disclosure, Name, State, Structure, Target, TargetKey }
 
 const max_targets_per_round = 100
 
 pub fn add_routes(edit router: http.Router<Text>) {
-  router.with(inputs.with_shapes, group => {
+  router.with(route_limits.with_shapes, group => {
     group.write("POST /rounds/:round_id/targets", create)
     group.write("POST /rounds/:round_id/targets.sdf", create_from_file)
   })
@@ -45,7 +47,7 @@ data NewTarget is Json {
 
 fn create(curator: Staff<Text>, request: Request, round_id: Str, new: NewTarget) -> Response {
   molecule = inputs.read_molecule(new.atoms, new.bonds)
-  measurement = inputs.read_measurement(molecule, new.measurement)
+  measurement = measurements.read(molecule, new.measurement)
   add_target(curator, request, round_id, new.name, molecule, measurement)
 }
 
