@@ -4,10 +4,11 @@ import tasks
 import unicode
 import server/http { Request }
 import ./geometry { Shape }
+import ./inputs
 import ./matching
 import ./measurements
-import ./molecule { Label, Malformed, max_atoms, Molecule }
-import ./records { Extract, Hydrogens, Uncountable }
+import ./molecule { Label, Molecule }
+import ./records { Extract, Hydrogens }
 import ./refusals
 import ./scoring { max_guesses }
 import ./sdf { Record }
@@ -27,38 +28,10 @@ pub fn read_target(file: [u8], hydrogens: Hydrogens) -> (Name, Molecule, Shape) 
   name = Name.of(unicode.trim(title))
     else fail bad_file(1, "the title is the target's name, and must have 1 to 200 characters")
 
-  Extract { molecule, sources } = read_molecule(record, hydrogens)
+  Extract { molecule, sources } = inputs.extract_molecule(record, hydrogens)
   placed = molecule.placed_at(records.shape_of(record, sources))
   measurement = measurements.read(molecule, placed)
   (name, molecule, measurement)
-}
-
-fn read_molecule(record: Record, hydrogens: Hydrogens) -> Extract {
-  extract = records.extract(record, hydrogens) catch problem {
-    fail match problem {
-      Malformed(:atom_count) =>
-        bad_molecule("a molecule has 2 to {max_atoms} atoms, apart from counted hydrogens")
-      Malformed(:repeated_label(_)) => panic("each label has its atom's number")
-      Malformed(:bad_bond(_)) => bad_molecule("a bond joins an atom to itself")
-      Malformed(:repeated_bond(_)) => bad_molecule("two bonds join the same atoms")
-      Malformed(:disconnected) =>
-        bad_molecule("the bonds must join all the atoms into one molecule")
-      Uncountable(:unowned_hydrogen(at)) =>
-        bad_molecule("to be counted, H{at + 1} must have exactly one bond, to another element")
-      Uncountable(:too_many_hydrogens(at)) =>
-        bad_molecule("atom {at + 1} has more than 9 hydrogens to count")
-    }
-  }
-
-  if record.atoms.all(atom => atom.element != "H") {
-    fail error.new(
-      422,
-      "the file must list the hydrogens. If the molecule has none, add it in JSON, with \"hydrogens\": 0 on any atom",
-      code: "no_hydrogens",
-    )
-  }
-
-  extract
 }
 
 // `labels` has the target's label for each of the record's atoms, or none if it was set aside.
@@ -112,8 +85,4 @@ fn wrong_atoms(target: Molecule, record: Record, number: Int) -> error.Error {
 
 fn bad_file(line_number: Int, reason: Str) -> error.Error {
   refusals.with_message(error.new(400, code: "bad_file"), "line {line_number}: {reason}")
-}
-
-fn bad_molecule(reason: error.Sentence) -> error.Error {
-  error.bad_request(reason, code: "bad_molecule")
 }
