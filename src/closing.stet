@@ -8,6 +8,7 @@ import server/jobs
 import server/private_rows { Private }
 import server/saved_state { Tx }
 import ./access
+import ./cpu_limit
 import ./feedback
 import ./geometry { Shape }
 import ./molecule { Label, Molecule }
@@ -71,14 +72,12 @@ fn score_batch(job: jobs.Job<Batch>) -> Scored {
 // can take exponential time, and one target that's never scored would block its round's ranking.
 pub fn check_can_be_scored(molecule: Molecule, measurement: Shape) {
   work = Work { molecule, measurement, entries: [] }
-  limits = tasks.Limits { cpu: :total(trial_cpu) }
-  _ = tasks.isolated(limits, () => score_on_helper(work)) catch tasks.StopReport(stop) {
-    fail match stop.reason {
-      :cpu => error.new(422, "this molecule takes too long to score", code: "too_hard")
-      :memory | :canceled | :shutdown => error.unavailable("scoring was interrupted")
-      :panic => error.new(500, "scoring panicked")
-    }
-  }
+  _ = cpu_limit.run(
+    trial_cpu,
+    activity: "scoring",
+    too_hard: "this molecule takes too long to score",
+    () => score_on_helper(work),
+  )
 }
 
 fn score_on_helper(work: Work) -> Scored {

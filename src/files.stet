@@ -1,8 +1,8 @@
 // Reads SDF files from requests, and says what's wrong with a bad one.
 import error
-import tasks
 import unicode
 import server/http { Request }
+import ./cpu_limit
 import ./geometry { Shape }
 import ./inputs
 import ./matching
@@ -39,17 +39,12 @@ pub data Guess { shape: Shape, labels: List<Label?> }
 
 pub fn read_guesses(request: Request, target: Molecule, file: [u8]) -> List<Guess> {
   sent = request.compute(() => read_records(file, max_guesses))
-  limits = tasks.Limits { cpu: :total(matching_cpu) }
-  tasks.isolated(limits, () => {
-    request.compute(() => match_records(target, sent))
-  }) catch tasks.StopReport(stop) {
-    fail match stop.reason {
-      :cpu =>
-        error.new(422, "this file takes too long to match, so enter in JSON", code: "too_hard")
-      :memory | :canceled | :shutdown => error.unavailable("matching was interrupted")
-      :panic => error.new(500, "matching panicked")
-    }
-  }
+  cpu_limit.run(
+    matching_cpu,
+    activity: "matching",
+    too_hard: "this file takes too long to match, so enter in JSON",
+    () => request.compute(() => match_records(target, sent)),
+  )
 }
 
 fn match_records(target: Molecule, sent: [Record]) -> List<Guess> {
