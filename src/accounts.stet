@@ -21,10 +21,14 @@ fn join(_: Anyone<NoLimit>, request: Request) -> Response {
   members.sign_up_by_name(request, database) catch refusal { fail in_characters(refusal) }
 }
 
+// The library has one kind of refusal for every bad password, so only its words tell this one
+// apart. If it rewords that, the test of a password's limits in scenes/accounts.tests fails.
+const library_says_too_long = "too long"
+
 // The library has one number for the most characters and the most bytes, and only mentions bytes.
 fn in_characters(take refusal: error.Error) -> error.Error {
   some((sentence, [(_, most)])) = refusal.sentence() else return refusal
-  if refusal.server_kind() is not :weak_password or not sentence.contains("too long") {
+  if refusal.server_kind() is not :weak_password or not sentence.contains(library_says_too_long) {
     return refusal
   }
 
