@@ -16,7 +16,7 @@ import ./closing
 import ./curators
 import ./downloads
 import ./entries
-import ./privacy
+import ./proofs/privacy
 import ./refusals
 import ./results
 import ./rounds

@@ -11,7 +11,7 @@ import ./geometry { distance, Distance, Shape, units_per_angstrom }
 import ./molecule { Atom, has_bond, Molecule }
 import ./symmetry { Pair }
 
-part invariance
+part proofs/invariance
 
 pub type Points = Decimal(2)
 pub type Score = Points where 0 <= it <= 100

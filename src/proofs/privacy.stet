@@ -3,12 +3,12 @@
 import error
 import server/http { SignedIn }
 import server/private_rows { Private }
-import ./downloads
-import ./entries { EntryView }
-import ./geometry { Shape }
-import ./results { ScoreView }
-import ./state { Entry, EntryKey, Scorecard, State, Structure, TargetKey }
-import ./targets { TargetList, TargetView }
+import ../downloads
+import ../entries { EntryView }
+import ../geometry { Shape }
+import ../results { ScoreView }
+import ../state { Entry, EntryKey, Scorecard, State, Structure, TargetKey }
+import ../targets { TargetList, TargetView }
 
 type Outcome<T> = replied(T) | refused(error.Error)
 
