@@ -9,12 +9,12 @@ import ./access
 import ./closing
 import ./files
 import ./fingerprint { Fingerprint }
+import ./fingerprint_search
 import ./geometry { Shape }
 import ./inputs { SentAtom }
 import ./measurements
 import ./molecule { Atom, Bond, Charge, Molecule, PlacedAtom }
 import ./records { Hydrogens }
-import ./refusals
 import ./route_limits
 import ./state { database, Disclosure, Name, State, Structure, Target, TargetKey }
 
@@ -78,7 +78,8 @@ fn add_target(
   // A measurement never changes, so those stored so far can be compared without holding up other
   // writers. A copy is still refused inside the write, so that a repeated request gets its 201.
   fingerprint = Fingerprint(molecule, measurement)
-  different = database.read(request, state => targets_unlike(state, curator, fingerprint))
+  different =
+    database.read(request, state => fingerprint_search.targets_unlike(state, curator, fingerprint))
 
   database.write(request, curator, (state, tx) => {
     state.round(round_id).check_open(tx.now)
@@ -86,7 +87,7 @@ fn add_target(
       fail error.conflict("a round has at most {max_targets_per_round} targets", code: "round_full")
     }
 
-    check_is_new(state, curator, fingerprint, different)
+    fingerprint_search.check_is_new(state, curator, fingerprint, different)
     (id, target) = (tx.new_id(), Target { name })
     state.targets.insert((round_id, id), target)
     state.structures.insert((round_id, id), Structure {
@@ -96,54 +97,6 @@ fn add_target(
 
     Created(summary(id, target)).respond()
   })
-}
-
-fn targets_unlike(state: State, curator: Staff<Text>, fingerprint: Fingerprint) -> Set<TargetKey> {
-  claim every key in result {
-    state.structures.row(key) is not none and not has_measurement(state, curator, key, fingerprint)
-  }
-
-  Set.of(
-    state.structures.all()
-      .keys()
-      .filter(key => not has_measurement(state, curator, key, fingerprint))
-  )
-}
-
-// Fails if any target has this measurement. Those in `different` are known not to.
-fn check_is_new(
-  state: State,
-  curator: Staff<Text>,
-  fingerprint: Fingerprint,
-  different: Set<TargetKey>,
-) {
-  claim succeeds == every key: TargetKey {
-    different.has(key) or not has_measurement(state, curator, key, fingerprint)
-  }
-
-  for key in state.structures.all().keys() {
-    if not different.has(key) and has_measurement(state, curator, key, fingerprint) {
-      fail refusals.with_message(
-        error.conflict(code: "already_measured"),
-        "target {key.1} in round {key.0} already has this measurement",
-      )
-    }
-  }
-}
-
-fn has_measurement(
-  state: State,
-  curator: Staff<Text>,
-  key: TargetKey,
-  fingerprint: Fingerprint,
-) -> Bool {
-  claim result
-    == (state.structures.row(key) is some(stored)
-      and fingerprint.matches(stored.molecule, access.measurement_for_curator(curator, stored)))
-
-  state.structures.read(key, stored => {
-    fingerprint.matches(stored.molecule, access.measurement_for_curator(curator, stored))
-  }) == true
 }
 
 pub data TargetList is Json { targets: List<Summary> }
