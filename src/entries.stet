@@ -6,15 +6,14 @@ import server/private_rows { Private }
 import server/verbs { Verbs }
 import ./access
 import ./arrivals { Arrival, Arrivals }
-import ./feedback { Overlap }
 import ./files
 import ./geometry { Shape }
 import ./inputs
 import ./molecule { Label, Molecule, PlacedAtom }
+import ./overlaps { Overlap }
 import ./route_limits
 import ./scoring { max_guesses }
 import ./state { curator_role, database, Entry, EntryKey, State, TargetKey }
-import ./warnings
 
 pub fn add_routes(edit router: http.Router<Text>) {
   router.read("GET /rounds/:round_id/targets/:target_id/entry", show)
@@ -90,7 +89,7 @@ fn seal(
 ) -> Response {
   // This takes milliseconds. In `request.compute`, it could wait behind other work until the entry
   // was late, or be refused.
-  overlaps = warnings.overlaps(molecule, guesses)
+  warnings = overlaps.warnings(molecule, guesses)
   database.write(request, team, (state, tx) => {
     state.round(key.0).check_open(tx.now)
     state.target(key).check_not_dropped()
@@ -101,7 +100,7 @@ fn seal(
 
     state.entries.put(entry_key, Private(tx.user_id, Entry { guesses, submitted_at: tx.now }))
     state.arrivals.put(entry_key, arrival)
-    http.json_of(200, Receipt { submitted_at: tx.now, labels, overlaps })
+    http.json_of(200, Receipt { submitted_at: tx.now, labels, overlaps: warnings })
   })
 }
 
@@ -138,6 +137,6 @@ pub fn entry_view(state: State, team: SignedIn<Text>, key: TargetKey) -> EntryVi
   EntryView {
     submitted_at: entry.submitted_at,
     guesses: entry.guesses.map(guess => molecule.placed_at(guess)),
-    overlaps: warnings.overlaps(molecule, entry.guesses),
+    overlaps: overlaps.warnings(molecule, entry.guesses),
   }
 }

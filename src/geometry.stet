@@ -10,6 +10,9 @@ pub type Coordinate = Int where -10_000_000_000 <= it <= 10_000_000_000
 pub type Distance = Int where 0 <= it <= 40_000_000_000
 pub data Point { x: Coordinate, y: Coordinate, z: Coordinate }
 
+// A distance as clients are shown it, in Å.
+pub type Length = Decimal(3)
+
 // A position for each of a molecule's atoms, in the molecule's order.
 pub type Shape = List<Point>
 
@@ -41,11 +44,24 @@ pub fn Point.to_angstroms(self) -> [Angstroms; 3] {
   [F64(@x) / scale, F64(@y) / scale, F64(@z) / scale]
 }
 
+pub fn to_length(units: Int) -> Length {
+  Length.from_ratio(units, units_per_angstrom, :half_up) else panic("a distance is small")
+}
+
 pub fn distance(a: Point, b: Point) -> Distance {
   // It's the straight-line distance in three dimensions, to the nearest unit.
   claim is_diagonal(result, (a.x - b.x).abs(), (a.y - b.y).abs(), (a.z - b.z).abs())
 
   length((a.x - b.x).abs(), (a.y - b.y).abs(), (a.z - b.z).abs())
+}
+
+// The distance between two of a shape's atoms, for claims.
+pub spec fn span(shape: Shape, pair: (Size, Size)) -> Distance {
+  if pair.0 < shape.size and pair.1 < shape.size {
+    distance(shape[pair.0], shape[pair.1])
+  } else {
+    0
+  }
 }
 
 spec fn is_diagonal(found: Distance, x: Int, y: Int, z: Int) -> Bool {

@@ -2,8 +2,9 @@
 // written from README.md and NOTES.md. It works in Å, rounds only distances, and shares no code
 // with the program's.
 import ./feedback { GuessReport }
-import ./geometry { Angstroms }
+import ./geometry { Angstroms, Length }
 import ./molecule { Label, Molecule }
+import ./overlaps { Overlap }
 import ./samples { all_symmetries, bond_table }
 
 pub type Positions = List<[Angstroms; 3]>
@@ -86,19 +87,19 @@ fn usual_limit(first: Str, second: Str, are_bonded: Bool) -> F64 {
 }
 
 // Depths are counted in whole millionths of an Å, so that ties are exact.
-pub fn warning(molecule: Molecule, guess: Positions) -> List<feedback.Overlap> {
+pub fn warning(molecule: Molecule, guess: Positions) -> List<Overlap> {
   (atoms, bonded) = (molecule.atoms, bond_table(molecule))
   depths = distances(guess).map(((a, b), length) => {
     depth = usual_limit(atoms[a].element, atoms[b].element, bonded[a][b]) - length
     ((depth * 1e6).round().to_int() else panic("it's finite"), a, b)
   })
 
-  var shown = List<feedback.Overlap>()
+  var shown = List<Overlap>()
   for (depth, a, b) in depths.sorted_by(((depth, a, b)) => (-depth, a, b)) {
     if depth < 500 or shown.size == 10 { break }
-    shown.push(feedback.Overlap {
+    shown.push(Overlap {
       atoms: (atoms[a].label, atoms[b].label),
-      depth: feedback.Length(0.001) * ((depth + 500) / 1_000),
+      depth: Length(0.001) * ((depth + 500) / 1_000),
     })
   }
 
@@ -171,7 +172,7 @@ pub fn Verdict.expect_agrees(self, report: GuessReport) {
 }
 
 // Each overlap that costs points is in the warning, or is no deeper than the ten that are.
-pub fn Verdict.expect_warned(self, warned: [feedback.Overlap]) {
+pub fn Verdict.expect_warned(self, warned: [Overlap]) {
   for atoms, depth in @overlaps {
     as_deep = warned.filter(overlap => F64(overlap.depth) + length_rounding >= depth)
     expect depth < 0.0004995 or as_deep.size == 10 or as_deep.any(overlap => overlap.atoms == atoms)
@@ -179,7 +180,7 @@ pub fn Verdict.expect_warned(self, warned: [feedback.Overlap]) {
 }
 
 // Ties may come in either order, so each overlap has to be as deep as any that's left.
-fn Verdict.expect_overlaps(self, shown: [feedback.Overlap]) {
+fn Verdict.expect_overlaps(self, shown: [Overlap]) {
   var left = copy @overlaps
   left.retain((_, depth) => depth > 0.0004995)  // Any others round to 0.000 Å.
   expect shown.size == min(left.size, 10)

@@ -6,12 +6,12 @@
 // changes nothing either. There are no thresholds at which a rounding error could cost a whole
 // step.
 import json { Json }
-import ./elements { covalent_radius }
-import ./geometry { distance, Distance, Shape, units_per_angstrom }
-import ./molecule { Atom, has_bond, Molecule }
+import ./geometry { distance, Distance, Shape, span, units_per_angstrom }
+import ./molecule { Molecule }
+import ./overlaps { usual_closest, usual_limit }
 import ./symmetry { Pair }
 
-part proofs/invariance
+part proofs/costly_overlaps, proofs/invariance
 
 pub type Points = Decimal(2)
 pub type Score = Points where 0 <= it <= 100
@@ -20,11 +20,6 @@ pub type Score = Points where 0 <= it <= 100
 const max_error = 2 * units_per_angstrom
 
 const penalty_per_angstrom: Points = 10
-
-// Atoms overlap if they're closer than this share of their covalent radii, when they're bonded, and
-// otherwise if there's less than this gap between those radii.
-const bonded_percent = 60
-const unbonded_gap = 6 * units_per_angstrom / 10
 
 // Interchangeable pairs, their measured distances from the shortest up, and the distance below
 // which they overlap.
@@ -71,48 +66,6 @@ fn measure(molecule: Molecule, pairs: [Pair], measurement: Shape) -> PairClass {
 
   // A strained cage really does bring atoms too close, and the truth mustn't be penalized.
   PairClass { pairs, measured, closest: min(usual, measured[0]) }
-}
-
-pub spec fn usual_limit(molecule: Molecule, pair: Pair) -> Int {
-  a = molecule.atoms.get(pair.0) else return 0
-  b = molecule.atoms.get(pair.1) else return 0
-  radii = covalent_radius(a.element) + covalent_radius(b.element)
-  if has_bond(molecule.bonds, a, b) { radii * 60 / 100 } else { radii + 600_000 }
-}
-
-// The distance below which two atoms overlap, unless they were measured closer still.
-pub fn usual_closest(a: Atom, b: Atom, are_bonded: Bool) -> Distance {
-  radii = covalent_radius(a.element) + covalent_radius(b.element)
-  if are_bonded { radii * bonded_percent / 100 } else { radii + unbonded_gap }
-}
-
-// Whatever was measured, no pair's limit is above its usual one.
-pub proof fn limits_are_at_most_usual(molecule: Molecule, measurement: Shape) {
-  claim if symmetry.classes_of(molecule) returns classes
-      and Answer(molecule, classes.pairs, measurement) returns answer {
-    every class in answer.classes {
-      every pair in class.pairs {
-        pair.0 < pair.1 < molecule.atoms.size and class.closest <= usual_limit(molecule, pair)
-      }
-    }
-  }
-
-  if symmetry.classes_of(molecule) returns found
-      and Answer(molecule, found.pairs, measurement) returns truth {
-    prove every at, class in truth.classes {
-      every pair in class.pairs {
-        pair.0 < pair.1 < molecule.atoms.size and class.closest <= usual_limit(molecule, pair)
-      }
-    } by {
-      class_has_one_limit(molecule, found.pairs[at], class.pairs[0], pair)
-    }
-  }
-}
-
-proof fn class_has_one_limit(molecule: Molecule, class: [Pair], from: Pair, to: Pair) {
-  require symmetry.is_pair_class(molecule, class) and class.has(from) and class.has(to)
-
-  claim usual_limit(molecule, from) == usual_limit(molecule, to)
 }
 
 fn sorted_distances(pairs: [Pair], shape: Shape) -> List<Distance> {

@@ -1,14 +1,6 @@
 // Proofs that a guess's marks don't depend on where it is, or on how it's numbered.
 part of scoring
 
-pub spec fn span(shape: Shape, pair: Pair) -> Distance {
-  if pair.0 < shape.size and pair.1 < shape.size {
-    distance(shape[pair.0], shape[pair.1])
-  } else {
-    0
-  }
-}
-
 spec fn distances_in(pairs: [Pair], shape: Shape) -> [Distance] {
   pairs.map(pair => span(shape, pair)).sorted()
 }

@@ -2,9 +2,9 @@
 import json
 import server/scenarios { hour, kill, minute, Reply, start, wait }
 import /test/sketches { alkane, path_of, Sketch }
-import ../feedback { Overlap }
 import ../model { Positions }
 import ../molecule
+import ../overlaps { Overlap }
 import ../sample_files { ethanol_sketch }
 import ./clients {
   enter, enter_file, enter_json, ethanol_guess, expect_refusal, log_in, new_round, new_target,

@@ -1,11 +1,12 @@
 import random
+import ./feedback
 import ./geometry { Angstroms }
 import ./model { Positions }
 import ./samples { answer_for, molecule_of, on_a_line, random_molecule }
 import ./shapes { scattered, shaken, shape_at }
 
 fn warning_on(chains: Str, guess: [Angstroms]) -> List<Overlap> {
-  overlaps(molecule_of(chains), [on_a_line(guess)])[0]
+  warnings(molecule_of(chains), [on_a_line(guess)])[0]
 }
 
 test "a pair is left out just when its depth rounds to 0.000 Å" {
@@ -25,7 +26,7 @@ test "a strained pair is warned of at its usual limit, though it costs less" {
   answer = answer_for(molecule, on_a_line([-1.0, 0.0, 1.0]))
   expect feedback.report(molecule, answer, guess).worst_overlaps
     == [Overlap { atoms: ("C1", "C3"), depth: 0.1 }]
-  expect overlaps(molecule, [guess]) == [[Overlap { atoms: ("C1", "C3"), depth: 0.22 }]]
+  expect warnings(molecule, [guess]) == [[Overlap { atoms: ("C1", "C3"), depth: 0.22 }]]
 }
 
 // Atoms on a coarse grid make many ties.
@@ -45,7 +46,7 @@ test "warnings agree with the plain version, and miss nothing that costs points"
     scattered(edit rng, size, spread: 0.0005),
   ]
 
-  warned = overlaps(molecule, guesses.map(shape_at))
+  warned = warnings(molecule, guesses.map(shape_at))
   expect warned == guesses.map(guess => model.warning(molecule, guess))
   for rank, guess in guesses {
     model.judge(molecule, measured, guess).expect_warned(warned[rank])
