@@ -2,7 +2,7 @@
 import json { Json }
 import ./geometry { distance, Length, Shape, units_per_angstrom }
 import ./molecule { Label, Molecule }
-import ./overlaps { Overlap }
+import ./overlaps { Clash, Overlap }
 import ./scoring { Answer, Marks }
 
 const regions_shown = 3
@@ -71,12 +71,12 @@ fn regions(molecule: Molecule, errors: [Int]) -> List<Region> {
   found
 }
 
+// Unlike a warning, this uses the score's limits, some of which were measured.
 fn worst_overlaps(molecule: Molecule, answer: Answer, guess: Shape) -> List<Overlap> {
-  var found = List<(Int, Size, Size)>()
+  var found = List<Clash>()
   for class in answer.classes {
-    for (a, b) in class.pairs {
-      depth = class.closest - distance(guess[a], guess[b])
-      if depth > 0 { found.push((depth, a, b)) }
+    for pair in class.pairs {
+      if overlaps.clash_in(guess, pair, class.closest) is some(clash) { found.push(clash) }
     }
   }
 

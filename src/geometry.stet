@@ -45,6 +45,13 @@ pub fn Point.to_angstroms(self) -> [Angstroms; 3] {
 }
 
 pub fn to_length(units: Int) -> Length {
+  // It's the nearest 0.001 Å, and a half rounds up.
+  claim if units >= 0 {
+    Length(1) * (units - 500) < result * 1_000_000 <= Length(1) * (units + 500)
+  }
+
+  claim if units < 0 { result <= 0 }
+
   Length.from_ratio(units, units_per_angstrom, :half_up) else panic("a distance is small")
 }
 

@@ -1,8 +1,9 @@
 // Finds the atoms of a guess that are too close, and lists the deepest for a warning or a report.
 //
-// Nothing here may use a measurement, or the score's limits. Some of those are measured distances,
-// and a team could work one out by adding a warning's depth to its own distance. The usual limits
-// are never lower, so a warning misses nothing that costs points (proofs/costly_overlaps.stet).
+// A warning mustn't use the score's limits. Some of those are measured distances, and a team could
+// work one out by adding the depth to its own distance. So `warnings` is given no measurement, and
+// this module doesn't import the score. The usual limits are never lower than the score's, so they
+// miss nothing that costs points (see proofs/costly_overlaps.stet).
 import json { Json }
 import ./elements { covalent_radius }
 import ./geometry { distance, Distance, Length, Shape, span, to_length, units_per_angstrom }
@@ -16,7 +17,10 @@ const unbonded_gap = 6 * units_per_angstrom / 10
 
 const overlaps_shown = 10
 
-// `depth` is how much too close the atoms are.
+// Two atoms of a guess that are too close, and by how many units.
+pub data Clash { pair: Pair, depth: Int }
+
+// A clash as a team is shown it.
 pub data Overlap is Json { atoms: (Label, Label), depth: Length }
 
 pub spec fn usual_limit(molecule: Molecule, pair: Pair) -> Int {
@@ -30,6 +34,12 @@ pub spec fn usual_limit(molecule: Molecule, pair: Pair) -> Int {
 pub fn usual_closest(a: Atom, b: Atom, are_bonded: Bool) -> Distance {
   radii = covalent_radius(a.element) + covalent_radius(b.element)
   if are_bonded { radii * bonded_percent / 100 } else { radii + unbonded_gap }
+}
+
+// Returns none unless the guess has this pair less than `closest` apart.
+pub fn clash_in(guess: Shape, pair: Pair, closest: Distance) -> Clash? {
+  depth = closest - distance(guess[pair.0], guess[pair.1])
+  if depth > 0 { Clash { pair, depth } } else { none }
 }
 
 // Whether it's at least this many units deep, to within rounding.
@@ -54,16 +64,20 @@ pub spec fn accounts_for(shown: [Overlap], molecule: Molecule, depth: Int, pair:
     or (shown.size == 10 and every overlap in shown { overlap.is_as_deep(depth) })
 }
 
-// Each of `found` is a depth and two atoms. Those of equal depth keep their order.
-pub fn deepest(molecule: Molecule, take found: List<(Int, Size, Size)>) -> List<Overlap> {
-  claim every (depth, a, b) in old found { accounts_for(result, molecule, depth, (a, b)) }
+// Clashes of equal depth keep their order.
+pub fn deepest(molecule: Molecule, take found: List<Clash>) -> List<Overlap> {
+  claim every clash in old found { accounts_for(result, molecule, clash.depth, clash.pair) }
   claim every overlap in result {
-    any (depth, a, b) in old found { overlap.shows(molecule, depth, (a, b)) }
+    any clash in old found { overlap.shows(molecule, clash.depth, clash.pair) }
   }
 
-  found.sort_by_int(((depth, _, _)) => -depth)
-  shown = found.first_items(overlaps_shown).map(((depth, a, b)) => {
-    Overlap { atoms: (molecule.atoms[a].label, molecule.atoms[b].label), depth: to_length(depth) }
+  found.sort_by_int(clash => -clash.depth)
+  shown = found.first_items(overlaps_shown).map(clash => {
+    (a, b) = clash.pair
+    Overlap {
+      atoms: (molecule.atoms[a].label, molecule.atoms[b].label),
+      depth: to_length(clash.depth),
+    }
   })
 
   // Where the limit is the measured distance, rounding alone can put a pair just inside it.
@@ -71,7 +85,7 @@ pub fn deepest(molecule: Molecule, take found: List<(Int, Size, Size)>) -> List<
 }
 
 // Two atoms, and the distance below which they usually overlap.
-data Limit { a: Size, b: Size, closest: Distance }
+data Limit { pair: Pair, closest: Distance }
 
 spec fn usual_depth(molecule: Molecule, guess: Shape, pair: Pair) -> Int {
   usual_limit(molecule, pair) - span(guess, pair)
@@ -104,38 +118,32 @@ pub fn warnings(molecule: Molecule, guesses: [Shape]) -> List<List<Overlap>> {
 // They're in the molecule's order, which settles ties.
 fn usual_limits(molecule: Molecule) -> List<Limit> {
   claim every limit in result {
-    limit.a < limit.b and limit.closest == usual_limit(molecule, (limit.a, limit.b))
+    limit.pair.0 < limit.pair.1 and limit.closest == usual_limit(molecule, limit.pair)
   }
 
   claim every pair: Pair {
-    if pair.0 < pair.1 < molecule.atoms.size { result.any(limit => (limit.a, limit.b) == pair) }
+    if pair.0 < pair.1 < molecule.atoms.size { result.any(limit => limit.pair == pair) }
   }
 
   (atoms, neighbors) = (molecule.atoms, molecule.neighbors())
   symmetry.all_pairs(atoms.size).map(((a, b)) => {
-    Limit { a, b, closest: usual_closest(atoms[a], atoms[b], neighbors[a].has(b)) }
+    Limit { pair: (a, b), closest: usual_closest(atoms[a], atoms[b], neighbors[a].has(b)) }
   })
 }
 
-spec fn Limit.is_crossed(self, guess: Shape, found: (Int, Size, Size)) -> Bool {
-  found.0 == @closest - span(guess, (@a, @b)) and found.1 == @a and found.2 == @b
+spec fn Limit.is_crossed(self, guess: Shape, clash: Clash) -> Bool {
+  clash.pair == @pair and clash.depth == @closest - span(guess, @pair)
 }
 
-fn too_close(limits: [Limit], guess: Shape) -> List<(Int, Size, Size)> {
-  claim every found in result {
-    any limit in limits { limit.is_crossed(guess, found) }
+fn too_close(limits: [Limit], guess: Shape) -> List<Clash> {
+  claim every clash in result {
+    any limit in limits { limit.is_crossed(guess, clash) }
   }
 
   claim every limit in limits {
-    span(guess, (limit.a, limit.b)) >= limit.closest
-      or any found in result { limit.is_crossed(guess, found) }
+    span(guess, limit.pair) >= limit.closest
+      or any clash in result { limit.is_crossed(guess, clash) }
   }
 
-  var found = List<(Int, Size, Size)>()
-  for Limit { a, b, closest } in limits {
-    depth = closest - distance(guess[a], guess[b])
-    if depth > 0 { found.push((depth, a, b)) }
-  }
-
-  found
+  limits.filter_map(limit => clash_in(guess, limit.pair, limit.closest))
 }
