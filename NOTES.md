@@ -23,8 +23,6 @@
 
 ## Other rules
 
-These are the ones that neither SPEC.md nor README.md gives.
-
 ### Accounts
 
 - A team is one account, and can't be deleted, since rankings name it.
