@@ -1,7 +1,6 @@
 // Downloading a target as an SDF file.
 import server/scenarios { anonymous, hour, minute, wait }
 import /test/sketches { alkane }
-import ../molecule
 import ../sample_files { ethanol_file, nitromethane_file }
 import ./clients { add_file, expect_refusal, log_in, new_round, sign_up, table_in, with_server }
 import ./offers { ethanol, Offer }

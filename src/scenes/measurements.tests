@@ -2,7 +2,6 @@
 import random
 import server/scenarios { anonymous, checkpoint }
 import ../model { Measured }
-import ../molecule
 import ../shapes { scaled, scattered, shaken, spaced }
 import ../sample_files { ethanol_file, ethanol_sketch }
 import ../samples { random_molecule }

@@ -2,7 +2,6 @@
 import json
 import server/scenarios { anonymous, hour, stored_rows, wait }
 import /test/sketches { alkane, path_of, Sketch }
-import ../molecule
 import ../sample_files { ethanol_file, nitromethane_file }
 import ./clients {
   add_file, expect_refusal, log_in, new_round, post_file, sign_up, table_in, with_sdf, with_server,

@@ -3,7 +3,6 @@ import json
 import server/scenarios { hour, kill, minute, Reply, start, wait }
 import /test/sketches { alkane, path_of, Sketch }
 import ../model { Positions }
-import ../molecule
 import ../overlaps { Overlap }
 import ../sample_files { ethanol_sketch }
 import ./clients {
